@@ -1,0 +1,3 @@
+module stitch
+
+go 1.22

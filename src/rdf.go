@@ -1,0 +1,179 @@
+// The Go side of rdf.stet. stet adds its types and a main function to this package.
+package main
+
+import (
+	"bytes"
+	"encoding/xml"
+	"errors"
+	"fmt"
+	"io"
+	"strings"
+)
+
+const rdfSpace = "http://www.w3.org/1999/02/22-rdf-syntax-ns#"
+
+const xmlSpaces = " \t\r\n"
+
+func Parse(document []byte) ([]Description, error) {
+	document = bytes.TrimPrefix(document, []byte("\uFEFF"))
+	decoder := xml.NewDecoder(bytes.NewReader(document))
+	decoder.CharsetReader = func(string, io.Reader) (io.Reader, error) {
+		return nil, errors.New("only UTF-8 is supported")
+	}
+
+	descriptions, err := readDocument(decoder)
+	if err == nil {
+		return descriptions, nil
+	}
+
+	message := err.Error()
+	var syntax *xml.SyntaxError
+	if errors.As(err, &syntax) {
+		message = syntax.Msg
+	}
+	// A message may quote the document's bytes, and Stet only accepts UTF-8.
+	return nil, Malformed{Line: currentLine(decoder), Message: strings.ToValidUTF8(message, "\uFFFD")}
+}
+
+func readDocument(decoder *xml.Decoder) ([]Description, error) {
+	root, err := nextChild(decoder)
+	if err == io.EOF || err == nil && root.Name != (xml.Name{Space: rdfSpace, Local: "RDF"}) {
+		return nil, errors.New("expected an rdf:RDF element")
+	}
+	if err != nil {
+		return nil, err
+	}
+
+	descriptions, err := readChildren(decoder, readDescription)
+	if err != nil {
+		return nil, err
+	}
+
+	// encoding/xml allows a second root, as in two files that were concatenated.
+	if _, err = nextChild(decoder); err == io.EOF {
+		return descriptions, nil
+	} else if err != nil {
+		return nil, err
+	}
+	return nil, errors.New("there's more after the end of rdf:RDF")
+}
+
+func readDescription(decoder *xml.Decoder, element *xml.StartElement) (Description, error) {
+	description := Description{Class: toName(element.Name), Line: currentLine(decoder)}
+	subjects := 0
+	for _, attribute := range element.Attr {
+		switch name := attribute.Name; {
+		case name.Space == rdfSpace && (name.Local == "ID" || name.Local == "about"):
+			description.Subject, description.IsDefinition = attribute.Value, name.Local == "ID"
+			subjects++
+		case name.Space != "xmlns" && strings.Contains(name.Local, "."):
+			// RDF allows a property, which CIM names Class.property, to be an attribute.
+			statement := Statement{Property: toName(name), Value: trim(attribute.Value)}
+			description.Statements = append(description.Statements, statement)
+		}
+	}
+	if subjects != 1 || description.Subject == "" {
+		return description, fmt.Errorf("%s needs one rdf:ID or rdf:about", element.Name.Local)
+	}
+
+	statements, err := readChildren(decoder, readStatement)
+	description.Statements = append(description.Statements, statements...)
+	return description, err
+}
+
+func readStatement(decoder *xml.Decoder, element *xml.StartElement) (Statement, error) {
+	text, err := readText(decoder, element)
+	if err != nil {
+		return Statement{}, err
+	}
+
+	statement := Statement{Property: toName(element.Name), Value: text}
+	for _, attribute := range element.Attr {
+		if attribute.Name != (xml.Name{Space: rdfSpace, Local: "resource"}) {
+			continue
+		}
+		if statement.IsReference || text != "" {
+			return statement, fmt.Errorf("%s has more than one value", element.Name.Local)
+		}
+		statement.Value, statement.IsReference = attribute.Value, true
+	}
+	return statement, nil
+}
+
+// readText reads up to the element's end. A nested element is refused and not skipped, since it
+// could describe a switch.
+func readText(decoder *xml.Decoder, element *xml.StartElement) (string, error) {
+	var text []byte
+	for {
+		token, err := nextToken(decoder)
+		if err != nil {
+			return "", err
+		}
+		switch token := token.(type) {
+		case xml.CharData:
+			text = append(text, token...)
+		case xml.StartElement:
+			return "", fmt.Errorf("%s is nested inside %s", token.Name.Local, element.Name.Local)
+		case xml.EndElement:
+			return trim(string(text)), nil
+		}
+	}
+}
+
+// readChildren reads each element up to the end of the one that's open.
+func readChildren[T any](
+	decoder *xml.Decoder,
+	read func(*xml.Decoder, *xml.StartElement) (T, error),
+) ([]T, error) {
+	var children []T
+	for {
+		element, err := nextChild(decoder)
+		if err != nil || element == nil {
+			return children, err
+		}
+		child, err := read(decoder, element)
+		if err != nil {
+			return nil, err
+		}
+		children = append(children, child)
+	}
+}
+
+// nextChild returns the next element's start, or nil at the end of the one that's open.
+func nextChild(decoder *xml.Decoder) (*xml.StartElement, error) {
+	for {
+		token, err := nextToken(decoder)
+		if err != nil {
+			return nil, err
+		}
+		switch token := token.(type) {
+		case xml.StartElement:
+			return &token, nil
+		case xml.EndElement:
+			return nil, nil
+		case xml.CharData:
+			if len(bytes.Trim(token, xmlSpaces)) > 0 {
+				return nil, errors.New("there's text outside of a property")
+			}
+		}
+	}
+}
+
+// nextToken refuses what encoding/xml would pass over unread: a DOCTYPE, which can change what the
+// document means, or a damaged CDATA section.
+func nextToken(decoder *xml.Decoder) (xml.Token, error) {
+	token, err := decoder.Token()
+	if _, isDirective := token.(xml.Directive); isDirective {
+		return nil, errors.New("a DOCTYPE or other <! directive isn't supported")
+	}
+	return token, err
+}
+
+func currentLine(decoder *xml.Decoder) int {
+	line, _ := decoder.InputPos()
+	return line
+}
+
+func toName(name xml.Name) Name { return Name{Space: name.Space, Local: name.Local} }
+
+func trim(text string) string { return strings.Trim(text, xmlSpaces) }

@@ -1,0 +1,85 @@
+// These tests call the real Go code.
+const root = `<r:RDF xmlns:r="http://www.w3.org/1999/02/22-rdf-syntax-ns#" xmlns:c="urn:c#">`
+
+fn document(body: Str) -> Text { "{root}\n{body}\n</r:RDF>\n" }
+
+fn name(local: Str) -> Name { Name { space: "urn:c#", local } }
+
+fn refusal(xml: [u8]) -> Text {
+  _ = Rdf.parse(xml) catch e { return "{e.line}: {e.message}" }
+  "accepted"
+}
+
+const sample = """
+  <c:Breaker r:ID="b" c:Switch.open="true">
+    <c:Object.name> A &amp; <!-- a comment --><![CDATA[<B>]]> </c:Object.name>
+    <c:Object.parent r:resource="#p"/>
+  </c:Breaker>
+  <Switch xmlns="urn:c#" r:about="#b"/>
+  """
+
+test "definitions, descriptions, text and references are read" {
+  expect Rdf.parse(document(sample)) == [
+    Description {
+      class: name("Breaker"),
+      subject: "b",
+      is_definition: true,
+      line: 2,
+      statements: [
+        Statement { property: name("Switch.open"), value: "true", is_reference: false },
+        Statement { property: name("Object.name"), value: "A & <B>", is_reference: false },
+        Statement { property: name("Object.parent"), value: "#p", is_reference: true },
+      ],
+    },
+    Description {
+      class: name("Switch"),
+      subject: "#b",
+      is_definition: false,
+      line: 6,
+      statements: [],
+    },
+  ]
+}
+
+test "a byte-order mark and a declaration are allowed" {
+  expect Rdf.parse("\u{feff}" + `<?xml version="1.0" encoding="utf-8"?>` + document("")).is_empty()
+}
+
+table Mistake | body: Str                                      | message: Str {
+  no_id       | `<c:A ID="a"/>`                                | "A needs one rdf:ID or rdf:about"
+  empty_id    | `<c:A r:ID=""/>`                               | "A needs one rdf:ID or rdf:about"
+  two_ids     | `<c:A r:ID="a" r:ID="b"/>`                     | "A needs one rdf:ID or rdf:about"
+  nested      | `<c:A r:ID="a"><c:p><c:B/></c:p></c:A>`        | "B is nested inside p"
+  two_values  | `<c:A r:ID="a"><c:p r:resource="#b">c</c:p></c:A>` | "p has more than one value"
+  stray_text  | `<c:A r:ID="a">true</c:A>`                     | "there's text outside of a property"
+  wrong_end   | `<c:A r:ID="a"></c:B>`                         | "element <A> closed by </B>"
+  entity      | `<c:A r:ID="&secret;"/>`                       | "invalid character entity &secret;"
+  directive   | `<c:A r:ID="a"><c:p><!xCDATA[1]]></c:p></c:A>` | "a DOCTYPE or other <! directive isn't supported"
+}
+
+test "a mistake is refused with its line" {
+  mistake = each(Mistake.all)
+  expect refusal(document(mistake.body)) == "2: {mistake.message}"
+}
+
+test "a file has to be one rdf:RDF element, in UTF-8" {
+  expect refusal(each("", "<html/>", "<RDF/>")) == "1: expected an rdf:RDF element"
+  expect refusal(document("") + document("")) == "4: there's more after the end of rdf:RDF"
+  expect refusal(`<?xml version="1.0" encoding="latin1"?>`).ends_with("only UTF-8 is supported")
+}
+
+test "a file that's cut short anywhere is refused" {
+  whole = document(sample)
+  for size in 0..whole.trim_end().size { expect refusal(whole.bytes[..size]) != "accepted" }
+}
+
+test "a damaged byte never crashes the reader, and one that isn't text is refused" {
+  byte: u8 = each(0, '<', '>', '&', '"', '/', ':', 0xff)
+  whole = document(sample).replace("<!-- a comment -->", "")
+  for at in 0..whole.size {
+    var damaged = copy whole.bytes
+    damaged[at] = byte
+    outcome = refusal(damaged)
+    if byte is 0 | 0xff { expect outcome != "accepted" }
+  }
+}
