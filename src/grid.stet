@@ -1,0 +1,43 @@
+// The stitched network, with every reference resolved. A point is named by its index in `points`.
+
+pub type Kilovolts = Decimal(3)
+
+// A place where terminals meet. CIM calls it a ConnectivityNode.
+pub data Point { id: Text, name: Text = "", voltage: Kilovolts? }
+
+pub type Position = open | closed | unknown
+
+pub type Role =
+  | switch(Position)
+  | line
+  | transformer
+  | source
+  | load
+  | passive  // It neither supplies power nor carries it to another point.
+
+// What a terminal is attached to.
+pub type End =
+  | at(Size)
+  | disconnected  // The model says so, or says that the equipment is out of service.
+  | loose         // The model doesn't give its point.
+
+pub data Equipment { id: Text, name: Text = "", class: Text, role: Role, ends: List<End> }
+
+// A declaration that some boundary points are the same place.
+pub data Join { points: List<Size> }
+
+pub data Grid { points: List<Point>, equipment: List<Equipment>, joins: List<Join> }
+  where every join in joins {
+    every point in join.points { point < points.size }
+  },
+    every item in equipment {
+      every end in item.ends {
+        if end is :at(point) { point < points.size }
+      }
+    }
+
+pub fn Equipment.points(self) -> List<Size> {
+  claim every point: Size { result.has(point) == @ends.has(:at(point)) }
+
+  @ends.filter_map(end => if end is :at(point) { point } else { none })
+}
