@@ -2,6 +2,7 @@
 import cli
 import io
 import system
+import ./catalog { Catalog, Refusal }
 import ./rdf { Description, Rdf }
 
 // Counts the objects in CIM network models.
@@ -11,9 +12,6 @@ type Files = List<cli.File> where it.size > 0
 
 Options is cli.Cli { files as "FILE" }
 
-// Input that no table can be made from.
-type Refusal { message: Text }
-
 fn read_file(file: cli.File) -> List<Description> {
   document = io.read(file.path()) catch e { fail Refusal { message: e.unquoted() } }
   Rdf.parse(document) catch e {
@@ -21,15 +19,18 @@ fn read_file(file: cli.File) -> List<Description> {
   }
 }
 
+fn read_files(files: [cli.File]) -> Catalog {
+  var objects = Catalog.new()
+  for file in files { objects.add(file.text(), read_file(file)) }
+  objects
+}
+
 fn main() -> u8 {
   options = cli.read<Options>("stitch") catch e { return cli.report(e) }
-  for file in options.files {
-    descriptions = read_file(file) catch e {
-      return io.report(2, "stitch: {system.unquoted_line(e.message)}")
-    }
-
-    Console.print("{file.text()}: {descriptions.size}")
+  objects = read_files(options.files) catch e {
+    return io.report(2, "stitch: {system.unquoted_line(e.message)}")
   }
 
+  Console.print("{objects.objects.size}")
   0
 }

@@ -1,0 +1,64 @@
+import ./cim_samples { catalog_of, define, describe, position, value }
+
+fn read_open(files: [Str]) -> (Bool?, List<Text>) {
+  var faults = List<Fault>()
+  is_open = catalog_of(files).objects["s"].read(:open, edit faults, value => value.to_bool())
+  (is_open, faults.map(fault => fault.message))
+}
+
+test "a description may come before or after its definition, and may be repeated" {
+  breaker = define("Breaker", "s")
+  expect read_open([breaker, position("s", "true")]) == (true, [])
+  expect read_open([position("s", "false"), position("s", "0"), breaker]) == (false, [])
+  expect read_open([breaker]) == (none, [])
+}
+
+test "no file overrules another" {
+  expect read_open([position("s", "true"), define("Breaker", "s"), position("s", "false")])
+    == (none, ["has values of Switch.open that disagree"])
+}
+
+test "an invalid value isn't guessed at" {
+  text = each("", "yes", "TRUE", "closed")
+  expect read_open([define("Breaker", "s"), position("s", "false"), position("s", text)])
+    == (none, ["has an invalid Switch.open, \"{text}\""])
+}
+
+test "another namespace's property isn't taken for CIM's" {
+  other = `<Switch.open xmlns="urn:vendor">false</Switch.open>`
+  expect read_open([define("Breaker", "s", other)]) == (none, [])
+}
+
+test "a description can't change a class" {
+  catalog = catalog_of([`<Breaker rdf:about="#l" Switch.open="0"/>`, define("ACLineSegment", "l")])
+  expect catalog.objects["l"].kind == :line
+}
+
+test "two regions can't define one id, unless it's a base voltage" {
+  point = define("ConnectivityNode", "x")
+  base = define("BaseVoltage", "x")
+  expect catalog_of([point, point]) fails Refusal { message: "f1:2: x is already defined at f0:2" }
+  expect catalog_of([base, point]) fails Refusal { .. }
+  expect catalog_of([point, base]) fails Refusal { .. }
+  expect catalog_of([base, base]).objects.size == 1
+}
+
+test "a known class in an unknown namespace is refused" {
+  expect catalog_of([`<BoundaryJoin xmlns="urn:typo" rdf:ID="j"/>`]) fails Refusal {
+    message: `f0:2: BoundaryJoin is in an unknown namespace, "urn:typo"`,
+  }
+}
+
+test "a position for a switch that no file defines is a fault, and a header isn't" {
+  header =
+    `<FullModel xmlns="urn:md" rdf:about="urn:uuid:1"><Model.version>1</Model.version></FullModel>`
+  expect catalog_of([header, position("s", "true")]).undefined()
+    == [Fault { place: "f1:2", id: "#s", message: "is described, but no file defines it" }]
+}
+
+test "an object with two names gets the same one in any order" {
+  first = define("Breaker", "s", value("IdentifiedObject.name", "West"))
+  second = describe("s", value("IdentifiedObject.name", "East"))
+  expect catalog_of([first, second]).objects["s"].name() == "East"
+  expect catalog_of([second, first]).objects["s"].name() == "East"
+}

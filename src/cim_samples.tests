@@ -1,0 +1,33 @@
+// Writes CIM/XML for the tests.
+import ./catalog { Catalog }
+import ./rdf { Rdf }
+
+const namespaces = [
+  `xmlns:rdf="http://www.w3.org/1999/02/22-rdf-syntax-ns#"`,
+  `xmlns="http://iec.ch/TC57/CIM100#"`,
+  `xmlns:st="urn:grid-stitcher#"`,
+]
+
+// The first object is on line 2.
+pub fn document(body: Str) -> Text { "<rdf:RDF {namespaces.join(" ")}>\n{body}\n</rdf:RDF>\n" }
+
+// Reads each body as a file, and names those f0, f1 and so on.
+pub fn catalog_of(bodies: [Str]) -> Catalog {
+  var catalog = Catalog.new()
+  for at, body in bodies { catalog.add("f{at}", Rdf.parse(document(body))) }
+  catalog
+}
+
+pub fn define(class: Str, id: Str, properties: Str = "") -> Text {
+  "<{class} rdf:ID=\"{id}\">{properties}</{class}>\n"
+}
+
+pub fn describe(id: Str, properties: Str) -> Text {
+  "<rdf:Description rdf:about=\"#{id}\">{properties}</rdf:Description>\n"
+}
+
+pub fn value(property: Str, text: Str) -> Text { "<{property}>{text}</{property}>" }
+
+pub fn reference(property: Str, id: Str) -> Text { "<{property} rdf:resource=\"#{id}\"/>" }
+
+pub fn position(id: Str, is_open: Str) -> Text { describe(id, value("Switch.open", is_open)) }
