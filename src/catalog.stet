@@ -87,6 +87,10 @@ pub fn Catalog.undefined(self) -> List<Fault> {
 
 pub fn Object.fault(self, message: Str) -> Fault { Fault { place: @place, id: @id, message } }
 
+pub fn Object.invalid(self, value: Value) -> Fault {
+  @fault("has an invalid {value.property.tag}, \"{value.text}\"")
+}
+
 pub fn Object.has(self, property: Property) -> Bool {
   @values.any(value => value.property == property)
 }
@@ -109,7 +113,7 @@ pub fn Object.read<T: Equal + Copy + Owned>(
   for value in @values {
     if value.property != property { continue }
     parsed = parse(value) else {
-      faults.push(@fault("has an invalid {property.tag}, \"{value.text}\""))
+      faults.push(@invalid(value))
       return none
     }
 

@@ -31,3 +31,30 @@ pub fn value(property: Str, text: Str) -> Text { "<{property}>{text}</{property}
 pub fn reference(property: Str, id: Str) -> Text { "<{property} rdf:resource=\"#{id}\"/>" }
 
 pub fn position(id: Str, is_open: Str) -> Text { describe(id, value("Switch.open", is_open)) }
+
+// A voltage level, and a base voltage of its own.
+pub fn level(id: Str, kilovolts: Str) -> Text {
+  define("BaseVoltage", "{id}-base", value("BaseVoltage.nominalVoltage", kilovolts))
+    + define("VoltageLevel", id, reference("VoltageLevel.BaseVoltage", "{id}-base"))
+}
+
+pub fn point(id: Str, container: Str) -> Text {
+  define("ConnectivityNode", id, reference("ConnectivityNode.ConnectivityNodeContainer", container))
+}
+
+// Equipment, with terminals whose ids are its own and .1, .2 and so on.
+pub fn equipment(class: Str, id: Str, points: [Str]) -> Text {
+  var text = define(class, id)
+  for at, point_id in points {
+    properties = reference("Terminal.ConductingEquipment", id)
+      + reference("Terminal.ConnectivityNode", point_id)
+    text.add(define("Terminal", "{id}.{at + 1}", properties))
+  }
+
+  text
+}
+
+pub fn join(id: Str, points: [Str]) -> Text {
+  properties = points.map(point_id => reference("st:BoundaryJoin.ConnectivityNode", point_id))
+  define("st:BoundaryJoin", id, properties.join(""))
+}

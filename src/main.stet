@@ -4,8 +4,9 @@ import io
 import system
 import ./catalog { Catalog, Refusal }
 import ./rdf { Description, Rdf }
+import ./resolve
 
-// Counts the objects in CIM network models.
+// Counts the points in CIM network models.
 data Options { files: Files }
 
 type Files = List<cli.File> where it.size > 0
@@ -31,6 +32,6 @@ fn main() -> u8 {
     return io.report(2, "stitch: {system.unquoted_line(e.message)}")
   }
 
-  Console.print("{objects.objects.size}")
+  Console.print("{resolve.resolve(objects).grid.points.size}")
   0
 }

@@ -1,0 +1,206 @@
+// Follows the references between a catalog's objects, to make a Grid.
+import ./catalog { Catalog, Fault, Object, Value }
+import ./cim { Kind, Property }
+import ./grid { End, Equipment, Grid, Join, Kilovolts, Point, Role }
+
+// Where there's a fault, the grid leaves out the connection or the value that's in doubt.
+pub data Model { grid: Grid, faults: List<Fault> }
+
+data Terminal { sequence_number: Int?, end: End }
+
+// It's filled in one kind of object at a time, each after the kinds that it refers to.
+type Resolver {
+  objects: read Map<Text, Object>,
+  faults: List<Fault>,
+  voltages: Map<Text, Kilovolts> = Map(),  // of base voltages, voltage levels and bays
+  point_numbers: Map<Text, Size> = Map(),
+  terminals: Map<Text, List<Terminal>> = Map(),  // by their equipment
+}
+
+const equipment_kinds: List<Kind> = [
+  :switch,
+  :line,
+  :transformer,
+  :source,
+  :load,
+  :passive,
+  :unknown,
+]
+
+const container_kinds: List<Kind> = [:voltage_level, :bay, :container]
+
+pub fn resolve(files: Catalog) -> Model {
+  var resolver = Resolver { objects: files.objects, faults: files.undefined() }
+  for id in ids_of(files, [:base_voltage]) { resolver.add_base_voltage(files.objects[id]) }
+  for id in ids_of(files, [:voltage_level]) {
+    resolver.inherit_voltage(files.objects[id], :base_voltage, :base_voltage)
+  }
+
+  for id in ids_of(files, [:bay]) {
+    resolver.inherit_voltage(files.objects[id], :voltage_level, :voltage_level)
+  }
+
+  points = ids_of(files, [:point]).map(id => resolver.add_point(files.objects[id]))
+  joins = ids_of(files, [:join]).map(id => resolver.join(files.objects[id]))
+  for id in ids_of(files, [:terminal]) { resolver.add_terminal(files.objects[id]) }
+  equipment = ids_of(files, equipment_kinds).filter_map(id => resolver.equipment(files.objects[id]))
+
+  faults = resolver.faults.sorted_by(fault => (fault.id[..], fault.message[..]))
+  Model { grid: Grid { points, equipment, joins }, faults }
+}
+
+// They're sorted, so that no number in the output depends on the order of the input.
+fn ids_of(files: Catalog, kinds: [Kind]) -> List<Str> {
+  files.objects.filter_map((id, object) => if kinds.has(object.kind) { id } else { none }).sorted()
+}
+
+fn Resolver.report(edit self, object: Object, message: Str) { @faults.push(object.fault(message)) }
+
+fn Resolver.require_value(edit self, object: Object, property: Property) {
+  if not object.has(property) { @report(object, "has no {property.tag}") }
+}
+
+// Returns the id that a property refers to, if that's an object of one of these kinds.
+fn Resolver.follow(edit self, object: Object, property: Property, kinds: [Kind]) -> Text? {
+  id = try object.read(property, edit @faults, value => value.target())
+  if @check_target(object, property, id, kinds) { id } else { none }
+}
+
+fn Resolver.check_target(
+  edit self,
+  object: Object,
+  property: Property,
+  id: Str,
+  kinds: [Kind],
+) -> Bool {
+  target = @objects.get(id) else {
+    @report(object, "has {id} as its {property.tag}, which no file defines")
+    return false
+  }
+
+  if kinds.has(target.kind) { return true }
+  @report(object, "has {id} as its {property.tag}, which is of class {target.class}")
+  false
+}
+
+// Such a flag is on unless a file gives it, and then only if that's clearly true.
+fn Resolver.is_on(edit self, object: Object, property: Property) -> Bool {
+  not object.has(property) or object.read(property, edit @faults, value => value.to_bool()) == true
+}
+
+// ## Voltages and points
+
+// It rounds to a volt, since exporters write 13.8 as 13.800000190734863.
+fn to_kilovolts(value: Value) -> Kilovolts? {
+  voltage = try Kilovolts.from_float(try (try value.literal()).to_float(), :half_even)
+  if voltage > 0 { voltage } else { none }
+}
+
+fn Resolver.add_base_voltage(edit self, base: Object) {
+  @require_value(base, :nominal_voltage)
+  voltage = base.read(:nominal_voltage, edit @faults, to_kilovolts) else return
+  @voltages[base.id] = voltage
+}
+
+fn Resolver.inherit_voltage(edit self, object: Object, property: Property, parent_kind: Kind) {
+  parent = @follow(object, property, [parent_kind]) else return
+  voltage = @voltages.get(parent) else return
+  @voltages[object.id] = voltage
+}
+
+fn Resolver.add_point(edit self, point: Object) -> Point {
+  number = @point_numbers.size
+  @point_numbers[point.id] = number
+  container = @follow(point, :container, container_kinds)
+  voltage = if container is some(id) { @voltages.get(id) } else { none }
+  Point { id: point.id, name: point.name(), voltage }
+}
+
+fn Resolver.join(edit self, join: Object) -> Join {
+  var points = Set<Size>()
+  for value in join.values {
+    if value.property != :joined_point { continue }
+    id = value.target() else {
+      @faults.push(join.invalid(value))
+      continue
+    }
+
+    if @check_target(join, :joined_point, id, [:point]) { points.add(@point_numbers[id]) }
+  }
+
+  if points.size < 2 { @report(join, "joins fewer than two points") }
+  Join { points: points.keys().sorted() }
+}
+
+// ## Equipment
+
+fn Resolver.add_terminal(edit self, terminal: Object) {
+  point = @follow(terminal, :point, [:point])
+  is_connected = @is_on(terminal, :connected)
+  end: End = match point {
+    none => :loose
+    some(id) => if is_connected { :at(@point_numbers[id]) } else { :disconnected }
+  }
+
+  sequence_number =
+    terminal.read(:sequence_number, edit @faults, value => (try value.literal()).to_int())
+  @require_value(terminal, :equipment)
+  owner = @follow(terminal, :equipment, equipment_kinds) else return
+  @terminals.get_or_insert(owner, []).push(Terminal { sequence_number, end })
+}
+
+// An object of an unknown class is only equipment if it has a terminal.
+fn Resolver.equipment(edit self, object: Object) -> Equipment? {
+  terminals = @terminals.swap_remove(object.id) else []
+  if object.kind == :unknown {
+    if terminals.is_empty() { return none }
+    @report(object, "is of class {object.class}, which isn't supported")
+  }
+
+  role = @role(object)
+  is_in_service = @is_on(object, :in_service)
+  var ends = terminals
+    .sorted_by(terminal => (terminal.sequence_number is none, terminal.sequence_number else 0))
+    .map(terminal => if is_in_service { terminal.end } else { End.disconnected })
+
+  expected = usual_terminal_count(role)
+  if ends.size > expected and object.kind is not :transformer | :unknown {
+    @report(object, "has {ends.size} terminals, and should have {expected}")
+  }
+
+  ends.grow_to(expected, :loose)
+  Equipment { id: object.id, name: object.name(), class: object.class, role, ends }
+}
+
+table usual_terminal_count(role: Role) -> Size {
+  :switch(_) or :line or :transformer => 2
+  :source or :load or :passive        => 1
+}
+
+fn Resolver.role(edit self, object: Object) -> Role {
+  match object.kind {
+    // Switch.normalOpen isn't read, since it says where a switch usually is, and not where it is.
+    :switch => match object.read(:open, edit @faults, value => value.to_bool()) {
+      some(true) => :switch(:open)
+      some(false) => :switch(:closed)
+      none => :switch(:unknown)
+    }
+    :line => :line
+    :transformer => :transformer
+    :source => if @is_generating(object) { :source } else { :load }
+    :load => :load
+    else => :passive
+  }
+}
+
+// A machine that runs as a motor or a condenser can't supply an island.
+fn Resolver.is_generating(edit self, source: Object) -> Bool {
+  not source.has(:operating_mode)
+    or source.read(:operating_mode, edit @faults, value => {
+      match value.text.cut_last('.').1 else "" {
+        "generator" => true
+        "motor" | "condenser" => false
+        else => none
+      }
+    }) == true
+}

@@ -1,0 +1,96 @@
+import ./cim_samples {
+  catalog_of, define, describe, equipment, join, level, point, position, reference, value,
+}
+
+// Resolves these files after one that has the points a and b, at 110 kV.
+fn model_of(files: [Str]) -> Model {
+  base = level("hv", "110") + point("a", "hv") + point("b", "hv")
+  resolve(catalog_of([base[..]] + files))
+}
+
+fn faults_of(files: [Str]) -> List<Text> {
+  model_of(files).faults.map(fault => "{fault.id} {fault.message}")
+}
+
+fn only_item(files: [Str]) -> Equipment { model_of(files).grid.equipment[0] }
+
+test "references are followed across files" {
+  model =
+    model_of([position("s", "false"), equipment("Breaker", "s", ["b", "a"]), join("j", ["b", "a"])])
+  expect model.faults == [] and model.grid.joins == [Join { points: [0, 1] }]
+  expect model.grid.equipment
+    == [Equipment { id: "s", class: "Breaker", role: :switch(:closed), ends: [:at(1), :at(0)] }]
+}
+
+test "a point has its level's voltage, to the nearest volt, even inside a bay" {
+  model = model_of([
+    level("mv", "13.800000190734863") + define("Bay", "bay", reference("Bay.VoltageLevel", "mv")),
+    point("c", "bay") + define("Line", "route") + point("d", "route"),
+  ])
+  expect model.faults == []
+  expect model.grid.points.map(point => point.voltage) == [110, 110, 13.8, none]
+}
+
+test "a voltage has to be a positive number" {
+  text = each("", "0", "-110", "0.0001", "NaN", "inf", "1e300", "110 kV")
+  expect faults_of([level("x", text)])
+    == ["x-base has an invalid BaseVoltage.nominalVoltage, \"{text}\""]
+}
+
+test "a switch's normal position doesn't stand in for its present one" {
+  normal = describe("s", value("Switch.normalOpen", "false"))
+  expect only_item([equipment("Breaker", "s", ["a", "b"]), normal]).role == :switch(:unknown)
+}
+
+test "ends are in the order of their sequence numbers" {
+  numbers = describe("l.1", value("ACDCTerminal.sequenceNumber", "2"))
+    + describe("l.2", value("ACDCTerminal.sequenceNumber", "1"))
+  expect only_item([equipment("ACLineSegment", "l", ["a", "b"]), numbers]).ends == [:at(1), :at(0)]
+}
+
+test "an end can be missing, disconnected or out of service" {
+  line = equipment("ACLineSegment", "l", ["a", "b"])
+  expect only_item([equipment("ACLineSegment", "l", ["a"])]).ends == [:at(0), :loose]
+  expect only_item([line, describe("l.1", value("ACDCTerminal.connected", "false"))]).ends
+    == [:disconnected, :at(1)]
+  expect only_item([line, describe("l", value("Equipment.inService", "false"))]).ends
+    == [:disconnected, :disconnected]
+}
+
+test "a machine is a source only while it's a generator" {
+  (mode, role): (Str, Role) = each(("generator", :source), ("motor", :load), ("condenser", :load))
+  setting = `<SynchronousMachine.operatingMode rdf:resource="http://iec.ch/TC57/CIM100#SynchronousMachineOperatingMode.`
+  machine = equipment("SynchronousMachine", "g", ["a"])
+  expect only_item([machine, describe("g", "{setting}{mode}\"/>")]).role == role
+}
+
+test "a broken reference is a fault" {
+  expect faults_of([equipment("EnergySource", "g", ["z"])])
+    == ["g.1 has z as its Terminal.ConnectivityNode, which no file defines"]
+  expect faults_of([point("c", "a")]) == [
+    "c has a as its ConnectivityNode.ConnectivityNodeContainer, which is of class ConnectivityNode",
+  ]
+  expect faults_of([define("Terminal", "t")]) == ["t has no Terminal.ConductingEquipment"]
+  expect faults_of([define("Bay", "y", `<Bay.VoltageLevel rdf:resource="other.xml#hv"/>`)])
+    == [`y has an invalid Bay.VoltageLevel, "other.xml#hv"`]
+  expect faults_of([define("Bay", "y", value("Bay.VoltageLevel", "#hv"))])
+    == [`y has an invalid Bay.VoltageLevel, "#hv"`]
+}
+
+test "a join needs two points that exist" {
+  expect faults_of([join("j", ["a", "a"])]) == ["j joins fewer than two points"]
+  expect faults_of([join("j", ["a", "b", "z"])])
+    == ["j has z as its BoundaryJoin.ConnectivityNode, which no file defines"]
+}
+
+test "an unknown class is a fault only if it has a terminal" {
+  expect model_of([define("Region", "r")]) == model_of([])
+  expect faults_of([equipment("Recloser", "r", ["a", "b"])])
+    == ["r is of class Recloser, which isn't supported"]
+}
+
+test "only a transformer can have extra terminals" {
+  expect faults_of([equipment("PowerTransformer", "t", ["a", "b", "b"])]) == []
+  expect faults_of([equipment("Breaker", "s", ["a", "b", "b"])])
+    == ["s has 3 terminals, and should have 2"]
+}
