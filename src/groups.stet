@@ -9,6 +9,30 @@ pub data Groups {
   of: List<Size>,  // each node's group
 } where every group in of { group < count }
 
+// Each group's nodes, in order.
+pub fn Groups.members(self) -> List<List<Size>> {
+  claim result.size == @count
+  claim every group, nodes in result {
+    every node in nodes { node < @of.size and @of[node] == group }
+  }
+
+  claim every node, group in @of { result[group].has(node) }
+
+  var members = List.filled(@count, List<Size>())
+  for node, group in @of {
+    invariant members.size == @count
+    invariant every g, nodes in members {
+      every n in nodes { n < @of.size and @of[n] == g }
+    }
+
+    invariant every earlier in 0..node { members[@of[earlier]].has(earlier) }
+
+    members[group].push(node)
+  }
+
+  members
+}
+
 pub spec fn share_a_bundle(bundles: [List<Size>], a: Size, b: Size) -> Bool {
   any bundle in bundles { bundle.has(a) and bundle.has(b) }
 }
