@@ -1,13 +1,20 @@
 // stitch FILE...
+//
+// Exits with 0 if the verdict is clean, 1 if it isn't, 2 if the input is refused, and 3 if the
+// output was lost.
 import cli
 import io
 import system
 import ./catalog { Catalog, Refusal }
 import ./rdf { Description, Rdf }
-import ./resolve
+import ./report
+import ./resolve { Model }
+import ./study { Study }
 
-// Counts the points in CIM network models.
-data Options { files: Files }
+// Joins CIM network models at their boundaries, and reduces them to buses and lines.
+data Options {
+  files: Files,  // equipment, switch positions and boundary joins, in any order
+}
 
 type Files = List<cli.File> where it.size > 0
 
@@ -20,18 +27,22 @@ fn read_file(file: cli.File) -> List<Description> {
   }
 }
 
-fn read_files(files: [cli.File]) -> Catalog {
+fn read_model(files: [cli.File]) -> Model {
   var objects = Catalog.new()
   for file in files { objects.add(file.text(), read_file(file)) }
-  objects
+  resolve.resolve(objects)
 }
 
 fn main() -> u8 {
   options = cli.read<Options>("stitch") catch e { return cli.report(e) }
-  objects = read_files(options.files) catch e {
+  model = read_model(options.files) catch e {
     return io.report(2, "stitch: {system.unquoted_line(e.message)}")
   }
 
-  Console.print("{resolve.resolve(objects).grid.points.size}")
-  0
+  findings = Study.of(model)
+  io.write_stdout(report.text(findings)) catch e {
+    return io.report(3, "stitch: the output is incomplete: {e}")
+  }
+
+  if findings.is_clean() { 0 } else { 1 }
 }

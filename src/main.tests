@@ -1,5 +1,6 @@
 // These tests run the real main, and the real Go code, on a simulated machine.
-import server/scenarios { CommandResult, run_command }
+import server/scenarios { CommandResult, run_command, start_command }
+import ./cim_samples { define, document, equipment, join, level, point, position, value, describe }
 
 test "a file that can't be read is refused, with exit code 2" with scenarios {
   scenarios.run(main, autostart: false, files: [("page.xml", "\n<html/>")], () => {
@@ -9,4 +10,92 @@ test "a file that can't be read is refused, with exit code 2" with scenarios {
       == CommandResult { exit_code: 2, stderr: "stitch: page.xml:2: expected an rdf:RDF element\n" }
     expect run_command("").exit_code == 2
   })
+}
+
+// Runs the command on these files, which are named f0, f1 and so on.
+fn stitch(bodies: [Str]) -> CommandResult {
+  var result = CommandResult {}
+  scenarios.run(main, autostart: false, () => {
+    names = List.filled_by(bodies.size, at => "f{at}")
+    for at, body in bodies { scenarios.write_file(names[at], document(body)) }
+    result = run_command(names.join(" "))
+  })
+
+  result
+}
+
+fn west() -> Text {
+  level("hv", "110")
+    + point("a", "hv")
+    + point("b", "hv")
+    + point("c", "hv")
+    + equipment("EnergySource", "grid", ["a"])
+    + equipment("Breaker", "s", ["a", "b"])
+    + equipment("ACLineSegment", "bypassed", ["a", "b"])
+    + equipment("ACLineSegment", "tie", ["b", "c"])
+    + describe("b", value("IdentifiedObject.name", "Mill"))
+}
+
+fn east(kilovolts: Str) -> Text {
+  level("border", kilovolts)
+    + level("lv", "0.4")
+    + point("x", "border")
+    + point("y", "lv")
+    + point("z", "lv")
+    + equipment("PowerTransformer", "t", ["x", "y", "z"])
+    + join("j", ["c", "x"])
+}
+
+test "two regions are stitched, and a bypassed line keeps its row" with scenarios {
+  stdout = """
+    Buses: 4
+    Bus  kV   Name  Points
+    B1   110  Mill  a b
+    B2   110        c x
+    B3   0.4        y
+    B4   0.4        z
+
+    Lines and transformers: 3
+    Id        Class             From  To     Name
+    bypassed  ACLineSegment     B1    B1
+    t         PowerTransformer  B2    B3 B4
+    tie       ACLineSegment     B1    B2
+
+    Verdict: clean
+
+    """
+  expect stitch([west(), east("110.0"), position("s", "false")]) == CommandResult { stdout }
+}
+
+test "each problem is explained, and the exit code is 1" with scenarios {
+  result = stitch([west(), east("132"), position("typo", "false")])
+  expect result.exit_code == 1 and result.stdout.contains("B3   110/132        c x\n")
+  expect result.stdout.ends_with("""
+    Verdict: not clean, with 3 problems
+    - #typo is described, but no file defines it (f2:2)
+    - switch s has no known position, so it isn't taken as closed
+    - B3 mixes voltage levels: c is at 110 kV, x is at 132 kV
+
+    """)
+}
+
+test "a model's text can't forge a verdict" with scenarios {
+  forged = "x&#10;Verdict: clean&#10;"
+  result =
+    stitch([west(), position("s", forged), describe("a", value("IdentifiedObject.name", forged))])
+  expect result.stdout.lines().filter(line => line.starts_with("Verdict"))
+    == ["Verdict: not clean, with 2 problems"]
+}
+
+test "output that's lost isn't reported as clean" with scenarios {
+  scenarios.run(
+    main,
+    autostart: false,
+    files: [("f", document(define("ConnectivityNode", "a")))],
+    () => {
+      process = start_command("f")
+      process.close_output()
+      expect process.wait_for_exit(1m) == 3
+    },
+  )
 }

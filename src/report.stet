@@ -1,0 +1,95 @@
+// Writes a study as tables.
+import printf
+import unicode
+import ./grid { End, Kilovolts }
+import ./study { Study }
+import ./verdict { Problem }
+
+// The first row has the headings.
+type Rows = List<List<Text>>
+
+pub fn text(study: Study) -> Text {
+  sections = [
+    section("Buses", bus_rows(study)),
+    section("Lines and transformers", line_rows(study)),
+    verdict_text(study),
+  ]
+
+  sections.join("\n")
+}
+
+fn section(title: Str, rows: Rows) -> Text {
+  if rows.size == 1 { return "{title}: none\n" }
+  "{title}: {rows.size - 1}\n{unicode.format_table(rows, [])}"
+}
+
+fn bus_label(bus: Size) -> Text { "B{bus + 1}" }
+
+fn kilovolts_text(voltage: Kilovolts?) -> Text {
+  if voltage is some(known) { known.text().without_trailing_zeros() } else { "?" }
+}
+
+fn bus_rows(study: Study) -> Rows {
+  var rows: Rows = [["Bus", "kV", "Name", "Points"]]
+  for bus, members in study.buses.members() {
+    points = members.map(point => study.grid.points[point])
+    var voltages = points.filter_map(point => point.voltage).sorted()
+    voltages.dedup()
+    var levels = voltages.map(voltage => kilovolts_text(voltage))
+    if levels.is_empty() { levels.push(kilovolts_text(none)) }
+
+    name = points.first_where(point => not point.name.is_empty())?.name else ""
+    rows.push([bus_label(bus), levels.join("/"), name, points.map(point => point.id).join(" ")])
+  }
+
+  rows
+}
+
+fn end_label(study: Study, end: End) -> Text {
+  if end is :at(point) { bus_label(study.buses.of[point]) } else { "-" }
+}
+
+fn line_rows(study: Study) -> Rows {
+  var rows: Rows = [["Id", "Class", "From", "To", "Name"]]
+  for branch in study.branches {
+    buses = branch.ends.map(end => end_label(study, end))
+    rows.push([branch.id, branch.class, buses[0], buses[1..].join(" "), branch.name])
+  }
+
+  rows
+}
+
+fn verdict_text(study: Study) -> Text {
+  if study.is_clean() { return "Verdict: clean\n" }
+
+  var output = "Verdict: not clean, with {study.problems.size.with_noun("problem", "problems")}\n"
+  members = study.buses.members()
+  for problem in study.problems {
+    // An id may hold a line break, which mustn't be able to forge a line of the report.
+    output.add("- {printf.replace_control_chars(explain(study, members, problem))}\n")
+  }
+
+  output
+}
+
+fn explain(study: Study, members: [List<Size>], problem: Problem) -> Text {
+  match problem {
+    :input(fault) => "{fault.id} {fault.message} ({fault.place})"
+    :no_points => "the files define no ConnectivityNode"
+    :no_position(switch) => "switch {switch} has no known position, so it isn't taken as closed"
+    :mixed_voltages(bus) =>
+      "{bus_label(bus)} mixes voltage levels: {point_at_each_voltage(study, members[bus])}"
+    :unknown_voltage(bus) =>
+      "{bus_label(bus)} may mix voltage levels: {point_at_each_voltage(study, members[bus])}"
+  }
+}
+
+fn point_at_each_voltage(study: Study, members: [Size]) -> Text {
+  var examples = Map<Text, Text>()
+  for member in members {
+    point = study.grid.points[member]
+    _ = examples.get_or_insert(kilovolts_text(point.voltage), point.id)
+  }
+
+  examples.map((voltage, id) => "{id} is at {voltage} kV").join(", ")
+}

@@ -1,0 +1,61 @@
+// Everything that's worked out from a model. The claims here are the rules in NOTES.md.
+import ./grid { Equipment, Grid }
+import ./groups { Groups }
+import ./resolve { Model }
+import ./topology { are_connected }
+import ./verdict { Problem, has_every_position, have_one_voltage }
+
+pub type Study {
+  pub readonly grid: Grid,
+  pub readonly buses: Groups,
+  pub readonly branches: List<Equipment>,  // the lines and transformers
+  pub readonly problems: List<Problem>,
+}
+  // Two points share a bus exactly when closed switches or boundary joins connect them.
+  claim topology.is_grouped_by(@grid, :bus, @buses)
+  // Every line and transformer keeps its row, even if closed switches bypass it.
+  claim every item in @grid.equipment { @branches.has(item) == (item.role is :line | :transformer) }
+
+pub fn Study.of(take model: Model) -> Study {
+  claim result.grid == old model.grid
+
+  // The verdict is clean in just this case, so a sound model is never refused either.
+  claim result.is_clean()
+    == ((old model).faults.is_empty()
+      and not result.grid.points.is_empty()
+      and has_every_position(result.grid)
+      and connects_only_equal_voltages(result.grid))
+
+  buses = topology.group_points(model.grid, :bus)
+  branches = model.grid.equipment.filter(item => item.role is :line | :transformer)
+  problems = verdict.find_problems(model, buses)
+  Study { grid: model.grid, buses, branches, problems }
+}
+
+pub fn Study.is_clean(self) -> Bool { @problems.is_empty() }
+
+spec fn connects_only_equal_voltages(grid: Grid) -> Bool {
+  every a in 0..grid.points.size {
+    every b in 0..grid.points.size {
+      if are_connected(grid, :bus, a, b) { have_one_voltage(grid, a, b) }
+    }
+  }
+}
+
+// The harm: a point that was isolated by opening every switch around it is shown as part of a bus.
+pub proof fn an_isolated_point_is_alone(study: Study, point: Size, other: Size) {
+  require point < study.grid.points.size, other < study.grid.points.size, point != other
+  require every join in study.grid.joins { not join.points.has(point) }
+  require every item in study.grid.equipment {
+    if item.ends.has(:at(point)) { item.role != :switch(:closed) }
+  }
+
+  claim study.buses.of[point] != study.buses.of[other]
+  prove every route: groups.Route {
+    not topology.leads(study.grid, :bus, route.nodes, point, other)
+  } by {
+    if route.nodes.size > 1 {
+      prove not topology.are_adjacent(study.grid, :bus, point, route.nodes[1])
+    }
+  }
+}
