@@ -49,11 +49,11 @@ fn east(kilovolts: Str) -> Text {
 test "two regions are stitched, and a bypassed line keeps its row" with scenarios {
   stdout = """
     Buses: 4
-    Bus  kV   Name  Points
-    B1   110  Mill  a b
-    B2   110        c x
-    B3   0.4        y
-    B4   0.4        z
+    Bus  kV   Island  Name  Points
+    B1   110  I1      Mill  a b
+    B2   110  I1            c x
+    B3   0.4  I1            y
+    B4   0.4  I1            z
 
     Lines and transformers: 3
     Id        Class             From  To     Name
@@ -61,15 +61,24 @@ test "two regions are stitched, and a bypassed line keeps its row" with scenario
     t         PowerTransformer  B2    B3 B4
     tie       ACLineSegment     B1    B2
 
+    Unsupplied islands: none
+
     Verdict: clean
 
     """
   expect stitch([west(), east("110.0"), position("s", "false")]) == CommandResult { stdout }
 }
 
+test "an unsupplied island is listed, and the verdict stays clean" with scenarios {
+  tie_opens = describe("tie.1", value("ACDCTerminal.connected", "false"))
+  result = stitch([west(), east("110"), position("s", "false"), tie_opens])
+  expect result.exit_code == 0
+  expect result.stdout.contains("Unsupplied islands: 1\nIsland  Buses\nI2      B2 B3 B4\n")
+}
+
 test "each problem is explained, and the exit code is 1" with scenarios {
   result = stitch([west(), east("132"), position("typo", "false")])
-  expect result.exit_code == 1 and result.stdout.contains("B3   110/132        c x\n")
+  expect result.exit_code == 1 and result.stdout.contains("B3   110/132  I1            c x\n")
   expect result.stdout.ends_with("""
     Verdict: not clean, with 3 problems
     - #typo is described, but no file defines it (f2:2)

@@ -12,6 +12,7 @@ pub fn text(study: Study) -> Text {
   sections = [
     section("Buses", bus_rows(study)),
     section("Lines and transformers", line_rows(study)),
+    section("Unsupplied islands", unsupplied_rows(study)),
     verdict_text(study),
   ]
 
@@ -25,12 +26,14 @@ fn section(title: Str, rows: Rows) -> Text {
 
 fn bus_label(bus: Size) -> Text { "B{bus + 1}" }
 
+fn island_label(island: Size) -> Text { "I{island + 1}" }
+
 fn kilovolts_text(voltage: Kilovolts?) -> Text {
   if voltage is some(known) { known.text().without_trailing_zeros() } else { "?" }
 }
 
 fn bus_rows(study: Study) -> Rows {
-  var rows: Rows = [["Bus", "kV", "Name", "Points"]]
+  var rows: Rows = [["Bus", "kV", "Island", "Name", "Points"]]
   for bus, members in study.buses.members() {
     points = members.map(point => study.grid.points[point])
     var voltages = points.filter_map(point => point.voltage).sorted()
@@ -39,7 +42,9 @@ fn bus_rows(study: Study) -> Rows {
     if levels.is_empty() { levels.push(kilovolts_text(none)) }
 
     name = points.first_where(point => not point.name.is_empty())?.name else ""
-    rows.push([bus_label(bus), levels.join("/"), name, points.map(point => point.id).join(" ")])
+    island = island_label(study.islands.of[members[0]])
+    ids = points.map(point => point.id)
+    rows.push([bus_label(bus), levels.join("/"), island, name, ids.join(" ")])
   }
 
   rows
@@ -54,6 +59,18 @@ fn line_rows(study: Study) -> Rows {
   for branch in study.branches {
     buses = branch.ends.map(end => end_label(study, end))
     rows.push([branch.id, branch.class, buses[0], buses[1..].join(" "), branch.name])
+  }
+
+  rows
+}
+
+fn unsupplied_rows(study: Study) -> Rows {
+  var rows: Rows = [["Island", "Buses"]]
+  for island, members in study.islands.members() {
+    if study.is_supplied[island] { continue }
+    var buses = members.map(point => study.buses.of[point]).sorted()
+    buses.dedup()
+    rows.push([island_label(island), buses.map(bus => bus_label(bus)).join(" ")])
   }
 
   rows

@@ -9,12 +9,19 @@ pub type Study {
   pub readonly grid: Grid,
   pub readonly buses: Groups,
   pub readonly branches: List<Equipment>,  // the lines and transformers
+  pub readonly islands: Groups,
+  pub readonly is_supplied: List<Bool>,  // for each island
   pub readonly problems: List<Problem>,
 }
   // Two points share a bus exactly when closed switches or boundary joins connect them.
   claim topology.is_grouped_by(@grid, :bus, @buses)
   // Every line and transformer keeps its row, even if closed switches bypass it.
   claim every item in @grid.equipment { @branches.has(item) == (item.role is :line | :transformer) }
+  // An island is what conducts, and it's supplied exactly when a source reaches its points.
+  claim topology.is_grouped_by(@grid, :island, @islands)
+  claim @is_supplied.size == @islands.count and every point, island in @islands.of {
+    @is_supplied[island] == topology.is_supplied(@grid, point)
+  }
 
 pub fn Study.of(take model: Model) -> Study {
   claim result.grid == old model.grid
@@ -28,8 +35,10 @@ pub fn Study.of(take model: Model) -> Study {
 
   buses = topology.group_points(model.grid, :bus)
   branches = model.grid.equipment.filter(item => item.role is :line | :transformer)
+  islands = topology.group_points(model.grid, :island)
+  is_supplied = topology.find_supplied(model.grid, islands)
   problems = verdict.find_problems(model, buses)
-  Study { grid: model.grid, buses, branches, problems }
+  Study { grid: model.grid, buses, branches, islands, is_supplied, problems }
 }
 
 pub fn Study.is_clean(self) -> Bool { @problems.is_empty() }

@@ -6,12 +6,14 @@ part proofs/topology
 
 // How far a group extends. Boundary joins are always followed.
 pub type Reach =
-  | bus  // through closed switches
+  | bus     // through closed switches
+  | island  // through those, lines and transformers
 
 // The rule, for the claims. `conducts` is the code's own copy, which the proof compares with it.
 pub spec fn may_cross(reach: Reach, role: Role) -> Bool {
   match reach {
     :bus => role == :switch(:closed)
+    :island => role == :switch(:closed) or role == :line or role == :transformer
   }
 }
 
@@ -51,8 +53,9 @@ pub fn group_points(grid: Grid, reach: Reach) -> Groups {
 }
 
 table conducts(reach: Reach, role: Role) -> Bool {
-  :bus | :switch(:closed) => true
-  _    | _                => false
+  :bus or :island | :switch(:closed)      => true
+  :island         | :line or :transformer => true
+  _               | _                     => false
 }
 
 fn find_bundles(grid: Grid, reach: Reach) -> List<List<Size>> {
@@ -68,4 +71,32 @@ fn find_bundles(grid: Grid, reach: Reach) -> List<List<Size>> {
 
   conductors = grid.equipment.filter(item => conducts(reach, item.role))
   grid.joins.map(join => join.points) + conductors.map(item => item.points())
+}
+
+pub spec fn is_supplied(grid: Grid, point: Size) -> Bool {
+  any item in grid.equipment {
+    item.role == :source and any end in item.ends {
+      end is :at(feed) and are_connected(grid, :island, feed, point)
+    }
+  }
+}
+
+// Says for each island whether a source is attached to it.
+pub fn find_supplied(grid: Grid, islands: Groups) -> List<Bool> {
+  proved require is_grouped_by(grid, :island, islands)
+  claim result.size == islands.count
+  claim every point, island in islands.of { result[island] == is_supplied(grid, point) }
+
+  feeds = grid.equipment.filter(item => item.role is :source).flat_map(item => item.points())
+  var has_source = List.filled(islands.count, false)
+  for done, feed in feeds {
+    invariant has_source.size == islands.count
+    invariant every island, flag in has_source {
+      flag == any earlier in feeds[..done] { islands.of[earlier] == island }
+    }
+
+    has_source[islands.of[feed]] = true
+  }
+
+  has_source
 }

@@ -22,3 +22,22 @@ test "a ring stays one bus when one of its switches opens" {
   )
   expect group_points(ring, :bus).count == 1
 }
+
+test "supply crosses lines, transformers, joins and closed switches, and nothing else" {
+  grid = grid_of(
+    [110, 110, 20, 20, 20, 20, 20],
+    [
+      (:source, [0]),
+      (:line, [0, 1]),
+      (:transformer, [1, 2]),
+      (:switch(:closed), [3, 4]),
+      (:switch(:open), [4, 5]),
+      (:switch(:unknown), [4, 6]),
+      (:load, [6]),
+    ],
+    joins: [[2, 3]],
+  )
+  islands = group_points(grid, :island)
+  expect islands.of == [0, 0, 0, 0, 0, 1, 2]
+    and find_supplied(grid, islands) == [true, false, false]
+}
