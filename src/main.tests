@@ -61,6 +61,10 @@ test "two regions are stitched, and a bypassed line keeps its row" with scenario
     t         PowerTransformer  B2    B3 B4
     tie       ACLineSegment     B1    B2
 
+    Dangling equipment: 1
+    Id  Class             Reason                Name
+    t   PowerTransformer  nothing else is at y
+
     Unsupplied islands: none
 
     Verdict: clean
@@ -73,6 +77,8 @@ test "an unsupplied island is listed, and the verdict stays clean" with scenario
   tie_opens = describe("tie.1", value("ACDCTerminal.connected", "false"))
   result = stitch([west(), east("110"), position("s", "false"), tie_opens])
   expect result.exit_code == 0
+  expect result.stdout.contains("tie       ACLineSegment     -     B2\n")
+  expect result.stdout.contains("tie  ACLineSegment     disconnected or out of service\n")
   expect result.stdout.contains("Unsupplied islands: 1\nIsland  Buses\nI2      B2 B3 B4\n")
 }
 

@@ -12,6 +12,7 @@ pub fn text(study: Study) -> Text {
   sections = [
     section("Buses", bus_rows(study)),
     section("Lines and transformers", line_rows(study)),
+    section("Dangling equipment", dangling_rows(study)),
     section("Unsupplied islands", unsupplied_rows(study)),
     verdict_text(study),
   ]
@@ -59,6 +60,21 @@ fn line_rows(study: Study) -> Rows {
   for branch in study.branches {
     buses = branch.ends.map(end => end_label(study, end))
     rows.push([branch.id, branch.class, buses[0], buses[1..].join(" "), branch.name])
+  }
+
+  rows
+}
+
+fn dangling_rows(study: Study) -> Rows {
+  var rows: Rows = [["Id", "Class", "Reason", "Name"]]
+  for found in study.dangling {
+    reason: Text = match found.reason {
+      :loose => "an end has no point"
+      :disconnected => "disconnected or out of service"
+      :dead_end(point) => "nothing else is at {study.grid.points[point].id}"
+    }
+
+    rows.push([found.item.id, found.item.class, reason, found.item.name])
   }
 
   rows

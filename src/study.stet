@@ -1,4 +1,5 @@
 // Everything that's worked out from a model. The claims here are the rules in NOTES.md.
+import ./dangling { Dangling }
 import ./grid { Equipment, Grid }
 import ./groups { Groups }
 import ./resolve { Model }
@@ -11,6 +12,7 @@ pub type Study {
   pub readonly branches: List<Equipment>,  // the lines and transformers
   pub readonly islands: Groups,
   pub readonly is_supplied: List<Bool>,  // for each island
+  pub readonly dangling: List<Dangling>,
   pub readonly problems: List<Problem>,
 }
   // Two points share a bus exactly when closed switches or boundary joins connect them.
@@ -37,8 +39,9 @@ pub fn Study.of(take model: Model) -> Study {
   branches = model.grid.equipment.filter(item => item.role is :line | :transformer)
   islands = topology.group_points(model.grid, :island)
   is_supplied = topology.find_supplied(model.grid, islands)
+  loose_ends = dangling.find(model.grid)
   problems = verdict.find_problems(model, buses)
-  Study { grid: model.grid, buses, branches, islands, is_supplied, problems }
+  Study { grid: model.grid, buses, branches, islands, is_supplied, dangling: loose_ends, problems }
 }
 
 pub fn Study.is_clean(self) -> Bool { @problems.is_empty() }

@@ -6,12 +6,14 @@ part proofs/topology
 
 // How far a group extends. Boundary joins are always followed.
 pub type Reach =
+  | place   // through nothing else
   | bus     // through closed switches
   | island  // through those, lines and transformers
 
 // The rule, for the claims. `conducts` is the code's own copy, which the proof compares with it.
 pub spec fn may_cross(reach: Reach, role: Role) -> Bool {
   match reach {
+    :place => false
     :bus => role == :switch(:closed)
     :island => role == :switch(:closed) or role == :line or role == :transformer
   }

@@ -1,0 +1,29 @@
+// Finds equipment with an end that leads nowhere.
+import ./grid { End, Equipment, Grid }
+import ./topology
+
+pub type Reason =
+  | loose
+  | disconnected
+  | dead_end(point: Size)  // No other equipment is there, even across a boundary join.
+
+// The reason is that of its first such end.
+pub data Dangling { item: Equipment, reason: Reason }
+
+pub fn find(grid: Grid) -> List<Dangling> {
+  places = topology.group_points(grid, :place)
+  var equipment_at = List.filled(places.count, 0)
+  for item in grid.equipment {
+    for place in Set.of(item.points().map(point => places.of[point])) { equipment_at[place] += 1 }
+  }
+
+  grid.equipment.filter_map(item => {
+    reasons = item.ends.filter_map(end => match end {
+      :loose => Reason.loose
+      :disconnected => Reason.disconnected
+      :at(point) => if equipment_at[places.of[point]] == 1 { Reason.dead_end(point) } else { none }
+    })
+
+    Dangling { item, reason: try reasons.first() }
+  })
+}
