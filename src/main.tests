@@ -13,12 +13,12 @@ test "a file that can't be read is refused, with exit code 2" with scenarios {
 }
 
 // Runs the command on these files, which are named f0, f1 and so on.
-fn stitch(bodies: [Str]) -> CommandResult {
+fn stitch(bodies: [Str], options: Str = "") -> CommandResult {
   var result = CommandResult {}
   scenarios.run(main, autostart: false, () => {
     names = List.filled_by(bodies.size, at => "f{at}")
     for at, body in bodies { scenarios.write_file(names[at], document(body)) }
-    result = run_command(names.join(" "))
+    result = run_command(options + " " + names.join(" "))
   })
 
   result
@@ -92,6 +92,29 @@ test "each problem is explained, and the exit code is 1" with scenarios {
     - B3 mixes voltage levels: c is at 110 kV, x is at 132 kV
 
     """)
+}
+
+test "one table is printed as CSV, and the verdict still counts" with scenarios {
+  name = describe("tie", value("IdentifiedObject.name", "Mill, east"))
+  expect stitch([west(), name, position("s", "false")], "--csv lines") == CommandResult {
+    stdout: """
+      Id,Class,From,To,Name
+      bypassed,ACLineSegment,B1,B1,
+      tie,ACLineSegment,B1,B2,"Mill, east"
+
+      """,
+    stderr: "Verdict: clean\n",
+  }
+
+  expect stitch([west()], "--csv buses") == CommandResult {
+    exit_code: 1,
+    stdout: "Bus,kV,Island,Name,Points\nB1,110,I1,,a\nB2,110,I1,Mill,b\nB3,110,I1,,c\n",
+    stderr: """
+      Verdict: not clean, with 1 problem
+      - switch s has no known position, so it isn't taken as closed
+
+      """,
+  }
 }
 
 test "a model's text can't forge a verdict" with scenarios {

@@ -75,6 +75,10 @@ func readDescription(decoder *xml.Decoder, element *xml.StartElement) (Descripti
 	if subjects != 1 || description.Subject == "" {
 		return description, fmt.Errorf("%s needs one rdf:ID or rdf:about", element.Name.Local)
 	}
+	// XML rules this out, and the tables put spaces between ids.
+	if strings.ContainsAny(description.Subject, xmlSpaces) {
+		return description, fmt.Errorf("%s has a space in its id", element.Name.Local)
+	}
 
 	statements, err := readChildren(decoder, readStatement)
 	description.Statements = append(description.Statements, statements...)

@@ -49,6 +49,7 @@ table Mistake | body: Str                                      | message: Str {
   no_id       | `<c:A ID="a"/>`                                | "A needs one rdf:ID or rdf:about"
   empty_id    | `<c:A r:ID=""/>`                               | "A needs one rdf:ID or rdf:about"
   two_ids     | `<c:A r:ID="a" r:ID="b"/>`                     | "A needs one rdf:ID or rdf:about"
+  spaced_id   | `<c:A r:ID="a b"/>`                            | "A has a space in its id"
   nested      | `<c:A r:ID="a"><c:p><c:B/></c:p></c:A>`        | "B is nested inside p"
   two_values  | `<c:A r:ID="a"><c:p r:resource="#b">c</c:p></c:A>` | "p has more than one value"
   stray_text  | `<c:A r:ID="a">true</c:A>`                     | "there's text outside of a property"

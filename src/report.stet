@@ -1,4 +1,5 @@
 // Writes a study as tables.
+import csv
 import printf
 import unicode
 import ./grid { End, Kilovolts }
@@ -18,6 +19,20 @@ pub fn text(study: Study) -> Text {
   ]
 
   sections.join("\n")
+}
+
+pub type Table = buses | lines
+
+// It's for a program to load, so a name is written as it is, even if it looks like a formula.
+pub fn csv_text(study: Study, wanted: Table) -> Text {
+  rows = match wanted {
+    :buses => bus_rows(study)
+    :lines => line_rows(study)
+  }
+
+  var writer = csv.Writer.for_programs(',', line_ending: :lf)
+  for row in rows { writer.write_row(row) }
+  writer.take_text()
 }
 
 fn section(title: Str, rows: Rows) -> Text {
@@ -92,13 +107,13 @@ fn unsupplied_rows(study: Study) -> Rows {
   rows
 }
 
-fn verdict_text(study: Study) -> Text {
+pub fn verdict_text(study: Study) -> Text {
   if study.is_clean() { return "Verdict: clean\n" }
 
   var output = "Verdict: not clean, with {study.problems.size.with_noun("problem", "problems")}\n"
   members = study.buses.members()
   for problem in study.problems {
-    // An id may hold a line break, which mustn't be able to forge a line of the report.
+    // A value may hold a line break, which mustn't be able to forge a line of the report.
     output.add("- {printf.replace_control_chars(explain(study, members, problem))}\n")
   }
 
