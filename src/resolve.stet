@@ -29,6 +29,9 @@ const equipment_kinds: List<Kind> = [
 
 const container_kinds: List<Kind> = [:voltage_level, :bay, :container]
 
+const connection_owners: Map<Property, Kind> =
+  Map.of_pairs([(Property.point, Kind.terminal), (Property.joined_point, Kind.join)])
+
 pub fn resolve(files: Catalog) -> Model {
   var resolver = Resolver { objects: files.objects, faults: files.undefined() }
   for id in ids_of(files, [:base_voltage]) { resolver.add_base_voltage(files.objects[id]) }
@@ -44,6 +47,8 @@ pub fn resolve(files: Catalog) -> Model {
   joins = ids_of(files, [:join]).map(id => resolver.join(files.objects[id]))
   for id in ids_of(files, [:terminal]) { resolver.add_terminal(files.objects[id]) }
   equipment = ids_of(files, equipment_kinds).filter_map(id => resolver.equipment(files.objects[id]))
+
+  for _, object in files.objects { resolver.check_connections(object) }
 
   faults = resolver.faults.sorted_by(fault => (fault.id[..], fault.message[..]))
   Model { grid: Grid { points, equipment, joins }, faults }
@@ -81,6 +86,16 @@ fn Resolver.check_target(
   if kinds.has(target.kind) { return true }
   @report(object, "has {id} as its {property.tag}, which is of class {target.class}")
   false
+}
+
+// Only terminals and joins are read for connections, so one whose class is misspelled would be
+// lost without a word.
+fn Resolver.check_connections(edit self, object: Object) {
+  for property, owner in connection_owners {
+    if object.has(property) and object.kind != owner {
+      @report(object, "has {property.tag}, but is of class {object.class}")
+    }
+  }
 }
 
 // Such a flag is on unless a file gives it, and then only if that's clearly true.

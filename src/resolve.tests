@@ -83,6 +83,16 @@ test "a join needs two points that exist" {
     == ["j has z as its BoundaryJoin.ConnectivityNode, which no file defines"]
 }
 
+test "a join or a terminal whose class is misspelled is a fault" {
+  expect faults_of([
+    join("j", ["a", "b"])
+      .replace("st:BoundaryJoin ", "st:Join ")
+      .replace("st:BoundaryJoin>", "st:Join>"),
+  ]) == ["j has BoundaryJoin.ConnectivityNode, but is of class Join"]
+  expect faults_of([define("Termnial", "t", reference("Terminal.ConnectivityNode", "a"))])
+    == ["t has Terminal.ConnectivityNode, but is of class Termnial"]
+}
+
 test "an unknown class is a fault only if it has a terminal" {
   expect model_of([define("Region", "r")]) == model_of([])
   expect faults_of([equipment("Recloser", "r", ["a", "b"])])
