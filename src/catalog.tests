@@ -30,8 +30,10 @@ test "another namespace's property isn't taken for CIM's" {
 }
 
 test "a description can't change a class" {
-  catalog = catalog_of([`<Breaker rdf:about="#l" Switch.open="0"/>`, define("ACLineSegment", "l")])
-  expect catalog.objects["l"].kind == :line
+  as_breaker = `<Breaker rdf:about="#l"><Switch.open>false</Switch.open></Breaker>`
+  line = define("ACLineSegment", "l")
+  object = catalog_of(each([as_breaker, line[..]], [line[..], as_breaker])).objects["l"]
+  expect object.has(:open) and object.kind == :line
 }
 
 test "two regions can't define one id, unless it's a base voltage" {
