@@ -18,6 +18,19 @@ expect_text() {
   grep -qF -- "$2" "$1" || { echo "expected '$2' in $1, but got: $(cat "$1")"; exit 1; }
 }
 
+cp "$(dirname "$0")"/../example/* .
+
+expect_exit 0 "$PROGRAM" north.xml south.xml boundary.xml positions.xml
+diff expected.txt out
+
+expect_exit 1 "$PROGRAM" north.xml south.xml boundary.xml
+expect_text out 'switch dam_breaker has no known position'
+
+head -n 20 north.xml > cut.xml
+expect_exit 2 "$PROGRAM" cut.xml
+expect_text err 'cut.xml:21: unexpected EOF'
+test ! -s out
+
 expect_exit 2 "$PROGRAM" missing
 expect_text err 'no such file or folder'
 
