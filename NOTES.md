@@ -17,3 +17,25 @@
 4. An island is listed as unsupplied exactly when no source reaches it.
 5. Broken or contradictory input is refused or reported, and never passes as clean.
 6. The order of the files doesn't change the tables or the verdict.
+
+## Other rules
+- Ids are shared by all the files. An id that's defined twice is refused, apart from a BaseVoltage's.
+- A reference to `other.xml#x` or `urn:uuid:x` isn't followed, and prevents a clean verdict.
+- No file overrules another. If two give a switch different positions, it has none.
+- `Switch.normalOpen` isn't a position. A switch with no position connects nothing.
+- A terminal with `connected` false, or on equipment with `inService` false, is attached to nothing,
+  even if it's a closed switch's.
+- Voltages are compared by their value, to the nearest volt, and not by their ids.
+- A point gets its voltage from its VoltageLevel or Bay. Without one it prevents a clean verdict,
+  unless it's alone on its bus.
+- A line may run between buses of different voltages.
+- A SynchronousMachine that runs as a motor or a condenser isn't a source.
+- Equipment dangles if an end is missing or disconnected, or if no other equipment is at that end's
+  point or a point that's joined to it. An open switch counts as other equipment.
+- A switch or a line with more than two terminals prevents a clean verdict, and so does a source,
+  a load or a busbar with more than one.
+- A DOCTYPE, a nested object, or a supported class in an unknown namespace is refused.
+- Buses and islands are numbered in the order of their points' ids, so a number may change when a
+  switch moves. A bus takes the name of its first named point.
+- In the line table, `-` is an end that's on no bus, and To has every end after the first.
+- CSV cells aren't escaped for a spreadsheet, which would run a name that starts with `=`.
