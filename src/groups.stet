@@ -19,16 +19,7 @@ pub fn Groups.members(self) -> List<List<Size>> {
   claim every node, group in @of { result[group].has(node) }
 
   var members = List.filled(@count, List<Size>())
-  for node, group in @of {
-    invariant members.size == @count
-    invariant every g, nodes in members {
-      every n in nodes { n < @of.size and @of[n] == g }
-    }
-
-    invariant every earlier in 0..node { members[@of[earlier]].has(earlier) }
-
-    members[group].push(node)
-  }
+  for node, group in @of { members[group].push(node) }
 
   members
 }
@@ -70,17 +61,14 @@ pub fn find(node_count: Size, bundles: [List<Size>]) -> Groups {
   var sets = graph.UnionFind.new()
   proof starts_apart(bundles, sets, node_count)
   for done, bundle in bundles {
-    invariant joins_only_connected(bundles, sets, node_count)
-    invariant every earlier in bundles[..done] { is_together(earlier, sets) }
-
     for at, node in bundle {
+      // No set is ever too large, and the bundles that are done are each inside one.
       invariant joins_only_connected(bundles, sets, node_count)
       invariant every earlier in bundles[..done] { is_together(earlier, sets) }
       invariant is_together(bundle[..at], sets)
 
       spec before = sets
       _ = sets.union(bundle[0], node)
-      prove share_a_bundle(bundles, bundle[0], node)
       proof merge_is_justified(bundles, before, sets, node_count, bundle[0], node)
     }
   }

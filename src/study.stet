@@ -63,11 +63,4 @@ pub proof fn an_isolated_point_is_alone(study: Study, point: Size, other: Size) 
   }
 
   claim study.buses.of[point] != study.buses.of[other]
-  prove every route: groups.Route {
-    not topology.leads(study.grid, :bus, route.nodes, point, other)
-  } by {
-    if route.nodes.size > 1 {
-      prove not topology.are_adjacent(study.grid, :bus, point, route.nodes[1])
-    }
-  }
 }

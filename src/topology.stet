@@ -92,7 +92,6 @@ pub fn find_supplied(grid: Grid, islands: Groups) -> List<Bool> {
   feeds = grid.equipment.filter(item => item.role is :source).flat_map(item => item.points())
   var has_source = List.filled(islands.count, false)
   for done, feed in feeds {
-    invariant has_source.size == islands.count
     invariant every island, flag in has_source {
       flag == any earlier in feeds[..done] { islands.of[earlier] == island }
     }

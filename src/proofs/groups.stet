@@ -76,6 +76,7 @@ proof fn merge_is_justified(
   } by {
     if not in_one_set(before, a, b) {
       if in_one_set(before, a, x) {
+        // The new route goes from a to x, across their bundle to y, and on to b.
         bridge(bundles, a, x, y, b)
       } else {
         bridge(bundles, a, y, x, b)

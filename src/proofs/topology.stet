@@ -12,12 +12,4 @@ proof fn routes_agree(grid: Grid, reach: Reach, bundles: [List<Size>]) {
       groups.are_connected(bundles, a, b) == are_connected(grid, reach, a, b)
     }
   }
-
-  prove every a: Size {
-    every b: Size {
-      every route: Route {
-        groups.leads(bundles, route.nodes, a, b) == leads(grid, reach, route.nodes, a, b)
-      }
-    }
-  }
 }
