@@ -2,14 +2,13 @@
 import ./catalog { Catalog }
 import ./rdf { Rdf }
 
-const namespaces = [
-  `xmlns:rdf="http://www.w3.org/1999/02/22-rdf-syntax-ns#"`,
-  `xmlns="http://iec.ch/TC57/CIM100#"`,
-  `xmlns:st="urn:grid-stitcher#"`,
-]
+const prefixes =
+  `xmlns:rdf="http://www.w3.org/1999/02/22-rdf-syntax-ns#" xmlns:st="urn:grid-stitcher#"`
 
-// The first object is on line 2.
-pub fn document(body: Str) -> Text { "<rdf:RDF {namespaces.join(" ")}>\n{body}\n</rdf:RDF>\n" }
+// The first object is on line 2. Names with no prefix are in `space`.
+pub fn document(body: Str, space: Str = "http://iec.ch/TC57/CIM100#") -> Text {
+  "<rdf:RDF {prefixes} xmlns=\"{space}\">\n{body}\n</rdf:RDF>\n"
+}
 
 // Reads each body as a file, and names those f0, f1 and so on.
 pub fn catalog_of(bodies: [Str]) -> Catalog {
