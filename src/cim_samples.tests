@@ -31,9 +31,13 @@ pub fn reference(property: Str, id: Str) -> Text { "<{property} rdf:resource=\"#
 
 pub fn position(id: Str, is_open: Str) -> Text { describe(id, value("Switch.open", is_open)) }
 
+pub fn base_voltage(id: Str, kilovolts: Str) -> Text {
+  define("BaseVoltage", id, value("BaseVoltage.nominalVoltage", kilovolts))
+}
+
 // A voltage level, and a base voltage of its own.
 pub fn level(id: Str, kilovolts: Str) -> Text {
-  define("BaseVoltage", "{id}-base", value("BaseVoltage.nominalVoltage", kilovolts))
+  base_voltage("{id}-base", kilovolts)
     + define("VoltageLevel", id, reference("VoltageLevel.BaseVoltage", "{id}-base"))
 }
 

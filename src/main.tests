@@ -94,6 +94,16 @@ test "each problem is explained, and the exit code is 1" with scenarios {
     """)
 }
 
+test "an empty model, a missing end and an unknown voltage are explained" with scenarios {
+  empty = stitch([""])
+  expect empty.exit_code == 1 and empty.stdout.ends_with("- the files define no ConnectivityNode\n")
+
+  stub = define("ConnectivityNode", "x") + join("j", ["c", "x"]) + equipment("Junction", "tap", [])
+  result = stitch([west(), position("s", "false"), stub])
+  expect result.exit_code == 1 and result.stdout.contains("an end has no point\n")
+  expect result.stdout.ends_with("- B2 may mix voltage levels: c is at 110 kV, x is at ? kV\n")
+}
+
 test "one table is printed as CSV, and the verdict still counts" with scenarios {
   name = describe("tie", value("IdentifiedObject.name", "Mill, east"))
   expect stitch([west(), name, position("s", "false")], "--csv lines") == CommandResult {

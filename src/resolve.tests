@@ -1,5 +1,6 @@
 import ./cim_samples {
-  catalog_of, define, describe, equipment, join, level, point, position, reference, value,
+  base_voltage, catalog_of, define, describe, equipment, join, level, point, position, reference,
+  value,
 }
 
 // Resolves these files after one that has the points a and b, at 110 kV.
@@ -37,6 +38,25 @@ test "a voltage has to be a positive number" {
     == ["x-base has an invalid BaseVoltage.nominalVoltage, \"{text}\""]
 }
 
+test "regions that repeat a base voltage have to agree on it, in either order" {
+  (same, other) = (base_voltage("hv-base", "110.0"), base_voltage("hv-base", "132"))
+  expect model_of([same]) == model_of([])
+
+  files: [Str; 2] = each([same[..], other[..]], [other[..], same[..]])
+  expect faults_of(files) == ["hv-base has values of BaseVoltage.nominalVoltage that disagree"]
+  expect model_of(files).grid.points.map(point => point.voltage) == [none, none]
+}
+
+test "a base voltage may get its value from any of its definitions" {
+  bare = define("BaseVoltage", "kv")
+    + define("VoltageLevel", "mv", reference("VoltageLevel.BaseVoltage", "kv"))
+    + point("c", "mv")
+  full = base_voltage("kv", "20")
+  model = model_of(each([bare[..], full[..]], [full[..], bare[..]]))
+  expect model.faults == [] and model.grid.points[2].voltage == 20
+  expect faults_of([bare]) == ["kv has no BaseVoltage.nominalVoltage"]
+}
+
 test "a switch's normal position doesn't stand in for its present one" {
   normal = describe("s", value("Switch.normalOpen", "false"))
   expect only_item([equipment("Breaker", "s", ["a", "b"]), normal]).role == :switch(:unknown)
@@ -57,11 +77,49 @@ test "an end can be missing, disconnected or out of service" {
     == [:disconnected, :disconnected]
 }
 
+test "a closed switch is attached only while it's in service and connected" {
+  switch = equipment("Breaker", "s", ["a", "b"]) + position("s", "false")
+  (id, flag, off_ends): (Str, Str, List<End>) = each(
+    ("s", "Equipment.inService", [:disconnected, :disconnected]),
+    ("s.2", "ACDCTerminal.connected", [:at(0), :disconnected]),
+  )
+  (on, off) = (describe(id, value(flag, "true")), describe(id, value(flag, "false")))
+  expect only_item([switch, on]).ends == [:at(0), :at(1)] and faults_of([switch, on]) == []
+  expect only_item([switch, off]).ends == off_ends and faults_of([switch, off]) == []
+}
+
+test "a flag that's invalid or disputed is a fault, and its connection is left out" {
+  item = equipment(each("Breaker", "ACLineSegment"), "e", ["a", "b"])
+  (id, flag, ends): (Str, Str, List<End>) = each(
+    ("e", "Equipment.inService", [:disconnected, :disconnected]),
+    ("e.2", "ACDCTerminal.connected", [:at(0), :disconnected]),
+  )
+  (doubt, message): (Text, Text) = each(
+    (value(flag, "yes"), "has an invalid {flag}, \"yes\""),
+    (reference(flag, "true"), "has an invalid {flag}, \"#true\""),
+    (value(flag, "true") + value(flag, "false"), "has values of {flag} that disagree"),
+    (value(flag, "false") + value(flag, "true"), "has values of {flag} that disagree"),
+  )
+  expect only_item([item, describe(id, doubt)]).ends == ends
+  expect faults_of([item, describe(id, doubt)]) == ["{id} {message}"]
+}
+
 test "a machine is a source only while it's a generator" {
   (mode, role): (Str, Role) = each(("generator", :source), ("motor", :load), ("condenser", :load))
   setting = `<SynchronousMachine.operatingMode rdf:resource="http://iec.ch/TC57/CIM100#SynchronousMachineOperatingMode.`
   machine = equipment("SynchronousMachine", "g", ["a"])
   expect only_item([machine, describe("g", "{setting}{mode}\"/>")]).role == role
+}
+
+test "a machine whose mode is invalid or disputed is a fault, and isn't a source" {
+  tag = "SynchronousMachine.operatingMode"
+  modes = each(
+    reference(tag, "Mode.idle"),
+    value(tag, "generator"),
+    reference(tag, "Mode.generator") + reference(tag, "Mode.motor"),
+  )
+  model = model_of([equipment("SynchronousMachine", "g", ["a"]), describe("g", modes)])
+  expect model.grid.equipment[0].role == :load and model.faults.map(fault => fault.id) == ["g"]
 }
 
 test "a broken reference is a fault" {
@@ -81,6 +139,14 @@ test "a join needs two points that exist" {
   expect faults_of([join("j", ["a", "a"])]) == ["j joins fewer than two points"]
   expect faults_of([join("j", ["a", "b", "z"])])
     == ["j has z as its BoundaryJoin.ConnectivityNode, which no file defines"]
+}
+
+test "a join may have a name, and a point of it has to be a reference" {
+  name = describe("j", value("IdentifiedObject.name", "Border"))
+  expect model_of([join("j", ["a", "b"]), name]) == model_of([join("j", ["a", "b"])])
+  text = describe("j", value("st:BoundaryJoin.ConnectivityNode", "#b"))
+  expect faults_of([join("j", ["a", "b"]), text])
+    == [`j has an invalid BoundaryJoin.ConnectivityNode, "#b"`]
 }
 
 test "a join or a terminal whose class is misspelled is a fault" {
