@@ -34,7 +34,7 @@
   point or a point that's joined to it. An open switch counts as other equipment.
 - A switch or a line with more than two terminals prevents a clean verdict, and so does a source,
   a load or a busbar with more than one.
-- A DOCTYPE, a nested object, or a supported class in an unknown namespace is refused.
+- A DOCTYPE, a nested object, or a supported class or property in an unknown namespace is refused.
 - Buses and islands are numbered in the order of their points' ids, so a number may change when a
   switch moves. A bus takes the name of its first named point.
 - In the line table, `-` is an end that's on no bus, and To has every end after the first.

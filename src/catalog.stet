@@ -1,6 +1,6 @@
 // Gathers what all the files say about each object, by its id.
 import ./cim { Kind, Property }
-import ./rdf { Description }
+import ./rdf { Description, Name }
 
 pub data Value { property: Property, text: Text, is_reference: Bool }
 
@@ -37,19 +37,23 @@ fn to_object(file: Str, description: Description) -> Object {
   class = description.class
   kind = cim.kind_of(class.local)
   place = "{file}:{description.line}"
+  if kind != :unknown { check_namespace(class, place) }
 
-  // Skipping it would let a mistyped namespace hide a whole file, or every join.
-  if kind != :unknown and not cim.is_known_namespace(class.space) {
-    fail Refusal { message: "{place}: {class.local} is in an unknown namespace, \"{class.space}\"" }
+  var values = List<Value>()
+  for statement in description.statements {
+    property = cim.find_property(statement.property.local) else continue
+    check_namespace(statement.property, place)
+    values.push(Value { property, text: statement.value, is_reference: statement.is_reference })
   }
 
-  values = description.statements.filter_map(statement => Value {
-    property: try cim.find_property(statement.property),
-    text: statement.value,
-    is_reference: statement.is_reference,
-  })
-
   Object { id: description.subject, class: class.local, kind, place, values }
+}
+
+// Skipping a supported name would let a mistyped namespace hide a whole file, or every join.
+fn check_namespace(name: Name, place: Str) {
+  if not cim.is_known_namespace(name.space) {
+    fail Refusal { message: "{place}: {name.local} is in an unknown namespace, \"{name.space}\"" }
+  }
 }
 
 fn Catalog.define(edit self, take object: Object) {

@@ -26,7 +26,18 @@ test "an invalid value isn't guessed at" {
 
 test "another namespace's property isn't taken for CIM's" {
   other = `<Switch.open xmlns="urn:vendor">false</Switch.open>`
-  expect read_open([define("Breaker", "s", other)]) == (none, [])
+  expect read_open([define("Breaker", "s", other)]) fails Refusal {
+    message: `f0:2: Switch.open is in an unknown namespace, "urn:vendor"`,
+  }
+
+  expect read_open([`<Breaker rdf:ID="s" Switch.open="true"/>`]) fails Refusal {
+    message: `f0:2: Switch.open is in an unknown namespace, ""`,
+  }
+}
+
+test "a vendor's own property is skipped" {
+  other = `<Switch.color xmlns="urn:vendor">red</Switch.color>`
+  expect read_open([define("Breaker", "s", other), position("s", "false")]) == (false, [])
 }
 
 test "a description can't change a class" {

@@ -1,5 +1,4 @@
 // The subset of the Common Information Model that this program reads.
-import ./rdf { Name }
 
 pub type Kind =
   | base_voltage
@@ -56,9 +55,8 @@ pub fn is_known_namespace(space: Str) -> Bool {
     | "urn:grid-stitcher#"
 }
 
-pub fn find_property(name: Name) -> Property? {
-  if not is_known_namespace(name.space) { return none }
-  Property.all.first_where(property => property.tag == name.local)
+pub fn find_property(tag: Str) -> Property? {
+  Property.all.first_where(property => property.tag == tag)
 }
 
 // A reference is # and an id, whichever file defines it.

@@ -12,6 +12,19 @@ test "a file that can't be read is refused, with exit code 2" with scenarios {
   })
 }
 
+test "a file of positions in a mistyped namespace is refused" with scenarios {
+  (id, tag, text) = each(("s", "Switch.open", "true"), ("tie.1", "ACDCTerminal.connected", "false"))
+  space = "http://iec.ch/TC57/CIM100"
+  scenarios.run(main, autostart: false, () => {
+    scenarios.write_file("network", document(west() + position("s", "false")))
+    scenarios.write_file("positions", document(describe(id, value(tag, text)), space))
+    expect run_command("network positions") == CommandResult {
+      exit_code: 2,
+      stderr: "stitch: positions:2: {tag} is in an unknown namespace, \"{space}\"\n",
+    }
+  })
+}
+
 // Runs the command on these files, which are named f0, f1 and so on.
 fn stitch(bodies: [Str], options: Str = "") -> CommandResult {
   var result = CommandResult {}
