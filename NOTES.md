@@ -25,6 +25,8 @@
 - `Switch.normalOpen` isn't a position. A switch with no position connects nothing.
 - A terminal with `connected` false, or on equipment with `inService` false, is attached to nothing,
   even if it's a closed switch's.
+- A property on a class that can't have it, such as `Switch.open` on a line, prevents a clean verdict.
+  If it's `open`, `connected` or `inService`, that equipment, terminal or join connects nothing.
 - Voltages are compared by their value, to the nearest volt, and not by their ids.
 - A point gets its voltage from its VoltageLevel or Bay. Without one it prevents a clean verdict,
   unless it's alone on its bus.

@@ -16,6 +16,16 @@ pub type Kind =
   | passive
   | unknown
 
+pub const equipment_kinds: List<Kind> = [
+  :switch,
+  :line,
+  :transformer,
+  :source,
+  :load,
+  :passive,
+  :unknown,
+]
+
 pub table kind_of(class: Str) -> Kind {
   "BaseVoltage"                          => :base_voltage
   "VoltageLevel"                         => :voltage_level
@@ -48,6 +58,24 @@ pub table Property | tag: Str {
   operating_mode   | "SynchronousMachine.operatingMode"
   joined_point     | "BoundaryJoin.ConnectivityNode"
 }
+
+// A value on any other kind of object would never be read.
+pub fn Property.belongs_to(self, kind: Kind) -> Bool {
+  match self {
+    :label => true
+    :nominal_voltage => kind is :base_voltage
+    :base_voltage => kind is :voltage_level
+    :voltage_level => kind is :bay
+    :container => kind is :point
+    :equipment | :point | :sequence_number | :connected => kind is :terminal
+    :in_service => equipment_kinds.has(kind)
+    :open => kind is :switch
+    :operating_mode => kind is :source
+    :joined_point => kind is :join
+  }
+}
+
+pub fn Property.can_disconnect(self) -> Bool { self is :connected | :in_service | :open }
 
 // CIM 16 and CIM 100, which CGMES 2.4 and 3 use, and this program's own for boundary joins.
 pub fn is_known_namespace(space: Str) -> Bool {

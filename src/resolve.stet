@@ -1,6 +1,6 @@
 // Follows the references between a catalog's objects, to make a Grid.
 import ./catalog { Catalog, Fault, Object, Value }
-import ./cim { Kind, Property }
+import ./cim { Kind, Property, equipment_kinds }
 import ./grid { End, Equipment, Grid, Join, Kilovolts, Point, Role }
 
 // Where there's a fault, the grid leaves out the connection or the value that's in doubt.
@@ -17,20 +17,7 @@ type Resolver {
   terminals: Map<Text, List<Terminal>> = Map(),  // by their equipment
 }
 
-const equipment_kinds: List<Kind> = [
-  :switch,
-  :line,
-  :transformer,
-  :source,
-  :load,
-  :passive,
-  :unknown,
-]
-
 const container_kinds: List<Kind> = [:voltage_level, :bay, :container]
-
-const connection_owners: Map<Property, Kind> =
-  Map.of_pairs([(Property.point, Kind.terminal), (Property.joined_point, Kind.join)])
 
 pub fn resolve(files: Catalog) -> Model {
   var resolver = Resolver { objects: files.objects, faults: files.undefined() }
@@ -48,7 +35,7 @@ pub fn resolve(files: Catalog) -> Model {
   for id in ids_of(files, [:terminal]) { resolver.add_terminal(files.objects[id]) }
   equipment = ids_of(files, equipment_kinds).filter_map(id => resolver.equipment(files.objects[id]))
 
-  for _, object in files.objects { resolver.check_connections(object) }
+  for _, object in files.objects { resolver.check_properties(object) }
 
   faults = resolver.faults.sorted_by(fault => (fault.id[..], fault.message[..]))
   Model { grid: Grid { points, equipment, joins }, faults }
@@ -88,14 +75,21 @@ fn Resolver.check_target(
   false
 }
 
-// Only terminals and joins are read for connections, so one whose class is misspelled would be
-// lost without a word.
-fn Resolver.check_connections(edit self, object: Object) {
-  for property, owner in connection_owners {
-    if object.has(property) and object.kind != owner {
+// A value is only read from the kind of object that it belongs to. If its id or the object's class
+// is wrong, it would be lost without a word.
+fn Resolver.check_properties(edit self, object: Object) {
+  for property in Property.all {
+    if not property.belongs_to(object.kind) and object.has(property) {
       @report(object, "has {property.tag}, but is of class {object.class}")
     }
   }
+}
+
+// Such a flag, as in Switch.open for a line, may have been meant to disconnect the object.
+fn has_misplaced_flag(object: Object) -> Bool {
+  object.values.any(
+    value => value.property.can_disconnect() and not value.property.belongs_to(object.kind)
+  )
 }
 
 // Such a flag is on unless a file gives it, and then only if that's clearly true.
@@ -144,6 +138,7 @@ fn Resolver.join(edit self, join: Object) -> Join {
   }
 
   if points.size < 2 { @report(join, "joins fewer than two points") }
+  if has_misplaced_flag(join) { points.clear() }
   Join { points: points.keys().sorted() }
 }
 
@@ -151,7 +146,7 @@ fn Resolver.join(edit self, join: Object) -> Join {
 
 fn Resolver.add_terminal(edit self, terminal: Object) {
   point = @follow(terminal, :point, [:point])
-  is_connected = @is_on(terminal, :connected)
+  is_connected = @is_on(terminal, :connected) and not has_misplaced_flag(terminal)
   end: End = match point {
     none => :loose
     some(id) => if is_connected { :at(@point_numbers[id]) } else { :disconnected }
@@ -173,7 +168,7 @@ fn Resolver.equipment(edit self, object: Object) -> Equipment? {
   }
 
   role = @role(object)
-  is_in_service = @is_on(object, :in_service)
+  is_in_service = @is_on(object, :in_service) and not has_misplaced_flag(object)
   var ends = terminals
     .sorted_by(terminal => (terminal.sequence_number is none, terminal.sequence_number else 0))
     .map(terminal => if is_in_service { terminal.end } else { End.disconnected })

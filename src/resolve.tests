@@ -159,6 +159,51 @@ test "a join or a terminal whose class is misspelled is a fault" {
     == ["t has Terminal.ConnectivityNode, but is of class Termnial"]
 }
 
+test "a flag on the wrong kind of object is a fault, and that object connects nothing" {
+  line = equipment("ACLineSegment", "l", ["a", "b"])
+  (id, class, flag, ends): (Str, Str, Str, List<End>) = each(
+    ("l", "ACLineSegment", "Switch.open", [:disconnected, :disconnected]),
+    ("l", "ACLineSegment", "ACDCTerminal.connected", [:disconnected, :disconnected]),
+    ("l.1", "Terminal", "Switch.open", [:disconnected, :at(1)]),
+    ("l.1", "Terminal", "Equipment.inService", [:disconnected, :at(1)]),
+  )
+  misplaced = describe(id, value(flag, each("true", "false")))
+  expect faults_of([line, misplaced]) == ["{id} has {flag}, but is of class {class}"]
+  expect only_item([line, misplaced]).ends == ends
+}
+
+test "a join with a flag is a fault, and joins nothing" {
+  flag = each("Switch.open", "ACDCTerminal.connected", "Equipment.inService")
+  flagged = join("j", ["a", "b"]) + describe("j", value(flag, "false"))
+  expect faults_of([flagged]) == ["j has {flag}, but is of class BoundaryJoin"]
+  expect model_of([flagged]).grid.joins == [Join { points: [] }]
+}
+
+test "each property is a fault on every class that it isn't read from" {
+  equipment_classes: List<Str> = [
+    "Breaker", "ACLineSegment", "PowerTransformer", "EnergySource", "ConformLoad", "Junction",
+  ]
+  (tag, owners): (Str, List<Str>) = each(
+    ("BaseVoltage.nominalVoltage", ["BaseVoltage"]),
+    ("VoltageLevel.BaseVoltage", ["VoltageLevel"]),
+    ("Bay.VoltageLevel", ["Bay"]),
+    ("ConnectivityNode.ConnectivityNodeContainer", ["ConnectivityNode"]),
+    ("Terminal.ConductingEquipment", ["Terminal"]),
+    ("Terminal.ConnectivityNode", ["Terminal"]),
+    ("ACDCTerminal.sequenceNumber", ["Terminal"]),
+    ("ACDCTerminal.connected", ["Terminal"]),
+    ("Equipment.inService", equipment_classes + ["GeneratingUnit"]),
+    ("Switch.open", ["Breaker"]),
+    ("SynchronousMachine.operatingMode", ["EnergySource"]),
+    ("BoundaryJoin.ConnectivityNode", ["BoundaryJoin"]),
+  )
+  others: List<Str> = ["BaseVoltage", "VoltageLevel", "Bay", "Line", "ConnectivityNode", "Terminal"]
+  for class in equipment_classes + others + ["BoundaryJoin", "GeneratingUnit"] {
+    faults = faults_of([define(class, "x", value(tag, "1"))])
+    expect faults.has("x has {tag}, but is of class {class}") == not owners.has(class)
+  }
+}
+
 test "an unknown class is a fault only if it has a terminal" {
   expect model_of([define("Region", "r")]) == model_of([])
   expect faults_of([equipment("Recloser", "r", ["a", "b"])])
