@@ -7,6 +7,9 @@
   listed, and an open breaker makes an island in a correct model. So they don't.
 - **What else prevents one?** Here, anything that could hide a switch, a join or a voltage does:
   a broken reference, values that disagree, or equipment of an unknown class.
+- **Should every unknown CIM property prevent one?** Real exports are full of properties that this
+  program has no use for, and it has no list of them. So it only reports one that resembles a
+  property that it reads. A worse misspelling, such as `ACDCTerminal.isOn`, is still skipped.
 - **Are 380 kV and 400 kV one level?** Some neighbors call the same network by both. Here they're
   two, so a bus that has both isn't clean.
 
@@ -27,6 +30,10 @@
   even if it's a closed switch's.
 - A property on a class that can't have it, such as `Switch.open` on a line, prevents a clean verdict.
   If it's `open`, `connected` or `inService`, that equipment, terminal or join connects nothing.
+- A property that looks misspelled counts as an invalid value of the one that it resembles. That's
+  a name that differs by case or one slip (a letter added, dropped or changed, or two swapped), has
+  no class, or gives a flag another class, as `Terminal.connected` does. So is any unknown property
+  of BoundaryJoin or in this program's namespace. `IdentifiedObject.name` isn't checked this way.
 - Voltages are compared by their value, to the nearest volt, and not by their ids.
 - A point gets its voltage from its VoltageLevel or Bay. Without one it prevents a clean verdict,
   unless it's alone on its bus.

@@ -1,8 +1,14 @@
 // Gathers what all the files say about each object, by its id.
 import ./cim { Kind, Property }
-import ./rdf { Description, Name }
+import ./misspelling
+import ./rdf { Description, Name, Statement }
 
-pub data Value { property: Property, text: Text, is_reference: Bool }
+pub type Form =
+  | literal
+  | reference
+  | misspelled  // The property's name is, so `text` has that name. It's never a valid value.
+
+pub data Value { property: Property, text: Text, form: Form }
 
 pub data Object {
   id: Text,
@@ -41,12 +47,22 @@ fn to_object(file: Str, description: Description) -> Object {
 
   var values = List<Value>()
   for statement in description.statements {
-    property = cim.find_property(statement.property.local) else continue
-    check_namespace(statement.property, place)
-    values.push(Value { property, text: statement.value, is_reference: statement.is_reference })
+    if to_value(statement, place) is some(value) { values.push(value) }
   }
 
   Object { id: description.subject, class: class.local, kind, place, values }
+}
+
+// It's none for a property that's skipped.
+fn to_value(statement: Statement, place: Str) -> Value? {
+  name = statement.property
+  if cim.find_property(name.local) is some(property) {
+    check_namespace(name, place)
+    form: Form = if statement.is_reference { :reference } else { :literal }
+    return Value { property, text: statement.value, form }
+  }
+
+  Value { property: try misspelling.intended_property(name), text: name.local, form: :misspelled }
 }
 
 // Skipping a supported name would let a mistyped namespace hide a whole file, or every join.
@@ -92,6 +108,10 @@ pub fn Catalog.undefined(self) -> List<Fault> {
 pub fn Object.fault(self, message: Str) -> Fault { Fault { place: @place, id: @id, message } }
 
 pub fn Object.invalid(self, value: Value) -> Fault {
+  if value.form is :misspelled {
+    return @fault("has {value.text}, which may be a misspelling of {value.property.tag}")
+  }
+
   @fault("has an invalid {value.property.tag}, \"{value.text}\"")
 }
 
@@ -130,12 +150,22 @@ pub fn Object.read<T: Equal + Copy + Owned>(
   none
 }
 
+// The property's name, as the file spells it.
+pub fn Value.tag(self) -> Str {
+  if @form is :misspelled { @text } else { @property.tag }
+}
+
 pub fn Value.literal(self) -> Str? {
-  if @is_reference { none } else { @text }
+  if @form is :literal { @text } else { none }
 }
 
 pub fn Value.target(self) -> Text? {
-  if @is_reference { Text(try cim.referenced_id(@text)) } else { none }
+  if @form is :reference { Text(try cim.referenced_id(@text)) } else { none }
+}
+
+// The case of an enumeration, which is "motor" for "…#SynchronousMachineOperatingMode.motor".
+pub fn Value.case_name(self) -> Str? {
+  if @form is :misspelled { none } else { @text.cut_last('.').1 }
 }
 
 pub fn Value.to_bool(self) -> Bool? {

@@ -77,10 +77,12 @@ pub fn Property.belongs_to(self, kind: Kind) -> Bool {
 
 pub fn Property.can_disconnect(self) -> Bool { self is :connected | :in_service | :open }
 
+pub const own_namespace = "urn:grid-stitcher#"
+
 // CIM 16 and CIM 100, which CGMES 2.4 and 3 use, and this program's own for boundary joins.
 pub fn is_known_namespace(space: Str) -> Bool {
   space is "http://iec.ch/TC57/2013/CIM-schema-cim16#" | "http://iec.ch/TC57/CIM100#"
-    | "urn:grid-stitcher#"
+    or space == own_namespace
 }
 
 pub fn find_property(tag: Str) -> Property? {

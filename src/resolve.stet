@@ -79,9 +79,9 @@ fn Resolver.check_target(
 // is wrong, it would be lost without a word.
 fn Resolver.check_properties(edit self, object: Object) {
   for property in Property.all {
-    if not property.belongs_to(object.kind) and object.has(property) {
-      @report(object, "has {property.tag}, but is of class {object.class}")
-    }
+    if property.belongs_to(object.kind) { continue }
+    value = object.values.first_where(given => given.property == property) else continue
+    @report(object, "has {value.tag()}, but is of class {object.class}")
   }
 }
 
@@ -207,7 +207,7 @@ fn Resolver.role(edit self, object: Object) -> Role {
 fn Resolver.is_generating(edit self, source: Object) -> Bool {
   not source.has(:operating_mode)
     or source.read(:operating_mode, edit @faults, value => {
-      match value.text.cut_last('.').1 else "" {
+      match try value.case_name() {
         "generator" => true
         "motor" | "condenser" => false
         else => none

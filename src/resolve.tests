@@ -159,6 +159,32 @@ test "a join or a terminal whose class is misspelled is a fault" {
     == ["t has Terminal.ConnectivityNode, but is of class Termnial"]
 }
 
+test "a join whose third point is misspelled is a fault, and still joins the other two" {
+  (prefix, tag) = (each("st:", ""), each("BoundaryJoin.ConectivityNode", "BoundaryJoin.Point"))
+  third = point("c", "hv") + join("j", ["a", "b"]) + describe("j", reference(prefix + tag, "c"))
+  expect faults_of([third])
+    == ["j has {tag}, which may be a misspelling of BoundaryJoin.ConnectivityNode"]
+  expect model_of([third]).grid.joins == [Join { points: [0, 1] }]
+}
+
+test "a join that's misspelled throughout is a fault" {
+  expect faults_of([join("j", ["a", "b"]).replace("BoundaryJoin", "BorderJoin")])
+    == ["j has BorderJoin.ConnectivityNode, but is of class BorderJoin"]
+}
+
+test "a misspelled flag is a fault, and puts the connection in doubt" {
+  switch = equipment("Breaker", "s", ["a", "b"]) + position("s", "false")
+  expect only_item([switch, describe("s", value("Switch.opne", "true"))]).role == :switch(:unknown)
+
+  old_name = describe("s.1", value("Terminal.connected", "false"))
+  expect only_item([switch, old_name]).ends == [:disconnected, :at(1)]
+  expect faults_of([switch, old_name])
+    == ["s.1 has Terminal.connected, which may be a misspelling of ACDCTerminal.connected"]
+
+  mode = describe("g", reference("SynchronousMachine.operatingmode", "Mode.motor"))
+  expect only_item([equipment("SynchronousMachine", "g", ["a"]), mode]).role == :load
+}
+
 test "a flag on the wrong kind of object is a fault, and that object connects nothing" {
   line = equipment("ACLineSegment", "l", ["a", "b"])
   (id, class, flag, ends): (Str, Str, Str, List<End>) = each(

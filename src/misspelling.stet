@@ -1,0 +1,48 @@
+// Tells a misspelled property from the many real ones that this program skips.
+import ./cim { Property }
+import ./rdf { Name }
+
+// Returns the property that an unsupported name was probably meant to be. A misspelled
+// IdentifiedObject.name does no harm, and isn't looked for.
+pub fn intended_property(name: Name) -> Property? {
+  similar = Property.all.first_where(property => property != :label and resembles(name, property))
+  if similar is not none { return similar }
+
+  // This program's own vocabulary has just the one property.
+  if name.space == cim.own_namespace or name.local.starts_with("BoundaryJoin.") {
+    return :joined_point
+  }
+
+  none
+}
+
+fn resembles(name: Name, property: Property) -> Bool {
+  are_one_slip_apart(name.local, property.tag)
+    or (cim.is_known_namespace(name.space) and has_wrong_class(name.local, property))
+}
+
+// As in Terminal.connected. CIM itself gives several classes a BaseVoltage and the like, so only a
+// flag is suspected. The Sv classes have flags too, which are a power flow's results.
+fn has_wrong_class(tag: Str, property: Property) -> Bool {
+  (class, some(field)) = tag.cut('.') else return property.tag.cut('.').1 == tag
+  property.can_disconnect() and property.tag.cut('.').1 == field and not class.starts_with("Sv")
+}
+
+// Apart from case, at most one letter is added, dropped or changed, or two neighbors are swapped.
+// Two slips would take in real names, such as BoundaryPoint.ConnectivityNode.
+fn are_one_slip_apart(a: [u8], b: [u8]) -> Bool {
+  if (a.size - b.size).abs() > 1 { return false }
+
+  var at = 0
+  while at < a.size and at < b.size and a[at].lower_ascii() == b[at].lower_ascii() { at += 1 }
+  (left, right) = (a[at..], b[at..])
+  if left.is_empty() or right.is_empty() { return true }
+
+  left[1..].equals_no_case_ascii(right)
+    or left.equals_no_case_ascii(right[1..])
+    or left[1..].equals_no_case_ascii(right[1..])
+    or (left.size >= 2
+      and right.size >= 2
+      and left[..2].equals_no_case_ascii([right[1], right[0]])
+      and left[2..].equals_no_case_ascii(right[2..]))
+}
