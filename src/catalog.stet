@@ -16,6 +16,7 @@ pub data Object {
   kind: Kind,
   place: Text,  // the file and line
   values: List<Value>,
+  rival_classes: List<Text> = [],  // classes of another kind that descriptions give it
 }
 
 // Something wrong in the input, which prevents a clean verdict.
@@ -27,7 +28,7 @@ pub data Refusal { message: Text }
 pub type Catalog {
   pub readonly objects: Map<Text, Object> = Map(),
   // Descriptions of objects that no file has defined yet, by their rdf:about.
-  waiting: Map<Text, Object> = Map(),
+  waiting: Map<Text, List<Object>> = Map(),
 }
 
 pub fn Catalog.new() -> Catalog { Catalog {} }
@@ -80,29 +81,38 @@ fn Catalog.define(edit self, take object: Object) {
       fail Refusal { message: "{object.place}: {object.id} is already defined at {first.place}" }
     }
 
-    first.values.extend(object.values)
+    first.absorb(object)
     return
   }
 
-  if @waiting.swap_remove("#{object.id}") is some(earlier) { object.values.extend(earlier.values) }
+  earlier = @waiting.swap_remove("#{object.id}") else []
+  for description in earlier { object.absorb(description) }
   id = copy object.id
   @objects[id] = object
 }
 
-// A description adds values, and never changes the class, so it can't turn a line into a switch.
 fn Catalog.describe(edit self, take description: Object) {
-  if description.values.is_empty() { return }  // It's a header, or a profile that isn't read.
+  // It's a header, or a profile that isn't read.
+  if description.kind is :unknown and description.values.is_empty() { return }
 
   if cim.referenced_id(description.id) is some(id) and edit @objects.get(id) is some(object) {
-    object.values.extend(description.values)
+    object.absorb(description)
   } else {
-    edit waiting = @waiting.get_or_insert(description.id, Object { ..description, values: [] })
-    waiting.values.extend(description.values)
+    about = copy description.id
+    @waiting.get_or_insert(about, []).push(description)
+  }
+}
+
+// A description adds values, and never changes the class, so it can't turn a line into a switch.
+fn Object.absorb(edit self, description: Object) {
+  @values.extend(description.values)
+  if description.kind != :unknown and description.kind != @kind {
+    @rival_classes.push_unique(description.class)
   }
 }
 
 pub fn Catalog.undefined(self) -> List<Fault> {
-  @waiting.map((_, object) => object.fault("is described, but no file defines it"))
+  @waiting.map((_, descriptions) => descriptions[0].fault("is described, but no file defines it"))
 }
 
 pub fn Object.fault(self, message: Str) -> Fault { Fault { place: @place, id: @id, message } }

@@ -35,7 +35,7 @@ pub fn resolve(files: Catalog) -> Model {
   for id in ids_of(files, [:terminal]) { resolver.add_terminal(files.objects[id]) }
   equipment = ids_of(files, equipment_kinds).filter_map(id => resolver.equipment(files.objects[id]))
 
-  for _, object in files.objects { resolver.check_properties(object) }
+  for _, object in files.objects { resolver.check_class(object) }
 
   faults = resolver.faults.sorted_by(fault => (fault.id[..], fault.message[..]))
   Model { grid: Grid { points, equipment, joins }, faults }
@@ -75,9 +75,13 @@ fn Resolver.check_target(
   false
 }
 
-// A value is only read from the kind of object that it belongs to. If its id or the object's class
-// is wrong, it would be lost without a word.
-fn Resolver.check_properties(edit self, object: Object) {
+fn Resolver.check_class(edit self, object: Object) {
+  for rival in object.rival_classes {
+    @report(object, "is of class {object.class}, but is described as {rival}")
+  }
+
+  // A value is only read from the kind of object that it belongs to. If its id or the object's
+  // class is wrong, it would be lost without a word.
   for property in Property.all {
     if property.belongs_to(object.kind) { continue }
     value = object.values.first_where(given => given.property == property) else continue
@@ -85,11 +89,12 @@ fn Resolver.check_properties(edit self, object: Object) {
   }
 }
 
-// Such a flag, as in Switch.open for a line, may have been meant to disconnect the object.
-fn has_misplaced_flag(object: Object) -> Bool {
-  object.values.any(
-    value => value.property.can_disconnect() and not value.property.belongs_to(object.kind)
-  )
+// Such an object connects nothing. It may not be what its definition says, or it has a misplaced
+// flag, such as Switch.open on a line, that may have been meant to disconnect it.
+fn is_in_doubt(object: Object) -> Bool {
+  not object.rival_classes.is_empty() or object.values.any(value => {
+    value.property.can_disconnect() and not value.property.belongs_to(object.kind)
+  })
 }
 
 // Such a flag is on unless a file gives it, and then only if that's clearly true.
@@ -138,7 +143,7 @@ fn Resolver.join(edit self, join: Object) -> Join {
   }
 
   if points.size < 2 { @report(join, "joins fewer than two points") }
-  if has_misplaced_flag(join) { points.clear() }
+  if is_in_doubt(join) { points.clear() }
   Join { points: points.keys().sorted() }
 }
 
@@ -146,7 +151,7 @@ fn Resolver.join(edit self, join: Object) -> Join {
 
 fn Resolver.add_terminal(edit self, terminal: Object) {
   point = @follow(terminal, :point, [:point])
-  is_connected = @is_on(terminal, :connected) and not has_misplaced_flag(terminal)
+  is_connected = @is_on(terminal, :connected) and not is_in_doubt(terminal)
   end: End = match point {
     none => :loose
     some(id) => if is_connected { :at(@point_numbers[id]) } else { :disconnected }
@@ -168,7 +173,7 @@ fn Resolver.equipment(edit self, object: Object) -> Equipment? {
   }
 
   role = @role(object)
-  is_in_service = @is_on(object, :in_service) and not has_misplaced_flag(object)
+  is_in_service = @is_on(object, :in_service) and not is_in_doubt(object)
   var ends = terminals
     .sorted_by(terminal => (terminal.sequence_number is none, terminal.sequence_number else 0))
     .map(terminal => if is_in_service { terminal.end } else { End.disconnected })

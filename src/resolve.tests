@@ -185,6 +185,26 @@ test "a misspelled flag is a fault, and puts the connection in doubt" {
   expect only_item([equipment("SynchronousMachine", "g", ["a"]), mode]).role == :load
 }
 
+test "a switch that another file takes for a line is a fault, and connects nothing" {
+  switch = equipment("Breaker", "s", ["a", "b"]) + position("s", "false")
+  as_line = `<ACLineSegment rdf:about="#s"/>`
+  files: [Str; 2] = each([switch[..], as_line], [as_line, switch[..]])
+  expect faults_of(files) == ["s is of class Breaker, but is described as ACLineSegment"]
+  expect only_item(files).ends == [:disconnected, :disconnected]
+}
+
+test "a description may use a more general class" {
+  switch = equipment("Breaker", "s", ["a", "b"]) + position("s", "false")
+  class = each("Switch", "Equipment")
+  general = "<{class} rdf:about=\"#s\">{value("Equipment.inService", "true")}</{class}>"
+  expect model_of([general, switch]) == model_of([switch])
+}
+
+test "a description of a supported class needs a definition, even if none of it is read" {
+  expect faults_of([`<Breaker rdf:about="#s"><Switch.locked>true</Switch.locked></Breaker>`])
+    == ["#s is described, but no file defines it"]
+}
+
 test "a flag on the wrong kind of object is a fault, and that object connects nothing" {
   line = equipment("ACLineSegment", "l", ["a", "b"])
   (id, class, flag, ends): (Str, Str, Str, List<End>) = each(
