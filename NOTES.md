@@ -45,7 +45,7 @@
 - Equipment dangles if an end is missing or disconnected, or if no other equipment is at that end's
   point or a point that's joined to it. An open switch counts as other equipment.
 - A switch or a line with more than two terminals prevents a clean verdict, and so does a source,
-  a load or a busbar with more than one.
+  a load or a busbar with more than one. It's then attached to nothing.
 - A DOCTYPE, a nested object, or a supported class or property in an unknown namespace is refused.
 - Buses and islands are numbered in the order of their points' ids, so a number may change when a
   switch moves. A bus takes the name of its first named point.

@@ -173,15 +173,16 @@ fn Resolver.equipment(edit self, object: Object) -> Equipment? {
   }
 
   role = @role(object)
-  is_in_service = @is_on(object, :in_service) and not is_in_doubt(object)
+  expected = usual_terminal_count(role)
+  has_extra_ends = terminals.size > expected and object.kind is not :transformer | :unknown
+  if has_extra_ends {
+    @report(object, "has {terminals.size} terminals, and should have {expected}")
+  }
+
+  is_attached = @is_on(object, :in_service) and not has_extra_ends and not is_in_doubt(object)
   var ends = terminals
     .sorted_by(terminal => (terminal.sequence_number is none, terminal.sequence_number else 0))
-    .map(terminal => if is_in_service { terminal.end } else { End.disconnected })
-
-  expected = usual_terminal_count(role)
-  if ends.size > expected and object.kind is not :transformer | :unknown {
-    @report(object, "has {ends.size} terminals, and should have {expected}")
-  }
+    .map(terminal => if is_attached { terminal.end } else { End.disconnected })
 
   ends.grow_to(expected, :loose)
   Equipment { id: object.id, name: object.name(), class: object.class, role, ends }

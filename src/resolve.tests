@@ -261,3 +261,13 @@ test "only a transformer can have extra terminals" {
   expect faults_of([equipment("Breaker", "s", ["a", "b", "b"])])
     == ["s has 3 terminals, and should have 2"]
 }
+
+test "equipment with an extra terminal connects nothing, since any of them could be the stray" {
+  closed = equipment("Breaker", "s", ["a", "b", "b"]) + position("s", "false")
+  item = each(closed, equipment("ACLineSegment", "l", ["a", "b", "b"]))
+  expect only_item([item]).ends == [:disconnected, :disconnected, :disconnected]
+
+  source = equipment("EnergySource", "g", ["a", "b"])
+  expect only_item([source]).ends == [:disconnected, :disconnected]
+  expect faults_of([source]) == ["g has 2 terminals, and should have 1"]
+}
