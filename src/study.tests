@@ -1,6 +1,6 @@
 // Writes generated networks as XML, and compares their studies with a slow model of the spec.
 import random
-import ./cim_samples { document, equipment, join, level, point, position }
+import ./cim_samples { describe, document, equipment, join, level, point, position, value }
 import ./report
 import ./catalog { Catalog }
 import ./rdf { Rdf }
@@ -10,6 +10,10 @@ type Spot = Int where 0 <= it < point_count
 
 type Link = closed | open | no_position | line | transformer | boundary
 type Part = link(Link, Spot, Spot) | source(Spot) | load(Spot)
+
+const spots: List<Spot> = [0, 1, 2, 3, 4, 5]
+const bus_links: List<Link> = [:closed, :boundary]
+const island_links: List<Link> = [:closed, :boundary, :line, :transformer]
 
 // Only the last point is at another voltage, so that many networks are clean.
 fn is_low_voltage(spot: Int) -> Bool { spot == point_count - 1 }
@@ -40,7 +44,10 @@ fn to_files(parts: [Part]) -> List<Text> {
 }
 
 fn study_of(parts: [Part], order: [Size] = [0, 1, 2, 3]) -> Study {
-  files = to_files(parts)
+  study_of_files(to_files(parts), order)
+}
+
+fn study_of_files(files: [Text], order: [Size]) -> Study {
   var objects = Catalog.new()
   for at in order { objects.add("f{at}", Rdf.parse(document(files[at]))) }
   Study.of(resolve.resolve(objects))
@@ -79,14 +86,14 @@ test "a study agrees with a plain model" (parts: List<Part>) {
   if parts.any(piece => piece is :link(:boundary, a, b) and a == b) { is_clean = false }
 
   for a in 0..point_count {
-    bus = reached(parts, [:closed, :boundary], a)
+    bus = reached(parts, bus_links, a)
     for b in 0..point_count {
       expect (study.buses.of[a] == study.buses.of[b]) == bus.has(b)
     }
 
     if bus.any(b => is_low_voltage(a) != is_low_voltage(b)) { is_clean = false }
 
-    island = reached(parts, [:closed, :boundary, :line, :transformer], a)
+    island = reached(parts, island_links, a)
     expect study.is_supplied[study.islands.of[a]] == island.any(b => parts.has(:source(b)))
   }
 
@@ -101,4 +108,112 @@ test "the order of the files doesn't change the report" (parts: List<Part>, seed
   var order: List<Size> = [0, 1, 2, 3], rng = random.new(seed)
   rng.shuffle(edit order)
   expect report.text(study_of(parts, order)) == report.text(study_of(parts))
+}
+
+// ## Equipment that's switched off, or in doubt
+
+// Each of these takes a piece of equipment out of the network. The suffix picks its first terminal.
+table Outage     | suffix: Str | tag: Str                 | texts: [Str]      | is_fault: Bool {
+  out_of_service | ""          | "Equipment.inService"    | ["false", "0"]    | false
+  unplugged      | ".1"        | "ACDCTerminal.connected" | ["0", "false"]    | false
+  disputed       | ""          | "Equipment.inService"    | ["true", "false"] | true
+  invalid        | ".1"        | "ACDCTerminal.connected" | ["true", "no"]    | true
+  on_equipment   | ""          | "ACDCTerminal.connected" | ["0", "0"]        | true
+  on_terminal    | ".1"        | "Switch.open"            | ["1", "1"]        | true
+  misspelled     | ".1"        | "ACDCTerminal.conected"  | ["0", "0"]        | true
+}
+
+type Planned = (Part, Outage?)
+
+// A join has no terminals and no flags.
+fn outage_of(planned: Planned) -> Outage? {
+  if planned.0 is :link(:boundary, _, _) { none } else { planned.1 }
+}
+
+// An outage's two values go in two more files.
+fn study_with_outages(plan: [Planned], seed: u64) -> Study {
+  var files = to_files(plan.map(planned => planned.0)) + ["", ""]
+  for at, planned in plan {
+    outage = outage_of(planned) else continue
+    for file, text in outage.texts {
+      files[4 + file].add(describe("e{at}{outage.suffix}", value(outage.tag, text)))
+    }
+  }
+
+  var order: List<Size> = [0, 1, 2, 3, 4, 5], rng = random.new(seed)
+  rng.shuffle(edit order)
+  study_of_files(files, order)
+}
+
+fn working_parts(plan: [Planned]) -> List<Part> {
+  plan.filter(planned => outage_of(planned) is none).map(planned => planned.0)
+}
+
+// Groups are numbered from 1, in the order of their lowest points.
+fn group_number(parts: [Part], links: [Link], spot: Spot) -> Int {
+  lowest = reached(parts, links, spot).keys().min() else spot
+  spots.count(a => a <= lowest and reached(parts, links, a).all(b => a <= b))
+}
+
+fn bus_of(parts: [Part], spot: Spot) -> Text { "B{group_number(parts, bus_links, spot)}" }
+
+fn expected_buses(parts: [Part]) -> Text {
+  var text = "Bus,kV,Island,Name,Points\n"
+  for spot in spots {
+    members = reached(parts, bus_links, spot).keys().sorted()
+    if members[0] != spot { continue }
+    var levels = List<Str>()
+    if members.any(member => is_low_voltage(member)) { levels.push("20") }
+    if members.any(member => not is_low_voltage(member)) { levels.push("110") }
+    island = group_number(parts, island_links, spot)
+    ids = members.map(member => "p{member}")
+    text.add("{bus_of(parts, spot)},{levels.join("/")},I{island},,{ids.join(" ")}\n")
+  }
+
+  text
+}
+
+fn expected_lines(plan: [Planned]) -> Text {
+  parts = working_parts(plan)
+  var rows = List<Text>()
+  for at, (piece, outage) in plan {
+    :link(link, a, b) = piece else continue
+    if link is not :line | :transformer { continue }
+    class = if link is :line { "ACLineSegment" } else { "PowerTransformer" }
+    from: Text = if outage is none { bus_of(parts, a) } else { "-" }
+    to: Text = if outage is none or outage?.suffix == ".1" { bus_of(parts, b) } else { "-" }
+    rows.push("e{at},{class},{from},{to},\n")
+  }
+
+  "Id,Class,From,To,Name\n" + rows.sorted().join("")
+}
+
+test "the printed tables leave out what's off or in doubt, in any order of files" (
+  plan: List<Planned>,
+  seed: u64,
+) {
+  study = study_with_outages(plan, seed)
+  parts = working_parts(plan)
+  expect report.csv_text(study, :buses) == expected_buses(parts)
+  expect report.csv_text(study, :lines) == expected_lines(plan)
+
+  var unsupplied = List<Int>()
+  for spot in spots {
+    if reached(parts, island_links, spot).any(other => parts.has(:source(other))) { continue }
+    unsupplied.push_unique(group_number(parts, island_links, spot))
+  }
+
+  listed = report.text(study)
+    .lines()
+    .filter_map(line => { (try line.cut(' ').0.strip_prefix("I")).to_int() })
+  expect listed == unsupplied
+
+  has_fault = plan.any(planned => {
+    outage_of(planned)?.is_fault == true
+      or planned.0 is :link(:no_position, _, _)
+      or (planned.0 is :link(:boundary, a, b) and a == b)
+  })
+
+  mixes_voltages = reached(parts, bus_links, point_count - 1).size > 1
+  expect study.is_clean() == not (has_fault or mixes_voltages)
 }
