@@ -30,24 +30,78 @@ pub type Catalog {
   // Descriptions of objects that no file has defined yet, by their rdf:about.
   waiting: Map<Text, List<Object>> = Map(),
 }
+  claim every id, object in @objects { object.id == id }
+
+// Whether an object has this value, or will have it once it's defined.
+pub spec fn Catalog.holds(self, id: Text, value: Value) -> Bool {
+  match @objects.get(id) {
+    some(object) => object.values.has(value)
+    none => @waiting.get("#{id}") is some(descriptions)
+      and any description in descriptions { description.values.has(value) }
+  }
+}
 
 pub fn Catalog.new() -> Catalog { Catalog {} }
 
+spec fn is_about(description: Description, id: Text) -> Bool {
+  if description.is_definition { description.subject == id } else { description.subject == "#{id}" }
+}
+
+spec fn is_copy_of(value: Value, statement: Statement) -> Bool {
+  value.property.tag == statement.property.local
+    and value.text == statement.value
+    and value.form == if statement.is_reference { Form.reference } else { Form.literal }
+}
+
+spec fn gives(description: Description, value: Value) -> Bool {
+  any statement in description.statements { is_copy_of(value, statement) }
+}
+
+// Each object has gained exactly the supported values that it's given, and has lost none.
+spec fn has_gained(earlier: Catalog, later: Catalog, descriptions: [Description]) -> Bool {
+  every id: Text {
+    every value: Value {
+      is_given = any description in descriptions {
+        is_about(description, id) and gives(description, value)
+      }
+
+      value.form == :misspelled or later.holds(id, value) == (earlier.holds(id, value) or is_given)
+    }
+  }
+}
+
 pub fn Catalog.add(edit self, file: Str, descriptions: [Description]) {
-  for description in descriptions {
+  // This doesn't mention namespaces, so a file in a mistyped one is never just skipped.
+  claim if succeeds { has_gained(old self, self, descriptions) }
+
+  for done, description in descriptions {
+    invariant has_gained(old self, self, descriptions[..done])
+
     object = to_object(file, description)
     if description.is_definition { @define(object) } else { @describe(object) }
   }
 }
 
 fn to_object(file: Str, description: Description) -> Object {
+  claim if succeeds {
+    result.id == description.subject and every value: Value {
+      value.form == :misspelled or result.values.has(value) == gives(description, value)
+    }
+  }
+
   class = description.class
   kind = cim.kind_of(class.local)
   place = "{file}:{description.line}"
   if kind != :unknown { check_namespace(class, place) }
 
   var values = List<Value>()
-  for statement in description.statements {
+  for done, statement in description.statements {
+    invariant every value: Value {
+      value.form == :misspelled
+        or values.has(value)
+          == any past in description.statements[..done] { is_copy_of(value, past) }
+    }
+
     if to_value(statement, place) is some(value) { values.push(value) }
   }
 
@@ -56,6 +110,12 @@ fn to_object(file: Str, description: Description) -> Object {
 
 // It's none for a property that's skipped.
 fn to_value(statement: Statement, place: Str) -> Value? {
+  claim if succeeds {
+    every value: Value {
+      value.form == :misspelled or (result == value) == is_copy_of(value, statement)
+    }
+  }
+
   name = statement.property
   if cim.find_property(name.local) is some(property) {
     check_namespace(name, place)
@@ -74,6 +134,16 @@ fn check_namespace(name: Name, place: Str) {
 }
 
 fn Catalog.define(edit self, take object: Object) {
+  claim if succeeds {
+    every id: Text {
+      every value: Value {
+        @holds(id, value)
+          == ((old self).holds(id, value)
+            or (id == (old object).id and (old object).values.has(value)))
+      }
+    }
+  }
+
   if edit @objects.get(object.id) is some(first) {
     // Regions often repeat the base voltages that they share. To merge anything else could connect
     // two regions that just happened to choose one id.
@@ -86,12 +156,30 @@ fn Catalog.define(edit self, take object: Object) {
   }
 
   earlier = @waiting.swap_remove("#{object.id}") else []
-  for description in earlier { object.absorb(description) }
+  spec defined = object
+  for done, description in earlier {
+    invariant object.id == defined.id
+    invariant every value: Value {
+      object.values.has(value)
+        == (defined.values.has(value) or any past in earlier[..done] { past.values.has(value) })
+    }
+
+    object.absorb(description)
+  }
+
   id = copy object.id
   @objects[id] = object
 }
 
 fn Catalog.describe(edit self, take description: Object) {
+  claim every id: Text {
+    every value: Value {
+      @holds(id, value)
+        == ((old self).holds(id, value)
+          or ((old description).id == "#{id}" and (old description).values.has(value)))
+    }
+  }
+
   // It's a header, or a profile that isn't read.
   if description.kind is :unknown and description.values.is_empty() { return }
 
@@ -143,8 +231,31 @@ pub fn Object.read<T: Equal + Copy + Owned>(
   edit faults: List<Fault>,
   parse: fn(Value) -> T?,
 ) -> T? {
+  // It gives a value exactly when all agree on it, and never drops one without a fault.
+  claim if result is some(agreed) {
+    @has(property) and every value in @values {
+      if value.property == property { parse(value) == agreed }
+    }
+  }
+
+  claim every value in @values {
+    if value.property == property and parse(value) is some(parsed) and result is none {
+      any other in @values { other.property == property and parse(other) != parsed }
+    }
+  }
+
+  claim faults.size == (old faults).size + if result is none and @has(property) { 1 } else { 0 }
+
   var found = List<T>()
-  for value in @values {
+  for done, value in @values {
+    invariant every past in @values[..done] {
+      if past.property == property { parse(past) is some(parsed) and found.has(parsed) }
+    }
+
+    invariant every parsed in found {
+      any past in @values[..done] { past.property == property and parse(past) == parsed }
+    }
+
     if value.property != property { continue }
     parsed = parse(value) else {
       faults.push(@invalid(value))

@@ -86,6 +86,8 @@ pub fn is_known_namespace(space: Str) -> Bool {
 }
 
 pub fn find_property(tag: Str) -> Property? {
+  claim every property: Property { (result == property) == (property.tag == tag) }
+
   Property.all.first_where(property => property.tag == tag)
 }
 
