@@ -2,6 +2,7 @@
 import ./catalog { Catalog, Fault, Object, Value }
 import ./cim { Kind, Property, equipment_kinds }
 import ./grid { End, Equipment, Grid, Join, Kilovolts, Point, Role }
+import ./meaning { all_say, has_each_item, has_role, is_equipment, is_item_for }
 
 // Where there's a fault, the grid leaves out the connection or the value that's in doubt.
 pub data Model { grid: Grid, faults: List<Fault> }
@@ -10,7 +11,7 @@ data Terminal { sequence_number: Int?, end: End }
 
 // It's filled in one kind of object at a time, each after the kinds that it refers to.
 type Resolver {
-  objects: read Map<Text, Object>,
+  files: read Catalog,
   faults: List<Fault>,
   voltages: Map<Text, Kilovolts> = Map(),  // of base voltages, voltage levels and bays
   point_numbers: Map<Text, Size> = Map(),
@@ -20,7 +21,9 @@ type Resolver {
 const container_kinds: List<Kind> = [:voltage_level, :bay, :container]
 
 pub fn resolve(files: Catalog) -> Model {
-  var resolver = Resolver { objects: files.objects, faults: files.undefined() }
+  claim has_each_item(files.objects, result.grid.equipment)
+
+  var resolver = Resolver { files, faults: files.undefined() }
   for id in ids_of(files, [:base_voltage]) { resolver.add_base_voltage(files.objects[id]) }
   for id in ids_of(files, [:voltage_level]) {
     resolver.inherit_voltage(files.objects[id], :base_voltage, :base_voltage)
@@ -33,7 +36,7 @@ pub fn resolve(files: Catalog) -> Model {
   points = ids_of(files, [:point]).map(id => resolver.add_point(files.objects[id]))
   joins = ids_of(files, [:join]).map(id => resolver.join(files.objects[id]))
   for id in ids_of(files, [:terminal]) { resolver.add_terminal(files.objects[id]) }
-  equipment = ids_of(files, equipment_kinds).filter_map(id => resolver.equipment(files.objects[id]))
+  equipment = resolver.all_equipment()
 
   for _, object in files.objects { resolver.check_class(object) }
 
@@ -43,6 +46,14 @@ pub fn resolve(files: Catalog) -> Model {
 
 // They're sorted, so that no number in the output depends on the order of the input.
 fn ids_of(files: Catalog, kinds: [Kind]) -> List<Str> {
+  claim every id in result {
+    files.objects.get(id) is some(object) and kinds.has(object.kind)
+  }
+
+  claim every id, object in files.objects {
+    if kinds.has(object.kind) { result.has(id) }
+  }
+
   files.objects.filter_map((id, object) => if kinds.has(object.kind) { id } else { none }).sorted()
 }
 
@@ -65,7 +76,7 @@ fn Resolver.check_target(
   id: Str,
   kinds: [Kind],
 ) -> Bool {
-  target = @objects.get(id) else {
+  target = @files.objects.get(id) else {
     @report(object, "has {id} as its {property.tag}, which no file defines")
     return false
   }
@@ -99,6 +110,8 @@ fn is_in_doubt(object: Object) -> Bool {
 
 // Such a flag is on unless a file gives it, and then only if that's clearly true.
 fn Resolver.is_on(edit self, object: Object, property: Property) -> Bool {
+  claim result == all_say(object, property, true)
+
   not object.has(property) or object.read(property, edit @faults, value => value.to_bool()) == true
 }
 
@@ -164,8 +177,35 @@ fn Resolver.add_terminal(edit self, terminal: Object) {
   @terminals.get_or_insert(owner, []).push(Terminal { sequence_number, end })
 }
 
+fn Resolver.all_equipment(edit self) -> List<Equipment> {
+  claim has_each_item(@files.objects, result)
+
+  files = @files
+  ids = ids_of(files, equipment_kinds)
+  var items = List<Equipment>()
+  for done, id in ids {
+    invariant every item in items {
+      files.objects.get(item.id) is some(object) and is_item_for(object, item)
+    }
+
+    invariant every past in ids[..done] {
+      if is_equipment(files.objects[past].kind) {
+        any item in items { item.id == past }
+      }
+    }
+
+    if @equipment(files.objects[id]) is some(item) { items.push(item) }
+  }
+
+  items
+}
+
 // An object of an unknown class is only equipment if it has a terminal.
 fn Resolver.equipment(edit self, object: Object) -> Equipment? {
+  proved require is_equipment(object.kind) or object.kind == :unknown
+  claim if is_equipment(object.kind) { result is not none }
+  claim if result is some(item) { is_item_for(object, item) }
+
   terminals = @terminals.swap_remove(object.id) else []
   if object.kind == :unknown {
     if terminals.is_empty() { return none }
@@ -194,6 +234,8 @@ table usual_terminal_count(role: Role) -> Size {
 }
 
 fn Resolver.role(edit self, object: Object) -> Role {
+  claim has_role(object, result)
+
   match object.kind {
     // Switch.normalOpen isn't read, since it says where a switch usually is, and not where it is.
     :switch => match object.read(:open, edit @faults, value => value.to_bool()) {

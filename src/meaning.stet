@@ -1,0 +1,75 @@
+// What a catalog's objects say about the network. The claims on `resolve` are written in these
+// terms, and they don't call the code that reads values.
+import ./catalog { Object, Value }
+import ./cim { Kind, Property }
+import ./grid { Equipment, Role }
+
+pub spec fn is_given(object: Object, property: Property) -> Bool {
+  any value in object.values { value.property == property }
+}
+
+spec fn spells(value: Value, truth: Bool) -> Bool {
+  value.form == :literal
+    and if truth {
+      value.text == "true" or value.text == "1"
+    } else {
+      value.text == "false" or value.text == "0"
+    }
+}
+
+// No file says anything else, which is also so if none gives the flag.
+pub spec fn all_say(object: Object, flag: Property, truth: Bool) -> Bool {
+  every value in object.values {
+    if value.property == flag { spells(value, truth) }
+  }
+}
+
+spec fn is_generating(object: Object) -> Bool {
+  every value in object.values {
+    if value.property == :operating_mode {
+      value.form != :misspelled and value.text.cut_last('.').1 == "generator"
+    }
+  }
+}
+
+pub spec fn has_role(object: Object, role: Role) -> Bool {
+  has_position = object.kind == :switch and is_given(object, :open)
+  (role is :switch(_)) == (object.kind == :switch)
+    and (role == :switch(:closed)) == (has_position and all_say(object, :open, false))
+    and (role == :switch(:open)) == (has_position and all_say(object, :open, true))
+    and (role == :line) == (object.kind == :line)
+    and (role == :transformer) == (object.kind == :transformer)
+    and (role == :source) == (object.kind == :source and is_generating(object))
+}
+
+pub spec fn is_equipment(kind: Kind) -> Bool {
+  kind is :switch | :line | :transformer | :source | :load | :passive
+}
+
+// Nothing switches it off, or might have been meant to.
+pub spec fn is_live(object: Object) -> Bool {
+  object.rival_classes.is_empty()
+    and all_say(object, :connected, true)
+    and all_say(object, :in_service, true)
+    and (object.kind == :terminal or not is_given(object, :connected))
+    and (is_equipment(object.kind) or object.kind == :unknown or not is_given(object, :in_service))
+    and (object.kind == :switch or not is_given(object, :open))
+}
+
+pub spec fn is_item_for(object: Object, item: Equipment) -> Bool {
+  item.id == object.id
+    and has_role(object, item.role)
+    and (is_live(object) or every end in item.ends { end is not :at(_) })
+}
+
+// No equipment is made up or lost.
+pub spec fn has_each_item(objects: Map<Text, Object>, items: [Equipment]) -> Bool {
+  (every item in items {
+    objects.get(item.id) is some(object) and is_item_for(object, item)
+  })
+    and every id, object in objects {
+      if is_equipment(object.kind) {
+        any item in items { item.id == id }
+      }
+    }
+}
