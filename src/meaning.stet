@@ -2,7 +2,7 @@
 // terms, and they don't call the code that reads values.
 import ./catalog { Object, Value }
 import ./cim { Kind, Property }
-import ./grid { Equipment, Role }
+import ./grid { Equipment, Join, Point, Role }
 
 pub spec fn is_given(object: Object, property: Property) -> Bool {
   any value in object.values { value.property == property }
@@ -70,6 +70,46 @@ pub spec fn has_each_item(objects: Map<Text, Object>, items: [Equipment]) -> Boo
     and every id, object in objects {
       if is_equipment(object.kind) {
         any item in items { item.id == id }
+      }
+    }
+}
+
+pub spec fn names(value: Value, id: Text) -> Bool {
+  value.form == :reference and value.text == "#{id}"
+}
+
+// Each ConnectivityNode is one point, and there are no others.
+pub spec fn has_each_point(objects: Map<Text, Object>, points: [Point]) -> Bool {
+  (every point in points { objects.get(point.id)?.kind == :point })
+    and (every id, object in objects {
+      if object.kind == :point {
+        any point in points { point.id == id }
+      }
+    })
+    and every a in 0..points.size {
+      every b in 0..a { points[a].id != points[b].id }
+    }
+}
+
+pub spec fn joins(object: Object, point: Text) -> Bool {
+  is_live(object)
+    and any value in object.values { value.property == :joined_point and names(value, point) }
+}
+
+pub spec fn is_join_for(object: Object, points: [Point], join: Join) -> Bool {
+  object.kind == :join
+    and (every at in join.points { at < points.size })
+    and every at, point in points { join.points.has(at) == joins(object, point.id) }
+}
+
+// No join is made up or lost, and each has exactly the points that it names.
+pub spec fn has_each_join(objects: Map<Text, Object>, points: [Point], found: [Join]) -> Bool {
+  (every join in found {
+    any _, object in objects { is_join_for(object, points, join) }
+  })
+    and every _, object in objects {
+      if object.kind == :join {
+        any join in found { is_join_for(object, points, join) }
       }
     }
 }

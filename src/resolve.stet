@@ -2,7 +2,10 @@
 import ./catalog { Catalog, Fault, Object, Value }
 import ./cim { Kind, Property, equipment_kinds }
 import ./grid { End, Equipment, Grid, Join, Kilovolts, Point, Role }
-import ./meaning { all_say, has_each_item, has_role, is_equipment, is_item_for }
+import ./meaning {
+  all_say, has_each_item, has_each_join, has_each_point, has_role, is_equipment, is_item_for,
+  is_join_for, names,
+}
 
 // Where there's a fault, the grid leaves out the connection or the value that's in doubt.
 pub data Model { grid: Grid, faults: List<Fault> }
@@ -14,13 +17,18 @@ type Resolver {
   files: read Catalog,
   faults: List<Fault>,
   voltages: Map<Text, Kilovolts> = Map(),  // of base voltages, voltage levels and bays
-  point_numbers: Map<Text, Size> = Map(),
+  points: List<Point> = [],
+  point_numbers: Map<Text, Size> = Map(),        // each point's index, by its id
   terminals: Map<Text, List<Terminal>> = Map(),  // by their equipment
 }
+  claim every id, at in @point_numbers { at < @points.size and @points[at].id == id }
+  claim every at, point in @points { @point_numbers.get(point.id) == at }
 
 const container_kinds: List<Kind> = [:voltage_level, :bay, :container]
 
 pub fn resolve(files: Catalog) -> Model {
+  claim has_each_point(files.objects, result.grid.points)
+  claim has_each_join(files.objects, result.grid.points, result.grid.joins)
   claim has_each_item(files.objects, result.grid.equipment)
 
   var resolver = Resolver { files, faults: files.undefined() }
@@ -33,15 +41,15 @@ pub fn resolve(files: Catalog) -> Model {
     resolver.inherit_voltage(files.objects[id], :voltage_level, :voltage_level)
   }
 
-  points = ids_of(files, [:point]).map(id => resolver.add_point(files.objects[id]))
-  joins = ids_of(files, [:join]).map(id => resolver.join(files.objects[id]))
+  resolver.add_points()
+  joins = resolver.all_joins()
   for id in ids_of(files, [:terminal]) { resolver.add_terminal(files.objects[id]) }
   equipment = resolver.all_equipment()
 
   for _, object in files.objects { resolver.check_class(object) }
 
   faults = resolver.faults.sorted_by(fault => (fault.id[..], fault.message[..]))
-  Model { grid: Grid { points, equipment, joins }, faults }
+  Model { grid: Grid { points: resolver.points, equipment, joins }, faults }
 }
 
 // They're sorted, so that no number in the output depends on the order of the input.
@@ -52,6 +60,10 @@ fn ids_of(files: Catalog, kinds: [Kind]) -> List<Str> {
 
   claim every id, object in files.objects {
     if kinds.has(object.kind) { result.has(id) }
+  }
+
+  claim every a in 0..result.size {
+    every b in 0..a { result[a] != result[b] }
   }
 
   files.objects.filter_map((id, object) => if kinds.has(object.kind) { id } else { none }).sorted()
@@ -135,17 +147,58 @@ fn Resolver.inherit_voltage(edit self, object: Object, property: Property, paren
   @voltages[object.id] = voltage
 }
 
-fn Resolver.add_point(edit self, point: Object) -> Point {
-  number = @point_numbers.size
-  @point_numbers[point.id] = number
-  container = @follow(point, :container, container_kinds)
+fn Resolver.add_points(edit self) {
+  proved require @points.is_empty()
+  claim has_each_point(@files.objects, @points)
+
+  files = @files
+  ids = ids_of(files, [:point])
+  for done, id in ids {
+    invariant @points.size == done and every at in 0..done { @points[at].id == ids[at] }
+
+    @add_point(files.objects[id])
+  }
+}
+
+fn Resolver.add_point(edit self, object: Object) {
+  proved require not @point_numbers.has(object.id)
+
+  container = @follow(object, :container, container_kinds)
   voltage = if container is some(id) { @voltages.get(id) } else { none }
-  Point { id: point.id, name: point.name(), voltage }
+  @point_numbers[object.id] = @points.size
+  @points.push(Point { id: object.id, name: object.name(), voltage })
+}
+
+fn Resolver.all_joins(edit self) -> List<Join> {
+  proved require has_each_point(@files.objects, @points)
+  claim has_each_join(@files.objects, @points, result)
+
+  files = @files
+  ids = ids_of(files, [:join])
+  var found = List<Join>()
+  for done, id in ids {
+    invariant found.size == done
+      and every at in 0..done { is_join_for(files.objects[ids[at]], @points, found[at]) }
+
+    found.push(@join(files.objects[id]))
+  }
+
+  found
 }
 
 fn Resolver.join(edit self, join: Object) -> Join {
+  proved require join.kind == :join and has_each_point(@files.objects, @points)
+  claim is_join_for(join, @points, result)
+
   var points = Set<Size>()
-  for value in join.values {
+  for done, value in join.values {
+    invariant every at in points { at < @points.size }
+    invariant every at, point in @points {
+      points.has(at) == any past in join.values[..done] {
+        past.property == :joined_point and names(past, point.id)
+      }
+    }
+
     if value.property != :joined_point { continue }
     id = value.target() else {
       @faults.push(join.invalid(value))
