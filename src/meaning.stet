@@ -57,9 +57,7 @@ pub spec fn is_live(object: Object) -> Bool {
 }
 
 pub spec fn is_item_for(object: Object, item: Equipment) -> Bool {
-  item.id == object.id
-    and has_role(object, item.role)
-    and (is_live(object) or every end in item.ends { end is not :at(_) })
+  item.id == object.id and has_role(object, item.role)
 }
 
 // No equipment is made up or lost.
@@ -112,4 +110,35 @@ pub spec fn has_each_join(objects: Map<Text, Object>, points: [Point], found: [J
         any join in found { is_join_for(object, points, join) }
       }
     }
+}
+
+pub spec fn refers_to(object: Object, property: Property, id: Text) -> Bool {
+  is_given(object, property) and every value in object.values {
+    if value.property == property { names(value, id) }
+  }
+}
+
+// Whether this is a live terminal between some equipment and a point.
+pub spec fn attaches(terminal: Object, equipment: Text, point: Text) -> Bool {
+  terminal.kind == :terminal
+    and is_live(terminal)
+    and refers_to(terminal, :equipment, equipment)
+    and refers_to(terminal, :point, point)
+}
+
+pub spec fn has_terminal(objects: Map<Text, Object>, equipment: Text, point: Text) -> Bool {
+  any _, terminal in objects { attaches(terminal, equipment, point) }
+}
+
+// It's only attached where the files say. If `is_complete`, it's attached at every such point.
+pub spec fn is_wired(
+  objects: Map<Text, Object>,
+  points: [Point],
+  item: Equipment,
+  is_complete: Bool,
+) -> Bool {
+  objects.get(item.id) is some(object) and every at, point in points {
+    is_declared = is_live(object) and has_terminal(objects, item.id, point.id)
+    if item.ends.has(:at(at)) { is_declared } else { not (is_declared and is_complete) }
+  }
 }

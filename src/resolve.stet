@@ -3,8 +3,8 @@ import ./catalog { Catalog, Fault, Object, Value }
 import ./cim { Kind, Property, equipment_kinds }
 import ./grid { End, Equipment, Grid, Join, Kilovolts, Point, Role }
 import ./meaning {
-  all_say, has_each_item, has_each_join, has_each_point, has_role, is_equipment, is_item_for,
-  is_join_for, names,
+  all_say, attaches, has_terminal, is_given, is_live, is_wired, refers_to, has_each_item,
+  has_each_join, has_each_point, has_role, is_equipment, is_item_for, is_join_for, names,
 }
 
 // Where there's a fault, the grid leaves out the connection or the value that's in doubt.
@@ -23,6 +23,7 @@ type Resolver {
 }
   claim every id, at in @point_numbers { at < @points.size and @points[at].id == id }
   claim every at, point in @points { @point_numbers.get(point.id) == at }
+  claim every method { @faults.size >= old @faults.size }
 
 const container_kinds: List<Kind> = [:voltage_level, :bay, :container]
 
@@ -30,6 +31,9 @@ pub fn resolve(files: Catalog) -> Model {
   claim has_each_point(files.objects, result.grid.points)
   claim has_each_join(files.objects, result.grid.points, result.grid.joins)
   claim has_each_item(files.objects, result.grid.equipment)
+  claim every item in result.grid.equipment {
+    is_wired(files.objects, result.grid.points, item, result.faults.is_empty())
+  }
 
   var resolver = Resolver { files, faults: files.undefined() }
   for id in ids_of(files, [:base_voltage]) { resolver.add_base_voltage(files.objects[id]) }
@@ -43,7 +47,7 @@ pub fn resolve(files: Catalog) -> Model {
 
   resolver.add_points()
   joins = resolver.all_joins()
-  for id in ids_of(files, [:terminal]) { resolver.add_terminal(files.objects[id]) }
+  resolver.add_terminals()
   equipment = resolver.all_equipment()
 
   for _, object in files.objects { resolver.check_class(object) }
@@ -77,6 +81,16 @@ fn Resolver.require_value(edit self, object: Object, property: Property) {
 
 // Returns the id that a property refers to, if that's an object of one of these kinds.
 fn Resolver.follow(edit self, object: Object, property: Property, kinds: [Kind]) -> Text? {
+  claim if result is some(id) {
+    refers_to(object, property, id)
+      and @files.objects.get(id) is some(target)
+      and kinds.has(target.kind)
+  }
+
+  claim every id, target in @files.objects {
+    if refers_to(object, property, id) and kinds.has(target.kind) { result == id }
+  }
+
   id = try object.read(property, edit @faults, value => value.target())
   if @check_target(object, property, id, kinds) { id } else { none }
 }
@@ -215,7 +229,49 @@ fn Resolver.join(edit self, join: Object) -> Join {
 
 // ## Equipment
 
+spec fn Resolver.has_end(self, owner: Text, at: Size) -> Bool {
+  @terminals.get(owner) is some(terminals) and any terminal in terminals { terminal.end == :at(at) }
+}
+
+// The ends that have been gathered for this equipment are those that the files give it.
+spec fn Resolver.has_ends_of(self, owner: Text) -> Bool {
+  every at, point in @points {
+    @has_end(owner, at) == has_terminal(@files.objects, owner, point.id)
+  }
+}
+
+fn Resolver.add_terminals(edit self) {
+  proved require @terminals.is_empty() and has_each_point(@files.objects, @points)
+  claim every id, object in @files.objects {
+    if equipment_kinds.has(object.kind) { @has_ends_of(id) }
+  }
+
+  files = @files
+  ids = ids_of(files, [:terminal])
+  for done, id in ids {
+    invariant every owner, object in files.objects {
+      every at, point in @points {
+        if equipment_kinds.has(object.kind) {
+          @has_end(owner, at)
+            == any past in ids[..done] { attaches(files.objects[past], owner, point.id) }
+        }
+      }
+    }
+
+    @add_terminal(files.objects[id])
+  }
+}
+
 fn Resolver.add_terminal(edit self, terminal: Object) {
+  proved require terminal.kind == :terminal and has_each_point(@files.objects, @points)
+  claim every id, object in @files.objects {
+    every at, point in @points {
+      if equipment_kinds.has(object.kind) {
+        @has_end(id, at) == ((old self).has_end(id, at) or attaches(terminal, id, point.id))
+      }
+    }
+  }
+
   point = @follow(terminal, :point, [:point])
   is_connected = @is_on(terminal, :connected) and not is_in_doubt(terminal)
   end: End = match point {
@@ -231,7 +287,12 @@ fn Resolver.add_terminal(edit self, terminal: Object) {
 }
 
 fn Resolver.all_equipment(edit self) -> List<Equipment> {
+  proved require every id, object in @files.objects {
+    if equipment_kinds.has(object.kind) { @has_ends_of(id) }
+  }
+
   claim has_each_item(@files.objects, result)
+  claim every item in result { is_wired(@files.objects, @points, item, @faults.is_empty()) }
 
   files = @files
   ids = ids_of(files, equipment_kinds)
@@ -247,6 +308,9 @@ fn Resolver.all_equipment(edit self) -> List<Equipment> {
       }
     }
 
+    invariant every item in items { is_wired(files.objects, @points, item, @faults.is_empty()) }
+    invariant every later in done..ids.size { @has_ends_of(ids[later]) }
+
     if @equipment(files.objects[id]) is some(item) { items.push(item) }
   }
 
@@ -258,6 +322,16 @@ fn Resolver.equipment(edit self, object: Object) -> Equipment? {
   proved require is_equipment(object.kind) or object.kind == :unknown
   claim if is_equipment(object.kind) { result is not none }
   claim if result is some(item) { is_item_for(object, item) }
+  claim if result is some(item) {
+    every at: Size {
+      is_declared = is_live(object) and (old self).has_end(object.id, at)
+      if item.ends.has(:at(at)) { is_declared } else { not (is_declared and @faults.is_empty()) }
+    }
+  }
+
+  claim every other: Text {
+    other == object.id or @terminals.get(other) == (old @terminals).get(other)
+  }
 
   terminals = @terminals.swap_remove(object.id) else []
   if object.kind == :unknown {
