@@ -1,5 +1,6 @@
 // Gathers what all the files say about each object, by its id.
 import ./cim { Kind, Property }
+import ./grid { Kilovolts }
 import ./misspelling
 import ./rdf { Description, Name, Statement }
 
@@ -295,4 +296,10 @@ pub fn Value.to_bool(self) -> Bool? {
     "false" | "0" => false
     else => none
   }
+}
+
+// It rounds to a volt, since exporters write 13.8 as 13.800000190734863.
+pub fn Value.to_kilovolts(self) -> Kilovolts? {
+  voltage = try Kilovolts.from_float(try (try @literal()).to_float(), :half_even)
+  if voltage > 0 { voltage } else { none }
 }

@@ -2,7 +2,7 @@
 // terms, and they don't call the code that reads values.
 import ./catalog { Object, Value }
 import ./cim { Kind, Property }
-import ./grid { Equipment, Join, Point, Role }
+import ./grid { Equipment, Join, Kilovolts, Point, Role }
 
 pub spec fn is_given(object: Object, property: Property) -> Bool {
   any value in object.values { value.property == property }
@@ -140,5 +140,43 @@ pub spec fn is_wired(
   objects.get(item.id) is some(object) and every at, point in points {
     is_declared = is_live(object) and has_terminal(objects, item.id, point.id)
     if item.ends.has(:at(at)) { is_declared } else { not (is_declared and is_complete) }
+  }
+}
+
+spec fn is_base_at(object: Object, voltage: Kilovolts) -> Bool {
+  object.kind == :base_voltage
+    and is_given(object, :nominal_voltage)
+    and every value in object.values {
+      if value.property == :nominal_voltage { value.to_kilovolts() == voltage }
+    }
+}
+
+spec fn is_level_at(objects: Map<Text, Object>, object: Object, voltage: Kilovolts) -> Bool {
+  object.kind == :voltage_level and any id, base in objects {
+    refers_to(object, :base_voltage, id) and is_base_at(base, voltage)
+  }
+}
+
+spec fn is_bay_at(objects: Map<Text, Object>, object: Object, voltage: Kilovolts) -> Bool {
+  object.kind == :bay and any id, level in objects {
+    refers_to(object, :voltage_level, id) and is_level_at(objects, level, voltage)
+  }
+}
+
+pub spec fn is_at(objects: Map<Text, Object>, id: Text, voltage: Kilovolts) -> Bool {
+  objects.get(id) is some(object)
+    and (is_base_at(object, voltage)
+      or is_level_at(objects, object, voltage)
+      or is_bay_at(objects, object, voltage))
+}
+
+// If the point has a voltage, it's its container's, and no file disputes any step of that.
+pub spec fn has_its_voltage(objects: Map<Text, Object>, point: Point) -> Bool {
+  if point.voltage is some(voltage) {
+    objects.get(point.id) is some(object) and any id, _ in objects {
+      refers_to(object, :container, id) and is_at(objects, id, voltage)
+    }
+  } else {
+    true
   }
 }

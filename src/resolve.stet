@@ -3,8 +3,9 @@ import ./catalog { Catalog, Fault, Object, Value }
 import ./cim { Kind, Property, equipment_kinds }
 import ./grid { End, Equipment, Grid, Join, Kilovolts, Point, Role }
 import ./meaning {
-  all_say, attaches, has_terminal, is_given, is_live, is_wired, refers_to, has_each_item,
-  has_each_join, has_each_point, has_role, is_equipment, is_item_for, is_join_for, names,
+  all_say, has_its_voltage, is_at, attaches, has_terminal, is_given, is_live, is_wired, refers_to,
+  has_each_item, has_each_join, has_each_point, has_role, is_equipment, is_item_for, is_join_for,
+  names,
 }
 
 // Where there's a fault, the grid leaves out the connection or the value that's in doubt.
@@ -23,12 +24,15 @@ type Resolver {
 }
   claim every id, at in @point_numbers { at < @points.size and @points[at].id == id }
   claim every at, point in @points { @point_numbers.get(point.id) == at }
+  claim every id, voltage in @voltages { is_at(@files.objects, id, voltage) }
+  claim every point in @points { has_its_voltage(@files.objects, point) }
   claim every method { @faults.size >= old @faults.size }
 
 const container_kinds: List<Kind> = [:voltage_level, :bay, :container]
 
 pub fn resolve(files: Catalog) -> Model {
   claim has_each_point(files.objects, result.grid.points)
+  claim every point in result.grid.points { has_its_voltage(files.objects, point) }
   claim has_each_join(files.objects, result.grid.points, result.grid.joins)
   claim has_each_item(files.objects, result.grid.equipment)
   claim every item in result.grid.equipment {
@@ -36,15 +40,7 @@ pub fn resolve(files: Catalog) -> Model {
   }
 
   var resolver = Resolver { files, faults: files.undefined() }
-  for id in ids_of(files, [:base_voltage]) { resolver.add_base_voltage(files.objects[id]) }
-  for id in ids_of(files, [:voltage_level]) {
-    resolver.inherit_voltage(files.objects[id], :base_voltage, :base_voltage)
-  }
-
-  for id in ids_of(files, [:bay]) {
-    resolver.inherit_voltage(files.objects[id], :voltage_level, :voltage_level)
-  }
-
+  resolver.add_voltages()
   resolver.add_points()
   joins = resolver.all_joins()
   resolver.add_terminals()
@@ -71,6 +67,10 @@ fn ids_of(files: Catalog, kinds: [Kind]) -> List<Str> {
   }
 
   files.objects.filter_map((id, object) => if kinds.has(object.kind) { id } else { none }).sorted()
+}
+
+spec fn Resolver.is_defined(self, object: Object) -> Bool {
+  @files.objects.get(object.id) == object
 }
 
 fn Resolver.report(edit self, object: Object, message: Str) { @faults.push(object.fault(message)) }
@@ -143,19 +143,31 @@ fn Resolver.is_on(edit self, object: Object, property: Property) -> Bool {
 
 // ## Voltages and points
 
-// It rounds to a volt, since exporters write 13.8 as 13.800000190734863.
-fn to_kilovolts(value: Value) -> Kilovolts? {
-  voltage = try Kilovolts.from_float(try (try value.literal()).to_float(), :half_even)
-  if voltage > 0 { voltage } else { none }
+fn Resolver.add_voltages(edit self) {
+  files = @files
+  for id in ids_of(files, [:base_voltage]) { @add_base_voltage(files.objects[id]) }
+  for id in ids_of(files, [:voltage_level]) {
+    @inherit_voltage(files.objects[id], :base_voltage, :base_voltage)
+  }
+
+  for id in ids_of(files, [:bay]) {
+    @inherit_voltage(files.objects[id], :voltage_level, :voltage_level)
+  }
 }
 
 fn Resolver.add_base_voltage(edit self, base: Object) {
+  proved require @is_defined(base) and base.kind == :base_voltage
+
   @require_value(base, :nominal_voltage)
-  voltage = base.read(:nominal_voltage, edit @faults, to_kilovolts) else return
+  voltage = base.read(:nominal_voltage, edit @faults, value => value.to_kilovolts()) else return
   @voltages[base.id] = voltage
 }
 
 fn Resolver.inherit_voltage(edit self, object: Object, property: Property, parent_kind: Kind) {
+  proved require @is_defined(object) and property.belongs_to(object.kind)
+  proved require (property == :base_voltage and parent_kind == :base_voltage)
+    or (property == :voltage_level and parent_kind == :voltage_level)
+
   parent = @follow(object, property, [parent_kind]) else return
   voltage = @voltages.get(parent) else return
   @voltages[object.id] = voltage
@@ -175,7 +187,7 @@ fn Resolver.add_points(edit self) {
 }
 
 fn Resolver.add_point(edit self, object: Object) {
-  proved require not @point_numbers.has(object.id)
+  proved require @is_defined(object) and not @point_numbers.has(object.id)
 
   container = @follow(object, :container, container_kinds)
   voltage = if container is some(id) { @voltages.get(id) } else { none }
