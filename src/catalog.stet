@@ -200,7 +200,11 @@ fn Object.absorb(edit self, description: Object) {
   }
 }
 
+pub spec fn Catalog.defines_all(self) -> Bool { @waiting.is_empty() }
+
 pub fn Catalog.undefined(self) -> List<Fault> {
+  claim result.is_empty() == @defines_all()
+
   @waiting.map((_, descriptions) => descriptions[0].fault("is described, but no file defines it"))
 }
 

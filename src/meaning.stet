@@ -1,5 +1,5 @@
 // What a catalog's objects say about the network. The claims on `resolve` are written in these
-// terms, and they don't call the code that reads values.
+// terms, and they share only `to_kilovolts` and `belongs_to` with its code.
 import ./catalog { Object, Value }
 import ./cim { Kind, Property }
 import ./grid { Equipment, Join, Kilovolts, Point, Role }
@@ -179,4 +179,59 @@ pub spec fn has_its_voltage(objects: Map<Text, Object>, point: Point) -> Bool {
   } else {
     true
   }
+}
+
+// ## Input that isn't broken or contradictory
+
+spec fn is_settled(object: Object, flag: Property) -> Bool {
+  all_say(object, flag, true) or all_say(object, flag, false)
+}
+
+// If it's given, all the files refer to one object, which exists.
+pub spec fn resolves(objects: Map<Text, Object>, object: Object, property: Property) -> Bool {
+  not is_given(object, property) or any id, _ in objects { refers_to(object, property, id) }
+}
+
+spec fn has_one_voltage(object: Object) -> Bool {
+  any value in object.values {
+    value.to_kilovolts() is some(voltage) and is_base_at(object, voltage)
+  }
+}
+
+spec fn is_idle(object: Object) -> Bool {
+  every value in object.values {
+    if value.property == :operating_mode {
+      mode = value.text.cut_last('.').1
+      value.form != :misspelled and (mode == "motor" or mode == "condenser")
+    }
+  }
+}
+
+// The values that are read from it are valid, spelled right, and agree.
+pub spec fn is_readable(objects: Map<Text, Object>, object: Object) -> Bool {
+  match object.kind {
+    :base_voltage => has_one_voltage(object)
+    :voltage_level => resolves(objects, object, :base_voltage)
+    :bay => resolves(objects, object, :voltage_level)
+    :point => resolves(objects, object, :container)
+    :terminal => is_given(object, :equipment)
+      and resolves(objects, object, :equipment)
+      and resolves(objects, object, :point)
+      and is_settled(object, :connected)
+    :join => every value in object.values {
+      if value.property == :joined_point {
+        any id, point in objects { point.kind == :point and names(value, id) }
+      }
+    }
+    :switch => is_settled(object, :in_service) and is_settled(object, :open)
+    :source => is_settled(object, :in_service) and (is_generating(object) or is_idle(object))
+    :line | :transformer | :load | :passive => is_settled(object, :in_service)
+    :container | :unknown => true
+  }
+}
+
+// No file gives it another kind, or a value that wouldn't be read.
+pub spec fn fits_its_class(object: Object) -> Bool {
+  object.rival_classes.is_empty()
+    and every value in object.values { value.property.belongs_to(object.kind) }
 }

@@ -3,10 +3,12 @@ import ./catalog { Catalog, Fault, Object, Value }
 import ./cim { Kind, Property, equipment_kinds }
 import ./grid { End, Equipment, Grid, Join, Kilovolts, Point, Role }
 import ./meaning {
-  all_say, has_its_voltage, is_at, attaches, has_terminal, is_given, is_live, is_wired, refers_to,
-  has_each_item, has_each_join, has_each_point, has_role, is_equipment, is_item_for, is_join_for,
-  names,
+  all_say, attaches, fits_its_class, has_each_item, has_each_join, has_each_point, has_its_voltage,
+  has_role, has_terminal, is_at, is_equipment, is_given, is_item_for, is_join_for, is_live,
+  is_readable, is_wired, names, refers_to, resolves,
 }
+
+part proofs/resolve
 
 // Where there's a fault, the grid leaves out the connection or the value that's in doubt.
 pub data Model { grid: Grid, faults: List<Fault> }
@@ -31,6 +33,7 @@ type Resolver {
 const container_kinds: List<Kind> = [:voltage_level, :bay, :container]
 
 pub fn resolve(files: Catalog) -> Model {
+  // The grid is what the files say. Only a fault can leave out an end that they give.
   claim has_each_point(files.objects, result.grid.points)
   claim every point in result.grid.points { has_its_voltage(files.objects, point) }
   claim has_each_join(files.objects, result.grid.points, result.grid.joins)
@@ -39,8 +42,17 @@ pub fn resolve(files: Catalog) -> Model {
     is_wired(files.objects, result.grid.points, item, result.faults.is_empty())
   }
 
+  // Input that's broken or contradictory is always a fault.
+  claim if result.faults.is_empty() {
+    files.defines_all() and every _, object in files.objects {
+      fits_its_class(object) and is_readable(files.objects, object)
+    }
+  }
+
   var resolver = Resolver { files, faults: files.undefined() }
-  resolver.add_voltages()
+  resolver.add_voltages(:base_voltage)
+  resolver.add_voltages(:voltage_level)
+  resolver.add_voltages(:bay)
   resolver.add_points()
   joins = resolver.all_joins()
   resolver.add_terminals()
@@ -69,10 +81,6 @@ fn ids_of(files: Catalog, kinds: [Kind]) -> List<Str> {
   files.objects.filter_map((id, object) => if kinds.has(object.kind) { id } else { none }).sorted()
 }
 
-spec fn Resolver.is_defined(self, object: Object) -> Bool {
-  @files.objects.get(object.id) == object
-}
-
 fn Resolver.report(edit self, object: Object, message: Str) { @faults.push(object.fault(message)) }
 
 fn Resolver.require_value(edit self, object: Object, property: Property) {
@@ -81,6 +89,7 @@ fn Resolver.require_value(edit self, object: Object, property: Property) {
 
 // Returns the id that a property refers to, if that's an object of one of these kinds.
 fn Resolver.follow(edit self, object: Object, property: Property, kinds: [Kind]) -> Text? {
+  claim if @faults.is_empty() { resolves(@files.objects, object, property) }
   claim if result is some(id) {
     refers_to(object, property, id)
       and @files.objects.get(id) is some(target)
@@ -113,6 +122,8 @@ fn Resolver.check_target(
 }
 
 fn Resolver.check_class(edit self, object: Object) {
+  claim if @faults.is_empty() { fits_its_class(object) }
+
   for rival in object.rival_classes {
     @report(object, "is of class {object.class}, but is described as {rival}")
   }
@@ -143,20 +154,27 @@ fn Resolver.is_on(edit self, object: Object, property: Property) -> Bool {
 
 // ## Voltages and points
 
-fn Resolver.add_voltages(edit self) {
-  files = @files
-  for id in ids_of(files, [:base_voltage]) { @add_base_voltage(files.objects[id]) }
-  for id in ids_of(files, [:voltage_level]) {
-    @inherit_voltage(files.objects[id], :base_voltage, :base_voltage)
-  }
+fn Resolver.add_voltages(edit self, kind: Kind) {
+  proved require kind is :base_voltage | :voltage_level | :bay
+  claim @has_checked_all([kind])
 
-  for id in ids_of(files, [:bay]) {
-    @inherit_voltage(files.objects[id], :voltage_level, :voltage_level)
+  files = @files
+  ids = ids_of(files, [kind])
+  for done, id in ids {
+    invariant every past in ids[..done] { @has_checked(files.objects[past]) }
+
+    object = files.objects[id]
+    match kind {
+      :base_voltage => @add_base_voltage(object)
+      :voltage_level => @inherit_voltage(object, :base_voltage, :base_voltage)
+      else => @inherit_voltage(object, :voltage_level, :voltage_level)
+    }
   }
 }
 
 fn Resolver.add_base_voltage(edit self, base: Object) {
   proved require @is_defined(base) and base.kind == :base_voltage
+  claim @has_checked(base)
 
   @require_value(base, :nominal_voltage)
   voltage = base.read(:nominal_voltage, edit @faults, value => value.to_kilovolts()) else return
@@ -167,6 +185,7 @@ fn Resolver.inherit_voltage(edit self, object: Object, property: Property, paren
   proved require @is_defined(object) and property.belongs_to(object.kind)
   proved require (property == :base_voltage and parent_kind == :base_voltage)
     or (property == :voltage_level and parent_kind == :voltage_level)
+  claim @has_checked(object)
 
   parent = @follow(object, property, [parent_kind]) else return
   voltage = @voltages.get(parent) else return
@@ -175,11 +194,13 @@ fn Resolver.inherit_voltage(edit self, object: Object, property: Property, paren
 
 fn Resolver.add_points(edit self) {
   proved require @points.is_empty()
+  claim @has_checked_all([:point])
   claim has_each_point(@files.objects, @points)
 
   files = @files
   ids = ids_of(files, [:point])
   for done, id in ids {
+    invariant every past in ids[..done] { @has_checked(files.objects[past]) }
     invariant @points.size == done and every at in 0..done { @points[at].id == ids[at] }
 
     @add_point(files.objects[id])
@@ -187,7 +208,8 @@ fn Resolver.add_points(edit self) {
 }
 
 fn Resolver.add_point(edit self, object: Object) {
-  proved require @is_defined(object) and not @point_numbers.has(object.id)
+  proved require @is_defined(object) and object.kind == :point and not @point_numbers.has(object.id)
+  claim @has_checked(object)
 
   container = @follow(object, :container, container_kinds)
   voltage = if container is some(id) { @voltages.get(id) } else { none }
@@ -197,6 +219,7 @@ fn Resolver.add_point(edit self, object: Object) {
 
 fn Resolver.all_joins(edit self) -> List<Join> {
   proved require has_each_point(@files.objects, @points)
+  claim @has_checked_all([:join])
   claim has_each_join(@files.objects, @points, result)
 
   files = @files
@@ -214,6 +237,7 @@ fn Resolver.all_joins(edit self) -> List<Join> {
 
 fn Resolver.join(edit self, join: Object) -> Join {
   proved require join.kind == :join and has_each_point(@files.objects, @points)
+  claim @has_checked(join)
   claim is_join_for(join, @points, result)
 
   var points = Set<Size>()
@@ -241,19 +265,9 @@ fn Resolver.join(edit self, join: Object) -> Join {
 
 // ## Equipment
 
-spec fn Resolver.has_end(self, owner: Text, at: Size) -> Bool {
-  @terminals.get(owner) is some(terminals) and any terminal in terminals { terminal.end == :at(at) }
-}
-
-// The ends that have been gathered for this equipment are those that the files give it.
-spec fn Resolver.has_ends_of(self, owner: Text) -> Bool {
-  every at, point in @points {
-    @has_end(owner, at) == has_terminal(@files.objects, owner, point.id)
-  }
-}
-
 fn Resolver.add_terminals(edit self) {
   proved require @terminals.is_empty() and has_each_point(@files.objects, @points)
+  claim @has_checked_all([:terminal])
   claim every id, object in @files.objects {
     if equipment_kinds.has(object.kind) { @has_ends_of(id) }
   }
@@ -276,6 +290,7 @@ fn Resolver.add_terminals(edit self) {
 
 fn Resolver.add_terminal(edit self, terminal: Object) {
   proved require terminal.kind == :terminal and has_each_point(@files.objects, @points)
+  claim @has_checked(terminal)
   claim every id, object in @files.objects {
     every at, point in @points {
       if equipment_kinds.has(object.kind) {
@@ -303,6 +318,7 @@ fn Resolver.all_equipment(edit self) -> List<Equipment> {
     if equipment_kinds.has(object.kind) { @has_ends_of(id) }
   }
 
+  claim @has_checked_all(equipment_kinds)
   claim has_each_item(@files.objects, result)
   claim every item in result { is_wired(@files.objects, @points, item, @faults.is_empty()) }
 
@@ -321,6 +337,7 @@ fn Resolver.all_equipment(edit self) -> List<Equipment> {
     }
 
     invariant every item in items { is_wired(files.objects, @points, item, @faults.is_empty()) }
+    invariant every past in ids[..done] { @has_checked(files.objects[past]) }
     invariant every later in done..ids.size { @has_ends_of(ids[later]) }
 
     if @equipment(files.objects[id]) is some(item) { items.push(item) }
@@ -332,6 +349,7 @@ fn Resolver.all_equipment(edit self) -> List<Equipment> {
 // An object of an unknown class is only equipment if it has a terminal.
 fn Resolver.equipment(edit self, object: Object) -> Equipment? {
   proved require is_equipment(object.kind) or object.kind == :unknown
+  claim @has_checked(object)
   claim if is_equipment(object.kind) { result is not none }
   claim if result is some(item) { is_item_for(object, item) }
   claim if result is some(item) {
