@@ -32,6 +32,7 @@ pub type Catalog {
   waiting: Map<Text, List<Object>> = Map(),
 }
   claim every id, object in @objects { object.id == id }
+  claim every _, descriptions in @waiting { not descriptions.is_empty() }
 
 // Whether an object has this value, or will have it once it's defined.
 pub spec fn Catalog.holds(self, id: Text, value: Value) -> Bool {

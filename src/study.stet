@@ -1,4 +1,5 @@
 // Everything that's worked out from a model. The claims here are the rules in NOTES.md.
+import ./catalog { Catalog, Value }
 import ./dangling { Dangling }
 import ./grid { Equipment, Grid }
 import ./groups { Groups }
@@ -63,4 +64,33 @@ pub proof fn an_isolated_point_is_alone(study: Study, point: Size, other: Size) 
   }
 
   claim study.buses.of[point] != study.buses.of[other]
+}
+
+// The harm: one file says that a switch is open, or that equipment is out of service, and the study
+// has it conducting anyway, because of what another file says or where the value was put.
+pub proof fn what_any_file_opens_never_conducts(files: Catalog, id: Text, value: Value) {
+  require files.holds(id, value)
+  require (value.property == :open and value.text == "true")
+    or (value.property is :in_service | :connected and value.text == "false")
+
+  claim if resolve.resolve(files) returns model {
+    every item in model.grid.equipment {
+      if item.id == id and topology.may_cross(:island, item.role) {
+        every at: Size { not item.ends.has(:at(at)) }
+      }
+    }
+  }
+}
+
+// The harm: planners trust a clean verdict, though no file has said where some switch is.
+pub proof fn a_clean_study_was_told_every_position(files: Catalog) {
+  claim if resolve.resolve(files) returns model
+      and Study.of(model) returns study
+      and study.is_clean() {
+    every _, object in files.objects {
+      if object.kind == :switch {
+        any value in object.values { value.property == :open and value.form == :literal }
+      }
+    }
+  }
 }
