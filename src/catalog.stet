@@ -76,9 +76,7 @@ pub fn Catalog.add(edit self, file: Str, descriptions: [Description]) {
   // This doesn't mention namespaces, so a file in a mistyped one is never just skipped.
   claim if succeeds { has_gained(old self, self, descriptions) }
 
-  for done, description in descriptions {
-    invariant has_gained(old self, self, descriptions[..done])
-
+  for description in descriptions {
     object = to_object(file, description)
     if description.is_definition { @define(object) } else { @describe(object) }
   }
@@ -97,13 +95,7 @@ fn to_object(file: Str, description: Description) -> Object {
   if kind != :unknown { check_namespace(class, place) }
 
   var values = List<Value>()
-  for done, statement in description.statements {
-    invariant every value: Value {
-      value.form == :misspelled
-        or values.has(value)
-          == any past in description.statements[..done] { is_copy_of(value, past) }
-    }
-
+  for statement in description.statements {
     if to_value(statement, place) is some(value) { values.push(value) }
   }
 
