@@ -6,7 +6,7 @@
 - **Do dangling equipment and unsupplied islands prevent a clean verdict?** The spec only has them
   listed, and an open breaker makes an island in a correct model. So they don't.
 - **What else prevents one?** Here, anything that could hide a switch, a join or a voltage does:
-  a broken reference, values that disagree, or equipment of an unknown class.
+  a broken reference, values that disagree or are misplaced, or equipment of an unknown class.
 - **Should every unknown CIM property prevent one?** Real exports are full of properties that this
   program has no use for, and it has no list of them. So it only reports one that resembles a
   property that it reads. A worse misspelling, such as `ACDCTerminal.isOn`, is still skipped.
@@ -49,5 +49,7 @@
 - A DOCTYPE, a nested object, or a supported class or property in an unknown namespace is refused.
 - Buses and islands are numbered in the order of their points' ids, so a number may change when a
   switch moves. A bus takes the name of its first named point.
+- The order of the files can change which place or which bad value a problem's message quotes.
+- A line's ends go by their terminals' sequence numbers, and then by id. A repeated number is allowed.
 - In the line table, `-` is an end that's on no bus, and To has every end after the first.
 - CSV cells aren't escaped for a spreadsheet, which would run a name that starts with `=`.
