@@ -271,3 +271,12 @@ test "equipment with an extra terminal connects nothing, since any of them could
   expect only_item([source]).ends == [:disconnected, :disconnected]
   expect faults_of([source]) == ["g has 2 terminals, and should have 1"]
 }
+
+test "a flag that's an attribute with no class is a fault, as it is in an element" {
+  switch = equipment("Breaker", "s", ["a", "b"]) + position("s", "false")
+  flag = each(`xmlns:cim="http://iec.ch/TC57/CIM100#" cim:connected="false"`, `connected="false"`)
+  unplugged = "<Terminal rdf:about=\"#s.1\" {flag}/>"
+  expect only_item([switch, unplugged]).ends == [:disconnected, :at(1)]
+  expect faults_of([switch, unplugged])
+    == ["s.1 has connected, which may be a misspelling of ACDCTerminal.connected"]
+}
