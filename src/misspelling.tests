@@ -47,3 +47,10 @@ test "CIM's own properties aren't taken for misspellings" {
   )
   expect intended(tag) is none
 }
+
+// An attribute with no prefix has no namespace, even where elements have CIM's by default.
+test "a name with no namespace is suspected just as CIM's is" {
+  field = each(Property.all).tag.cut('.').1 else panic("a tag has a class")
+  tag = "{each("", "Terminal.", "Breaker.", "Door.")}{field}"
+  expect intended(tag, "") == intended(tag)
+}

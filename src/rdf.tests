@@ -84,3 +84,14 @@ test "a damaged byte never crashes the reader, and one that isn't text is refuse
     if byte is 0 | 0xff { expect outcome != "accepted" }
   }
 }
+
+const name_pieces: List<Str> = ["Switch", ".", "open", "-", "1"]
+type NamePiece = Int where 0 <= it < 5
+
+test "a property of any name is read alike as an attribute and as an element" (
+  pieces: List<NamePiece>,
+) {
+  tag = "c:p" + pieces.map(at => name_pieces[at]).join("")
+  expect Rdf.parse(document("<c:A r:ID=\"a\" xmlns=\"urn:d\" xmlns:e=\"urn:e\" {tag}=\"v\"/>"))
+    == Rdf.parse(document("<c:A r:ID=\"a\"><{tag}>v</{tag}></c:A>"))
+}
