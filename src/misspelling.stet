@@ -17,8 +17,10 @@ pub fn intended_property(name: Name) -> Property? {
 }
 
 fn resembles(name: Name, property: Property) -> Bool {
+  // An attribute with no prefix has no namespace.
+  may_be_cim = cim.is_known_namespace(name.space) or name.space.is_empty()
   are_one_slip_apart(name.local, property.tag)
-    or (cim.is_known_namespace(name.space) and has_wrong_class(name.local, property))
+    or (may_be_cim and has_wrong_class(name.local, property))
 }
 
 // As in Terminal.connected. CIM itself gives several classes a BaseVoltage and the like, so only a

@@ -12,7 +12,9 @@ import (
 
 const rdfSpace = "http://www.w3.org/1999/02/22-rdf-syntax-ns#"
 
-const xmlSpaces = " \t\r\n"
+const xmlSpace = "http://www.w3.org/XML/1998/namespace"
+
+const whitespace = " \t\r\n"
 
 func Parse(document []byte) ([]Description, error) {
 	document = bytes.TrimPrefix(document, []byte("\uFEFF"))
@@ -66,8 +68,8 @@ func readDescription(decoder *xml.Decoder, element *xml.StartElement) (Descripti
 		case name.Space == rdfSpace && (name.Local == "ID" || name.Local == "about"):
 			description.Subject, description.IsDefinition = attribute.Value, name.Local == "ID"
 			subjects++
-		case name.Space != "xmlns" && strings.Contains(name.Local, "."):
-			// RDF allows a property, which CIM names Class.property, to be an attribute.
+		case !isForXML(name):
+			// RDF allows a property to be an attribute.
 			statement := Statement{Property: toName(name), Value: trim(attribute.Value)}
 			description.Statements = append(description.Statements, statement)
 		}
@@ -76,7 +78,7 @@ func readDescription(decoder *xml.Decoder, element *xml.StartElement) (Descripti
 		return description, fmt.Errorf("%s needs one rdf:ID or rdf:about", element.Name.Local)
 	}
 	// XML rules this out, and the tables put spaces between ids.
-	if strings.ContainsAny(description.Subject, xmlSpaces) {
+	if strings.ContainsAny(description.Subject, whitespace) {
 		return description, fmt.Errorf("%s has a space in its id", element.Name.Local)
 	}
 
@@ -156,7 +158,7 @@ func nextChild(decoder *xml.Decoder) (*xml.StartElement, error) {
 		case xml.EndElement:
 			return nil, nil
 		case xml.CharData:
-			if len(bytes.Trim(token, xmlSpaces)) > 0 {
+			if len(bytes.Trim(token, whitespace)) > 0 {
 				return nil, errors.New("there's text outside of a property")
 			}
 		}
@@ -173,6 +175,11 @@ func nextToken(decoder *xml.Decoder) (xml.Token, error) {
 	return token, err
 }
 
+// isForXML says whether an attribute is one of XML's own, such as xmlns or xml:lang.
+func isForXML(name xml.Name) bool {
+	return name == xml.Name{Local: "xmlns"} || name.Space == "xmlns" || name.Space == xmlSpace
+}
+
 func currentLine(decoder *xml.Decoder) int {
 	line, _ := decoder.InputPos()
 	return line
@@ -180,4 +187,4 @@ func currentLine(decoder *xml.Decoder) int {
 
 func toName(name xml.Name) Name { return Name{Space: name.Space, Local: name.Local} }
 
-func trim(text string) string { return strings.Trim(text, xmlSpaces) }
+func trim(text string) string { return strings.Trim(text, whitespace) }
