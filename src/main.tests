@@ -160,3 +160,12 @@ test "output that's lost isn't reported as clean" with scenarios {
     },
   )
 }
+
+test "a switch or a position inside another object is refused" with scenarios {
+  inner = each(
+    `<Breaker rdf:ID="unset"/>`,
+    `<Breaker rdf:about="#s" xmlns:cim="http://iec.ch/TC57/CIM100#" cim:Switch.open="true"/>`,
+  )
+  expect stitch([west(), position("s", "false"), define("Substation", "site", inner)])
+    == CommandResult { exit_code: 2, stderr: "stitch: f2:2: Breaker has a nested object\n" }
+}
