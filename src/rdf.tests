@@ -95,3 +95,31 @@ test "a property of any name is read alike as an attribute and as an element" (
   expect Rdf.parse(document("<c:A r:ID=\"a\" xmlns=\"urn:d\" xmlns:e=\"urn:e\" {tag}=\"v\"/>"))
     == Rdf.parse(document("<c:A r:ID=\"a\"><{tag}>v</{tag}></c:A>"))
 }
+
+// What an element inside an object may carry. Some of these only say how its value is written.
+table Attribute | tag: Str      | says_something: Bool {
+  id            | "r:ID"        | true
+  about         | "r:about"     | true
+  resource      | "r:resource"  | true
+  blank_node    | "r:nodeID"    | true
+  class         | "r:type"      | true
+  property      | "c:A.open"    | true
+  unprefixed    | "open"        | true
+  datatype      | "r:datatype"  | false
+  parse_type    | "r:parseType" | false
+  language      | "xml:lang"    | false
+  prefix        | "xmlns:e"     | false
+}
+
+test "all that an inner element says is read, or else the file is refused" {
+  attributes = [each(Attribute.all), each(Attribute.all)]
+  written = attributes.map(attribute => "{attribute.tag}=\"{attribute.name}\"").join(" ")
+  xml = document("<c:A r:ID=\"a\"><c:p {written}/></c:A>")
+  said = attributes.filter(attribute => attribute.says_something)
+  if said == [] or said == [:resource] {
+    expect Rdf.parse(xml)[0].statements.map(statement => statement.value)
+      == [said.first()?.name else ""]
+  } else {
+    expect Rdf.parse(xml) fails Malformed { .. }
+  }
+}
