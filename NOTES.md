@@ -47,6 +47,8 @@
 - A switch or a line with more than two terminals prevents a clean verdict, and so does a source,
   a load or a busbar with more than one. It's then attached to nothing.
 - A DOCTYPE, a nested object, or a supported class or property in an unknown namespace is refused.
+  Any attribute on a property counts as a nested object, apart from `rdf:resource`, `rdf:datatype`,
+  `rdf:parseType` and XML's own.
 - Buses and islands are numbered in the order of their points' ids, so a number may change when a
   switch moves. A bus takes the name of its first named point.
 - The order of the files can change which place or which bad value a problem's message quotes.

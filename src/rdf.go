@@ -39,7 +39,7 @@ func Parse(document []byte) ([]Description, error) {
 
 func readDocument(decoder *xml.Decoder) ([]Description, error) {
 	root, err := nextChild(decoder)
-	if err == io.EOF || err == nil && root.Name != (xml.Name{Space: rdfSpace, Local: "RDF"}) {
+	if err == io.EOF || err == nil && root.Name != rdfName("RDF") {
 		return nil, errors.New("expected an rdf:RDF element")
 	}
 	if err != nil {
@@ -65,7 +65,7 @@ func readDescription(decoder *xml.Decoder, element *xml.StartElement) (Descripti
 	subjects := 0
 	for _, attribute := range element.Attr {
 		switch name := attribute.Name; {
-		case name.Space == rdfSpace && (name.Local == "ID" || name.Local == "about"):
+		case name == rdfName("ID") || name == rdfName("about"):
 			description.Subject, description.IsDefinition = attribute.Value, name.Local == "ID"
 			subjects++
 		case !isForXML(name):
@@ -95,13 +95,18 @@ func readStatement(decoder *xml.Decoder, element *xml.StartElement) (Statement, 
 
 	statement := Statement{Property: toName(element.Name), Value: text}
 	for _, attribute := range element.Attr {
-		if attribute.Name != (xml.Name{Space: rdfSpace, Local: "resource"}) {
-			continue
+		switch name := attribute.Name; {
+		case name == rdfName("resource"):
+			if statement.IsReference || text != "" {
+				return statement, fmt.Errorf("%s has more than one value", element.Name.Local)
+			}
+			statement.Value, statement.IsReference = attribute.Value, true
+		case isForXML(name) || name == rdfName("datatype") || name == rdfName("parseType"):
+			// These only say how the value is written.
+		default:
+			// An id or a property here describes another object, which could be a switch.
+			return statement, fmt.Errorf("%s has a nested object", element.Name.Local)
 		}
-		if statement.IsReference || text != "" {
-			return statement, fmt.Errorf("%s has more than one value", element.Name.Local)
-		}
-		statement.Value, statement.IsReference = attribute.Value, true
 	}
 	return statement, nil
 }
@@ -184,6 +189,8 @@ func currentLine(decoder *xml.Decoder) int {
 	line, _ := decoder.InputPos()
 	return line
 }
+
+func rdfName(local string) xml.Name { return xml.Name{Space: rdfSpace, Local: local} }
 
 func toName(name xml.Name) Name { return Name{Space: name.Space, Local: name.Local} }
 
