@@ -280,3 +280,17 @@ test "a flag that's an attribute with no class is a fault, as it is in an elemen
   expect faults_of([switch, unplugged])
     == ["s.1 has connected, which may be a misspelling of ACDCTerminal.connected"]
 }
+
+test "a switch that rdf:type takes for a line is a fault, and connects nothing" {
+  switch = equipment("Breaker", "s", ["a", "b"]) + position("s", "false")
+  as_line = describe("s", `<rdf:type rdf:resource="http://iec.ch/TC57/CIM100#ACLineSegment"/>`)
+  expect faults_of([switch, as_line])
+    == ["s is of class Breaker, but is described as ACLineSegment"]
+  expect only_item([switch, as_line]).ends == [:disconnected, :disconnected]
+}
+
+test "a switch that only rdf:type calls one is a fault" {
+  class = `<rdf:type rdf:resource="http://iec.ch/TC57/CIM100#Breaker"/>`
+  expect faults_of([define("rdf:Description", "s", class)])
+    == ["s is of class Description, but is described as Breaker"]
+}
