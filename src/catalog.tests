@@ -75,3 +75,20 @@ test "an object with two names gets the same one in any order" {
   expect catalog_of([first, second]).objects["s"].name() == "East"
   expect catalog_of([second, first]).objects["s"].name() == "East"
 }
+
+fn rivals_of_x(files: [Str]) -> List<Text> { catalog_of(files).objects["x"].rival_classes }
+
+test "a class counts the same however RDF writes it" {
+  classes: List<Str> = ["Breaker", "Switch", "ACLineSegment", "Terminal", "Equipment"]
+  (first, second) = (each(classes), each(classes))
+  expected = rivals_of_x([define(first, "x"), "<{second} rdf:about=\"#x\"/>"])
+
+  address = "http://iec.ch/TC57/CIM100#{second}"
+  (attribute, child) =
+    each(("rdf:type=\"{address}\"", ""), ("", "<rdf:type rdf:resource=\"{address}\"/>"))
+  expect rivals_of_x(["<{first} rdf:ID=\"x\" {attribute}>{child}</{first}>"]) == expected
+
+  description = "<rdf:Description rdf:about=\"#x\" {attribute}>{child}</rdf:Description>"
+  expect rivals_of_x([description, define(first, "x")]) == expected
+  expect catalog_of([description]).undefined().is_empty() == (second == "Equipment")
+}
