@@ -32,7 +32,7 @@
   If it's `open`, `connected` or `inService`, that equipment, terminal or join connects nothing.
 - A description may use any class of the object's kind, such as Switch for a Breaker, or one that
   isn't supported. Another supported class prevents a clean verdict, and the equipment, terminal or
-  join connects nothing.
+  join connects nothing. An `rdf:type` counts as a description, so it can't define an object.
 - A property that looks misspelled counts as an invalid value of the one that it resembles. That's
   a name that differs by case or one slip (a letter added, dropped or changed, or two swapped), has
   no class, or gives a flag another class, as `Terminal.connected` does. So is any unknown property

@@ -25,7 +25,7 @@ func Parse(document []byte) ([]Description, error) {
 
 	descriptions, err := readDocument(decoder)
 	if err == nil {
-		return descriptions, nil
+		return append(descriptions, typeDescriptions(descriptions)...), nil
 	}
 
 	message := err.Error()
@@ -58,6 +58,26 @@ func readDocument(decoder *xml.Decoder) ([]Description, error) {
 		return nil, err
 	}
 	return nil, errors.New("there's more after the end of rdf:RDF")
+}
+
+// typeDescriptions turns each rdf:type into the description of that class that it stands for.
+func typeDescriptions(descriptions []Description) []Description {
+	var found []Description
+	for _, description := range descriptions {
+		for _, statement := range description.Statements {
+			if statement.Property != toName(rdfName("type")) {
+				continue
+			}
+			subject := description.Subject
+			if description.IsDefinition {
+				subject = "#" + subject
+			}
+			split := strings.LastIndexAny(statement.Value, "#/:") + 1
+			class := Name{Space: statement.Value[:split], Local: statement.Value[split:]}
+			found = append(found, Description{Class: class, Subject: subject, Line: description.Line})
+		}
+	}
+	return found
 }
 
 func readDescription(decoder *xml.Decoder, element *xml.StartElement) (Description, error) {

@@ -7,7 +7,7 @@ pub data Name { space: Text, local: Text }
 // A property's value is the element's text, or the target of its rdf:resource.
 pub data Statement { property: Name, value: Text, is_reference: Bool }
 
-// One element directly inside rdf:RDF.
+// One element directly inside rdf:RDF. Each rdf:type adds one more, of the class that it names.
 pub data Description {
   class: Name,
   subject: Text,        // its rdf:ID or rdf:about, as written
