@@ -294,3 +294,15 @@ test "a switch that only rdf:type calls one is a fault" {
   expect faults_of([define("rdf:Description", "s", class)])
     == ["s is of class Description, but is described as Breaker"]
 }
+
+test "a property that's given its object's own class, or its parent's, is a fault" {
+  network = equipment("ACLineSegment", "l", ["a", "b"]) + equipment("EnergySource", "g", ["a"])
+  (id, tag, intended) = each(
+    ("l.1", "Terminal.sequenceNumber", "ACDCTerminal.sequenceNumber"),
+    ("l.1", "ACDCTerminal.ConnectivityNode", "Terminal.ConnectivityNode"),
+    ("l.1", "Terminal.Connected", "ACDCTerminal.connected"),
+    ("g", "EnergySource.operatingMode", "SynchronousMachine.operatingMode"),
+  )
+  expect faults_of([network, describe(id, value(tag, "0"))])
+    == ["{id} has {tag}, which may be a misspelling of {intended}"]
+}
