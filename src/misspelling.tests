@@ -2,23 +2,49 @@ fn intended(tag: Str, space: Str = "http://iec.ch/TC57/CIM100#") -> Property? {
   intended_property(Name { space, local: tag })
 }
 
-test "every slip in every property is noticed" {
-  property = each(Property.all.filter(other => other != :label))
-  tag = property.tag
-  var slips: List<Text> = [tag.lower_ascii(), "{tag}s"]
-  for at in 0..tag.size {
-    (head, letter, tail) = (tag[..at], tag[at..at + 1], tag[at + 1..])
+fn slips_in(word: Str) -> List<Text> {
+  var slips: List<Text> = [word.lower_ascii(), word.upper_ascii(), "{word}s"]
+  for at in 0..word.size {
+    (head, letter, tail) = (word[..at], word[at..at + 1], word[at + 1..])
     slips.extend(["{head}{tail}", "{head}z{tail}", "{head}z{letter}{tail}"])
     if not tail.is_empty() { slips.push("{head}{tail[..1]}{letter}{tail[1..]}") }
   }
 
-  for slip in slips { expect intended(slip) == property }
+  slips
+}
+
+test "every slip in every property is noticed" {
+  property = each(Property.all.filter(other => other != :label))
+  for slip in slips_in(property.tag) { expect intended(slip) == property }
+}
+
+test "every property is noticed under each class that may have it, even with a slip" {
+  terminals: List<Str> = ["Terminal", "ACDCTerminal"]
+  switches: List<Str> = ["Switch", "Breaker", "Disconnector", "LoadBreakSwitch", "Fuse", "Jumper"]
+  sources: List<Str> = [
+    "SynchronousMachine", "RotatingMachine", "ExternalNetworkInjection", "EnergySource",
+  ]
+  others: List<Str> = ["Equipment", "ACLineSegment", "PowerTransformer", "ConformLoad", "Junction"]
+  (field, classes, property): (Str, List<Str>, Property) = each(
+    ("ConductingEquipment", terminals, :equipment),
+    ("ConnectivityNode", terminals, :point),
+    ("sequenceNumber", terminals, :sequence_number),
+    ("connected", terminals, :connected),
+    ("open", switches, :open),
+    ("operatingMode", sources, :operating_mode),
+    ("inService", switches + sources + others, :in_service),
+  )
+  for class in classes {
+    for slip in slips_in(field) + [field] { expect intended("{class}.{slip}") == property }
+  }
 }
 
 test intended {
   "Terminal.connected"                 => :connected
   "Breaker.open"                       => :open
   "ConductingEquipment.inService"      => :in_service
+  "ConductingEquipment.InService"      => :in_service
+  "Open"                               => :open
   "ConnectivityNode"                   => :point
   "BoundaryJoin.Point"                 => :joined_point
   "Border.Point", "urn:grid-stitcher#" => :joined_point
@@ -43,6 +69,8 @@ test "CIM's own properties aren't taken for misspellings" {
     "ACLineSegmentPhase.sequenceNumber",
     "EnergySource.nominalVoltage",
     "CsConverter.operatingMode",
+    "BaseVoltage.VoltageLevel",
+    "GovCT1.ropen",
     "IdentifiedObject.mRID",
   )
   expect intended(tag) is none
