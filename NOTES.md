@@ -35,8 +35,9 @@
   join connects nothing. An `rdf:type` counts as a description, so it can't define an object.
 - A property that looks misspelled counts as an invalid value of the one that it resembles. That's
   a name that differs by case or one slip (a letter added, dropped or changed, or two swapped), has
-  no class, or gives a flag another class, as `Terminal.connected` does. So is any unknown property
-  of BoundaryJoin or in this program's namespace. `IdentifiedObject.name` isn't checked this way.
+  no class, gives a flag another class, or has another class of its object's kind, as
+  `Terminal.sequenceNumber` does. So is any unknown property of BoundaryJoin or in this program's
+  namespace. `IdentifiedObject.name` isn't checked this way.
 - Voltages are compared by their value, to the nearest volt, and not by their ids.
 - A point gets its voltage from its VoltageLevel or Bay. Without one it prevents a clean verdict,
   unless it's alone on its bus.

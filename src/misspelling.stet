@@ -1,5 +1,5 @@
 // Tells a misspelled property from the many real ones that this program skips.
-import ./cim { Property }
+import ./cim { Kind, Property }
 import ./rdf { Name }
 
 // Returns the property that an unsupported name was probably meant to be. A misspelled
@@ -17,17 +17,37 @@ pub fn intended_property(name: Name) -> Property? {
 }
 
 fn resembles(name: Name, property: Property) -> Bool {
+  if are_one_slip_apart(name.local, property.tag) { return true }
+
+  (class, field) = split_tag(name.local)
+  wanted = split_tag(property.tag).1
+  if are_one_slip_apart(field, wanted) and may_have(class, property) { return true }
+
   // An attribute with no prefix has no namespace.
   may_be_cim = cim.is_known_namespace(name.space) or name.space.is_empty()
-  are_one_slip_apart(name.local, property.tag)
-    or (may_be_cim and has_wrong_class(name.local, property))
+
+  // CIM gives unrelated classes a BaseVoltage and the like, so there only a flag is suspected. The
+  // Sv classes have flags too, which are a power flow's results.
+  field.equals_no_case_ascii(wanted)
+    and may_be_cim
+    and (class.is_empty() or (property.can_disconnect() and not class.starts_with("Sv")))
 }
 
-// As in Terminal.connected. CIM itself gives several classes a BaseVoltage and the like, so only a
-// flag is suspected. The Sv classes have flags too, which are a power flow's results.
-fn has_wrong_class(tag: Str, property: Property) -> Bool {
-  (class, some(field)) = tag.cut('.') else return property.tag.cut('.').1 == tag
-  property.can_disconnect() and property.tag.cut('.').1 == field and not class.starts_with("Sv")
+// The class, which may be missing, and the rest.
+fn split_tag(tag: Str) -> (Str, Str) {
+  (class, some(field)) = tag.cut('.') else return ("", tag)
+  (class, field)
+}
+
+// Whether objects of this class have the property, as a Terminal has ACDCTerminal.connected.
+fn may_have(class: Str, property: Property) -> Bool {
+  kind: Kind = match class {
+    "ACDCTerminal" => :terminal
+    "RotatingMachine" => :source
+    else => cim.kind_of(class)
+  }
+
+  kind != :unknown and property.belongs_to(kind)
 }
 
 // Apart from case, at most one letter is added, dropped or changed, or two neighbors are swapped.
