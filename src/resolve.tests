@@ -68,6 +68,12 @@ test "ends are in the order of their sequence numbers" {
   expect only_item([equipment("ACLineSegment", "l", ["a", "b"]), numbers]).ends == [:at(1), :at(0)]
 }
 
+test "a line's second terminal is its second end, even if the first has no number or is missing" {
+  second = describe("l.1", value("ACDCTerminal.sequenceNumber", "2"))
+  expect only_item([equipment("ACLineSegment", "l", ["a", "b"]), second]).ends == [:at(1), :at(0)]
+  expect only_item([equipment("ACLineSegment", "l", ["a"]), second]).ends == [:loose, :at(0)]
+}
+
 test "an end can be missing, disconnected or out of service" {
   line = equipment("ACLineSegment", "l", ["a", "b"])
   expect only_item([equipment("ACLineSegment", "l", ["a"])]).ends == [:at(0), :loose]
