@@ -74,6 +74,26 @@ test "a line's second terminal is its second end, even if the first has no numbe
   expect only_item([equipment("ACLineSegment", "l", ["a"]), second]).ends == [:loose, :at(0)]
 }
 
+test "each terminal is the end that its number says, whichever of the others have numbers" {
+  numbers: List<Size> = each([1, 2, 3], [1, 3, 2], [2, 1, 3], [2, 3, 1], [3, 1, 2], [3, 2, 1])
+  is_given = [each(true, false), each(true, false), each(true, false)]
+  var file = point("c", "hv") + equipment("PowerTransformer", "t", ["a", "b", "c"])
+  for at, number in numbers {
+    if not is_given[at] { continue }
+    file.add(describe("t.{at + 1}", value("ACDCTerminal.sequenceNumber", "{number}")))
+  }
+
+  ends = only_item([file]).ends
+  expect ends.size == 3
+  for at, number in numbers {
+    if is_given[at] { expect ends[number - 1] == :at(at) }
+  }
+
+  // The rest are in the order of their ids.
+  rest = ends.filter_map(end => if end is :at(at) and not is_given[at] { at } else { none })
+  expect rest.is_sorted() and rest.size == is_given.count(given => not given)
+}
+
 test "an end can be missing, disconnected or out of service" {
   line = equipment("ACLineSegment", "l", ["a", "b"])
   expect only_item([equipment("ACLineSegment", "l", ["a"])]).ends == [:at(0), :loose]
