@@ -54,5 +54,6 @@
   switch moves. A bus takes the name of its first named point.
 - The order of the files can change which place or which bad value a problem's message quotes.
 - A line's ends go by their terminals' sequence numbers, and then by id. A repeated number is allowed.
+  A terminal that has no number, or is missing, takes the lowest from 1 that's free.
 - In the line table, `-` is an end that's on no bus, and To has every end after the first.
 - CSV cells aren't escaped for a spreadsheet, which would run a name that starts with `=`.

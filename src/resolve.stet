@@ -377,12 +377,38 @@ fn Resolver.equipment(edit self, object: Object) -> Equipment? {
   }
 
   is_attached = @is_on(object, :in_service) and not has_extra_ends and not is_in_doubt(object)
-  var ends = terminals
-    .sorted_by(terminal => (terminal.sequence_number is none, terminal.sequence_number else 0))
-    .map(terminal => if is_attached { terminal.end } else { End.disconnected })
+  var all = terminals.map(terminal => {
+    if is_attached { terminal } else { Terminal { ..terminal, end: :disconnected } }
+  })
 
-  ends.grow_to(expected, :loose)
-  Equipment { id: object.id, name: object.name(), class: object.class, role, ends }
+  all.grow_to(expected, Terminal { sequence_number: none, end: :loose })
+  Equipment {
+    id: object.id,
+    name: object.name(),
+    class: object.class,
+    role,
+    ends: in_sequence(all),
+  }
+}
+
+// A terminal with no sequence number takes the lowest that's free.
+fn in_sequence(terminals: [Terminal]) -> List<End> {
+  claim every end: End {
+    result.has(end) == any terminal in terminals { terminal.end == end }
+  }
+
+  taken = Set.of(terminals.filter_map(terminal => terminal.sequence_number))
+  var numbered = List<(Int, End)>(), free = 0
+  for terminal in terminals {
+    if terminal.sequence_number is none {
+      free += 1
+      while taken.has(free) { free += 1 }
+    }
+
+    numbered.push((terminal.sequence_number else free, terminal.end))
+  }
+
+  numbered.sorted_by(((number, _)) => number).map(((_, end)) => end)
 }
 
 table usual_terminal_count(role: Role) -> Size {
