@@ -92,3 +92,9 @@ test "a class counts the same however RDF writes it" {
   expect rivals_of_x([description, define(first, "x")]) == expected
   expect catalog_of([description]).undefined().is_empty() == (second == "Equipment")
 }
+
+test "an empty name doesn't hide another file's" {
+  first = define("Breaker", "s", value("IdentifiedObject.name", "West"))
+  second = describe("s", value("IdentifiedObject.name", ""))
+  expect catalog_of([first, second]).objects["s"].name() == "West"
+}
