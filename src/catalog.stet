@@ -217,6 +217,11 @@ pub fn Object.has(self, property: Property) -> Bool {
 
 // Files may name an object differently, which is harmless. The choice ignores their order.
 pub fn Object.name(self) -> Text {
+  // What any file names is never shown without a name.
+  claim every value in @values {
+    if value.property == :label and not value.text.is_empty() { not result.is_empty() }
+  }
+
   @values.filter(value => value.property == :label).map(value => value.text).min() else ""
 }
 
