@@ -52,6 +52,7 @@
   `rdf:parseType` and XML's own.
 - Buses and islands are numbered in the order of their points' ids, so a number may change when a
   switch moves. A bus takes the name of its first named point.
+- An object that's given several names takes the first that isn't empty, in the order of their bytes.
 - The order of the files can change which place or which bad value a problem's message quotes.
 - A line's ends go by their terminals' sequence numbers, and then by id. A repeated number is allowed.
   A terminal that has no number, or is missing, takes the lowest from 1 that's free.

@@ -222,7 +222,8 @@ pub fn Object.name(self) -> Text {
     if value.property == :label and not value.text.is_empty() { not result.is_empty() }
   }
 
-  @values.filter(value => value.property == :label).map(value => value.text).min() else ""
+  names = @values.filter(value => value.property == :label).map(value => value.text)
+  names.filter(name => not name.is_empty()).min() else ""
 }
 
 // Returns the property's one value, which any number of files may repeat. It's none if no file
