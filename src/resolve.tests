@@ -143,6 +143,7 @@ test "a machine whose mode is invalid or disputed is a fault, and isn't a source
     reference(tag, "Mode.idle"),
     value(tag, "generator"),
     reference(tag, "Mode.generator") + reference(tag, "Mode.motor"),
+    reference(tag, "Mode.condenser") + reference(tag, "Mode.motor"),
   )
   model = model_of([equipment("SynchronousMachine", "g", ["a"]), describe("g", modes)])
   expect model.grid.equipment[0].role == :load and model.faults.map(fault => fault.id) == ["g"]
