@@ -24,10 +24,11 @@ pub spec fn all_say(object: Object, flag: Property, truth: Bool) -> Bool {
   }
 }
 
-spec fn is_generating(object: Object) -> Bool {
+// No file gives it any other mode.
+spec fn runs_as(object: Object, mode: Str) -> Bool {
   every value in object.values {
     if value.property == :operating_mode {
-      value.form != :misspelled and value.text.cut_last('.').1 == "generator"
+      value.form != :misspelled and value.text.cut_last('.').1 == mode
     }
   }
 }
@@ -39,7 +40,7 @@ pub spec fn has_role(object: Object, role: Role) -> Bool {
     and (role == :switch(:open)) == (has_position and all_say(object, :open, true))
     and (role == :line) == (object.kind == :line)
     and (role == :transformer) == (object.kind == :transformer)
-    and (role == :source) == (object.kind == :source and is_generating(object))
+    and (role == :source) == (object.kind == :source and runs_as(object, "generator"))
 }
 
 pub spec fn is_equipment(kind: Kind) -> Bool {
@@ -198,15 +199,6 @@ spec fn has_one_voltage(object: Object) -> Bool {
   }
 }
 
-spec fn is_idle(object: Object) -> Bool {
-  every value in object.values {
-    if value.property == :operating_mode {
-      mode = value.text.cut_last('.').1
-      value.form != :misspelled and (mode == "motor" or mode == "condenser")
-    }
-  }
-}
-
 // The values that are read from it are valid, spelled right, and agree.
 pub spec fn is_readable(objects: Map<Text, Object>, object: Object) -> Bool {
   match object.kind {
@@ -224,7 +216,8 @@ pub spec fn is_readable(objects: Map<Text, Object>, object: Object) -> Bool {
       }
     }
     :switch => is_settled(object, :in_service) and is_settled(object, :open)
-    :source => is_settled(object, :in_service) and (is_generating(object) or is_idle(object))
+    :source => is_settled(object, :in_service)
+      and (runs_as(object, "generator") or runs_as(object, "motor") or runs_as(object, "condenser"))
     :line | :transformer | :load | :passive => is_settled(object, :in_service)
     :container | :unknown => true
   }
