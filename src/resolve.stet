@@ -434,14 +434,11 @@ fn Resolver.role(edit self, object: Object) -> Role {
   }
 }
 
+type Mode = generator | motor | condenser
+
 // A machine that runs as a motor or a condenser can't supply an island.
 fn Resolver.is_generating(edit self, source: Object) -> Bool {
   not source.has(:operating_mode)
-    or source.read(:operating_mode, edit @faults, value => {
-      match try value.case_name() {
-        "generator" => true
-        "motor" | "condenser" => false
-        else => none
-      }
-    }) == true
+    or source.read(:operating_mode, edit @faults, value => Mode.from_name(try value.case_name()))
+      == :generator
 }
