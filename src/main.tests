@@ -148,6 +148,19 @@ test "a model's text can't forge a verdict" with scenarios {
     == ["Verdict: not clean, with 2 problems"]
 }
 
+test "a very long name doesn't widen the other rows" with scenarios {
+  long = "x".repeat(300)
+  name = describe("a", value("IdentifiedObject.name", long))
+  expect stitch([west(), position("s", "true"), name]).stdout.starts_with("""
+    Buses: 3
+    Bus  kV   Island  Name  Points
+    B1  110  I1  {long}  a
+    B2   110  I1      Mill  b
+    B3   110  I1            c
+
+    """)
+}
+
 test "output that's lost isn't reported as clean" with scenarios {
   scenarios.run(
     main,
