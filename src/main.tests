@@ -161,6 +161,38 @@ test "a very long name doesn't widen the other rows" with scenarios {
     """)
 }
 
+// Each of these puts a long cell in one column of a table.
+type LongCell = bus_name | voltages | line_id | line_ends | class | dead_end
+
+fn with_long_cell(cell: LongCell) -> Text {
+  long = "x".repeat(900)
+  ids = List.filled_by(300, at => "q{at}")
+  points = List.filled_by(300, at => level("v{at}", "{at + 1}") + point(ids[at], "v{at}")).join("")
+  match cell {
+    :bus_name => describe("a", value("IdentifiedObject.name", long))
+    :voltages => points + join("all", ids.map(id => id[..]))
+    :line_id => equipment("ACLineSegment", long, ["a"])
+    :line_ends => equipment("PowerTransformer", "t", List.filled(300, "a"))
+    :class => equipment(long, "e", ["b"]) + describe("e", value("Equipment.inService", "false"))
+    :dead_end => point(long, "hv") + equipment("Junction", "e", [long])
+  }
+}
+
+test "a long cell in any column costs about its own size, however many rows there are"
+    with scenarios {
+  // Each of these has a name, which is the last cell, in the tables of lines and of dangling ends.
+  rows = List.filled_by(50, at => {
+    point("p{at}", "hv")
+      + equipment("ACLineSegment", "l{at}", ["p{at}"])
+      + describe("l{at}", value("IdentifiedObject.name", "Line"))
+  })
+
+  files = [west(), position("s", "false"), rows.join("")]
+  plain = stitch(files.map(file => file[..]))
+  widened = stitch(files.map(file => file[..]) + [with_long_cell(each(LongCell.all))[..]])
+  expect plain.stdout.size < widened.stdout.size < plain.stdout.size + 10_000
+}
+
 test "output that's lost isn't reported as clean" with scenarios {
   scenarios.run(
     main,
