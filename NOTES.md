@@ -57,4 +57,5 @@
 - A line's ends go by their terminals' sequence numbers, and then by id. A repeated number is allowed.
   A terminal that has no number, or is missing, takes the lowest from 1 that's free.
 - In the line table, `-` is an end that's on no bus, and To has every end after the first.
+- A row isn't lined up with the rest of its table if a cell before its last is over 256 bytes.
 - CSV cells aren't escaped for a spreadsheet, which would run a name that starts with `=`.

@@ -37,7 +37,31 @@ pub fn csv_text(study: Study, wanted: Table) -> Text {
 
 fn section(title: Str, rows: Rows) -> Text {
   if rows.size == 1 { return "{title}: none\n" }
-  "{title}: {rows.size - 1}\n{unicode.format_table(rows, [])}"
+  "{title}: {rows.size - 1}\n{line_up(rows)}"
+}
+
+// Every row is padded to the widest cell of each column, apart from the last. So a row with a
+// longer cell than this isn't lined up with the others.
+const max_aligned_bytes = 256
+
+fn can_align(row: [Text]) -> Bool {
+  row[..row.size - 1].all(cell => cell.size <= max_aligned_bytes)
+}
+
+fn line_up(rows: Rows) -> Text {
+  aligned = unicode.format_table(rows.filter(row => can_align(row)), [])
+  lines = aligned.lines()
+  var output = "", next = 0
+  for row in rows {
+    if can_align(row) {
+      output.add("{lines[next]}\n")
+      next += 1
+    } else {
+      output.add(unicode.format_table([row], []))
+    }
+  }
+
+  output
 }
 
 fn bus_label(bus: Size) -> Text { "B{bus + 1}" }
