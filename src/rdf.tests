@@ -123,3 +123,9 @@ test "all that an inner element says is read, or else the file is refused" {
     expect Rdf.parse(xml) fails Malformed { .. }
   }
 }
+
+test "a huge namespace is refused, and isn't copied for each name that's in it" {
+  space = "x".repeat(100_000)
+  xml = document("<c:A r:ID=\"a\" xmlns:v=\"{space}\">{"<v:p/>".repeat(10)}</c:A>")
+  expect refusal(xml) == "2: a name is over 1000 bytes long, with its namespace"
+}
