@@ -129,3 +129,17 @@ test "a huge namespace is refused, and isn't copied for each name that's in it" 
   xml = document("<c:A r:ID=\"a\" xmlns:v=\"{space}\">{"<v:p/>".repeat(10)}</c:A>")
   expect refusal(xml) == "2: a name is over 1000 bytes long, with its namespace"
 }
+
+test "no class or property has a name of over 1000 bytes, wherever its namespace is declared" {
+  (size, space_size) = (each(1000, 1001), each(1, 999))
+  (space, local) = ("s".repeat(space_size), "n".repeat(size - space_size))
+  declaration = "xmlns:v=\"{space}\""
+  xml = each(
+    document("<{local} xmlns=\"{space}\" r:ID=\"a\"/>"),
+    document("<v:{local} r:ID=\"a\"/>").replace("xmlns:c", "{declaration} xmlns:c"),
+    document("<c:A r:ID=\"a\" {declaration}><v:{local}/></c:A>"),
+    document("<c:A r:ID=\"a\"><v:{local} {declaration}/></c:A>"),
+    document("<c:A r:ID=\"a\" {declaration} v:{local}=\"\"/>"),
+  )
+  expect (refusal(xml) == "accepted") == (size <= 1000)
+}
