@@ -7,6 +7,7 @@ import (
 	"errors"
 	"fmt"
 	"io"
+	"slices"
 	"strings"
 )
 
@@ -15,6 +16,10 @@ const rdfSpace = "http://www.w3.org/1999/02/22-rdf-syntax-ns#"
 const xmlSpace = "http://www.w3.org/XML/1998/namespace"
 
 const whitespace = " \t\r\n"
+
+// A namespace is copied for each name that's in it, and a class for each fault that quotes it, so
+// without a limit a small file could use up all the memory. CIM's longest names are far shorter.
+const maxNameBytes = 1000
 
 func Parse(document []byte) ([]Description, error) {
 	document = bytes.TrimPrefix(document, []byte("\uFEFF"))
@@ -191,13 +196,22 @@ func nextChild(decoder *xml.Decoder) (*xml.StartElement, error) {
 }
 
 // nextToken refuses what encoding/xml would pass over unread: a DOCTYPE, which can change what the
-// document means, or a damaged CDATA section.
+// document means, or a damaged CDATA section. It also refuses a name that's too long.
 func nextToken(decoder *xml.Decoder) (xml.Token, error) {
 	token, err := decoder.Token()
 	if _, isDirective := token.(xml.Directive); isDirective {
 		return nil, errors.New("a DOCTYPE or other <! directive isn't supported")
 	}
+	if element, isStart := token.(xml.StartElement); isStart && hasLongName(element) {
+		return nil, fmt.Errorf("a name is over %d bytes long, with its namespace", maxNameBytes)
+	}
 	return token, err
+}
+
+func hasLongName(element xml.StartElement) bool {
+	isLong := func(name xml.Name) bool { return len(name.Space)+len(name.Local) > maxNameBytes }
+	return isLong(element.Name) ||
+		slices.ContainsFunc(element.Attr, func(attribute xml.Attr) bool { return isLong(attribute.Name) })
 }
 
 // isForXML says whether an attribute is one of XML's own, such as xmlns or xml:lang.

@@ -91,9 +91,15 @@ type NamePiece = Int where 0 <= it < 5
 test "a property of any name is read alike as an attribute and as an element" (
   pieces: List<NamePiece>,
 ) {
-  tag = "c:p" + pieces.map(at => name_pieces[at]).join("")
-  expect Rdf.parse(document("<c:A r:ID=\"a\" xmlns=\"urn:d\" xmlns:e=\"urn:e\" {tag}=\"v\"/>"))
-    == Rdf.parse(document("<c:A r:ID=\"a\"><{tag}>v</{tag}></c:A>"))
+  local = "p" + pieces.map(at => name_pieces[at]).join("")
+  as_attribute = document("<c:A r:ID=\"a\" xmlns=\"urn:d\" xmlns:e=\"urn:e\" c:{local}=\"v\"/>")
+  as_element = document("<c:A r:ID=\"a\"><c:{local}>v</c:{local}></c:A>")
+  if "urn:c#".size + local.size <= 1000 {
+    expect Rdf.parse(as_attribute) == Rdf.parse(as_element)
+  } else {
+    too_long = "2: a name is over 1000 bytes long, with its namespace"
+    expect refusal(as_attribute) == too_long and refusal(as_element) == too_long
+  }
 }
 
 // What an element inside an object may carry. Some of these only say how its value is written.
