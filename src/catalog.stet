@@ -43,7 +43,11 @@ pub spec fn Catalog.holds(self, id: Text, value: Value) -> Bool {
   }
 }
 
-pub fn Catalog.new() -> Catalog { Catalog {} }
+pub fn Catalog.new() -> Catalog {
+  claim result.objects.is_empty() and result.defines_all()
+
+  Catalog {}
+}
 
 spec fn is_about(description: Description, id: Text) -> Bool {
   if description.is_definition { description.subject == id } else { description.subject == "#{id}" }
@@ -72,9 +76,31 @@ spec fn has_gained(earlier: Catalog, later: Catalog, descriptions: [Description]
   }
 }
 
+spec fn Catalog.defines(self, id: Text, kind: Kind) -> Bool {
+  @objects.get(id) is some(object) and object.kind == kind
+}
+
+spec fn is_definition_of(description: Description, id: Text, kind: Kind) -> Bool {
+  description.is_definition
+    and description.subject == id
+    and cim.kind_of(description.class.local) == kind
+}
+
+// There's a new object for just those ids that are defined, of its class's kind. None is lost, and
+// none changes its kind.
+spec fn has_defined(earlier: Catalog, later: Catalog, descriptions: [Description]) -> Bool {
+  every id: Text {
+    every kind: Kind {
+      is_given = any description in descriptions { is_definition_of(description, id, kind) }
+      later.defines(id, kind) == (earlier.defines(id, kind) or is_given)
+    }
+  }
+}
+
 pub fn Catalog.add(edit self, file: Str, descriptions: [Description]) {
-  // This doesn't mention namespaces, so a file in a mistyped one is never just skipped.
+  // These don't mention namespaces, so a file in a mistyped one is never just skipped.
   claim if succeeds { has_gained(old self, self, descriptions) }
+  claim if succeeds { has_defined(old self, self, descriptions) }
 
   for description in descriptions {
     object = to_object(file, description)
@@ -83,6 +109,7 @@ pub fn Catalog.add(edit self, file: Str, descriptions: [Description]) {
 }
 
 fn to_object(file: Str, description: Description) -> Object {
+  claim if succeeds { result.kind == cim.kind_of(description.class.local) }
   claim if succeeds {
     result.id == description.subject and every value: Value {
       value.form == :misspelled or result.values.has(value) == gives(description, value)
@@ -138,6 +165,15 @@ fn Catalog.define(edit self, take object: Object) {
     }
   }
 
+  claim if succeeds {
+    every id: Text {
+      every kind: Kind {
+        @defines(id, kind)
+          == ((old self).defines(id, kind) or (id == (old object).id and kind == (old object).kind))
+      }
+    }
+  }
+
   if edit @objects.get(object.id) is some(first) {
     // Regions often repeat the base voltages that they share. To merge anything else could connect
     // two regions that just happened to choose one id.
@@ -172,6 +208,10 @@ fn Catalog.describe(edit self, take description: Object) {
         == ((old self).holds(id, value)
           or ((old description).id == "#{id}" and (old description).values.has(value)))
     }
+  }
+
+  claim every id: Text {
+    every kind: Kind { @defines(id, kind) == (old self).defines(id, kind) }
   }
 
   // It's a header, or a profile that isn't read.

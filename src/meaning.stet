@@ -58,14 +58,23 @@ pub spec fn is_live(object: Object) -> Bool {
 }
 
 pub spec fn is_item_for(object: Object, item: Equipment) -> Bool {
-  item.id == object.id and has_role(object, item.role)
+  item.id == object.id
+    and (is_equipment(object.kind) or object.kind == :unknown)
+    and has_role(object, item.role)
 }
 
-// No equipment is made up or lost.
+pub spec fn are_distinct(items: [Equipment]) -> Bool {
+  every a in 0..items.size {
+    every b in 0..a { items[a].id != items[b].id }
+  }
+}
+
+// No equipment is made up, repeated or lost.
 pub spec fn has_each_item(objects: Map<Text, Object>, items: [Equipment]) -> Bool {
-  (every item in items {
-    objects.get(item.id) is some(object) and is_item_for(object, item)
-  })
+  are_distinct(items)
+    and (every item in items {
+      objects.get(item.id) is some(object) and is_item_for(object, item)
+    })
     and every id, object in objects {
       if is_equipment(object.kind) {
         any item in items { item.id == id }

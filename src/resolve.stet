@@ -3,9 +3,9 @@ import ./catalog { Catalog, Fault, Object, Value }
 import ./cim { Kind, Property, equipment_kinds }
 import ./grid { End, Equipment, Grid, Join, Kilovolts, Point, Role }
 import ./meaning {
-  all_say, attaches, fits_its_class, has_each_item, has_each_join, has_each_point, has_its_voltage,
-  has_role, has_terminal, is_at, is_equipment, is_given, is_item_for, is_join_for, is_live,
-  is_readable, is_wired, names, refers_to, resolves,
+  all_say, are_distinct, attaches, fits_its_class, has_each_item, has_each_join, has_each_point,
+  has_its_voltage, has_role, has_terminal, is_at, is_equipment, is_given, is_item_for, is_join_for,
+  is_live, is_readable, is_wired, names, refers_to, resolves,
 }
 
 part proofs/resolve
@@ -336,6 +336,7 @@ fn Resolver.all_equipment(edit self) -> List<Equipment> {
       }
     }
 
+    invariant are_distinct(items) and every item in items { ids[..done].has(item.id) }
     invariant every item in items { is_wired(files.objects, @points, item, @faults.is_empty()) }
     invariant every past in ids[..done] { @has_checked(files.objects[past]) }
     invariant every later in done..ids.size { @has_ends_of(ids[later]) }
