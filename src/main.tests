@@ -86,6 +86,15 @@ test "two regions are stitched, and a bypassed line keeps its row" with scenario
   expect stitch([west(), east("110.0"), position("s", "false")]) == CommandResult { stdout }
 }
 
+test "every file is read, however many there are" with scenarios {
+  files = List.filled_by(100, at => define("ConnectivityNode", "p{at.zero_pad(2)}"))
+  rows = List.filled_by(100, at => "B{at + 1},?,I{at + 1},,p{at.zero_pad(2)}\n")
+  expect stitch(files.map(file => file[..]), "--csv buses") == CommandResult {
+    stdout: "Bus,kV,Island,Name,Points\n" + rows.join(""),
+    stderr: "Verdict: clean\n",
+  }
+}
+
 test "an unsupplied island is listed, and the verdict stays clean" with scenarios {
   tie_opens = describe("tie.1", value("ACDCTerminal.connected", "false"))
   result = stitch([west(), east("110"), position("s", "false"), tie_opens])
