@@ -149,3 +149,9 @@ test "no class or property has a name of over 1000 bytes, wherever its namespace
   )
   expect (refusal(xml) == "accepted") == (size <= 1000)
 }
+
+test "no object has an id of over 1000 bytes" {
+  size = each(1000, 1001, 100_000)
+  xml = document("<c:A {each("r:ID", "r:about")}=\"{"x".repeat(size)}\"/>")
+  expect refusal(xml) == if size <= 1000 { "accepted" } else { "2: A has an id of over 1000 bytes" }
+}
