@@ -50,7 +50,7 @@
 - A DOCTYPE, a nested object, or a supported class or property in an unknown namespace is refused.
   Any attribute on a property counts as a nested object, apart from `rdf:resource`, `rdf:datatype`,
   `rdf:parseType` and XML's own.
-- The name of a class or a property is refused if it's over 1000 bytes, counting its namespace.
+- An id of over 1000 bytes is refused, and so is such a class or property, counting its namespace.
 - Buses and islands are numbered in the order of their points' ids, so a number may change when a
   switch moves. A bus takes the name of its first named point.
 - An object that's given several names takes the first that isn't empty, in the order of their bytes.

@@ -17,8 +17,8 @@ const xmlSpace = "http://www.w3.org/XML/1998/namespace"
 
 const whitespace = " \t\r\n"
 
-// A namespace is copied for each name that's in it, and a class for each fault that quotes it, so
-// without a limit a small file could use up all the memory. CIM's longest names are far shorter.
+// A namespace is copied for each name that's in it, and a class or an id for each fault that quotes
+// it, so without a limit a small file could use up all the memory. Real ones are far shorter.
 const maxNameBytes = 1000
 
 func Parse(document []byte) ([]Description, error) {
@@ -105,6 +105,9 @@ func readDescription(decoder *xml.Decoder, element *xml.StartElement) (Descripti
 	// XML rules this out, and the tables put spaces between ids.
 	if strings.ContainsAny(description.Subject, whitespace) {
 		return description, fmt.Errorf("%s has a space in its id", element.Name.Local)
+	}
+	if len(description.Subject) > maxNameBytes {
+		return description, fmt.Errorf("%s has an id of over %d bytes", element.Name.Local, maxNameBytes)
 	}
 
 	statements, err := readChildren(decoder, readStatement)
