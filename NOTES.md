@@ -9,7 +9,16 @@
   a broken reference, values that disagree or are misplaced, or equipment of an unknown class.
 - **Should every unknown CIM property prevent one?** Real exports are full of properties that this
   program has no use for, and it has no list of them. So it only reports one that resembles a
-  property that it reads. A worse misspelling, such as `ACDCTerminal.isOn`, is still skipped.
+  property that it reads. A worse misspelling, such as `ACDCTerminal.isOn`, is still skipped, and
+  leaves its terminal connected. To catch it takes a list of the properties that the regions export.
+- **Should a closed switch with a missing end prevent one?** It's only listed as dangling, though the
+  missing end may split a bus. That includes an end that's only given from the other side, by
+  `ConnectivityNode.Terminals` or `ConductingEquipment.Terminals`, which aren't read.
+- **Does equipment's own voltage count?** Only the points' voltages are compared. So a busbar whose
+  `ConductingEquipment.BaseVoltage` is 400 kV is clean on a 110 kV bus, and so is a line between buses
+  of different voltages. Either could be made a fault.
+- **Does a closed switch that's out of service connect its points?** The spec says that closed
+  switches do, with no exception. Here it doesn't, and nor does one with a disconnected terminal.
 - **Are 380 kV and 400 kV one level?** Some neighbors call the same network by both. Here they're
   two, so a bus that has both isn't clean.
 
@@ -18,7 +27,8 @@
 2. A line or a transformer never collapses into a bus: it merges no points, and it keeps its row.
 3. The verdict is never clean if a switch's position is missing, or a bus mixes voltage levels.
 4. An island is listed as unsupplied exactly when no source reaches it.
-5. Broken or contradictory input is refused or reported, and never passes as clean.
+5. Broken or contradictory input is refused or reported, and never passes as clean. That leaves out
+   what isn't read, differing names and repeated sequence numbers.
 6. The order of the files doesn't change the tables or the verdict.
 
 ## Other rules
@@ -41,10 +51,11 @@
 - Voltages are compared by their value, to the nearest volt, and not by their ids.
 - A point gets its voltage from its VoltageLevel or Bay. Without one it prevents a clean verdict,
   unless it's alone on its bus.
-- A line may run between buses of different voltages.
-- A SynchronousMachine that runs as a motor or a condenser isn't a source.
+- A SynchronousMachine that runs as a motor or a condenser isn't a source. A mode is read from the
+  word after its last dot, whatever comes before that.
 - Equipment dangles if an end is missing or disconnected, or if no other equipment is at that end's
-  point or a point that's joined to it. An open switch counts as other equipment.
+  point or a point that's joined to it. An open switch counts as other equipment. An end that's left
+  out because it's in doubt is listed as disconnected, and the verdict gives the reason.
 - A switch or a line with more than two terminals prevents a clean verdict, and so does a source,
   a load or a busbar with more than one. It's then attached to nothing.
 - A DOCTYPE, a nested object, or a supported class or property in an unknown namespace is refused.
