@@ -41,6 +41,11 @@ pub fn level(id: Str, kilovolts: Str) -> Text {
     + define("VoltageLevel", id, reference("VoltageLevel.BaseVoltage", "{id}-base"))
 }
 
+// Gives equipment the base voltage of a level, as its own.
+pub fn own_voltage(id: Str, level_id: Str) -> Text {
+  describe(id, reference("ConductingEquipment.BaseVoltage", "{level_id}-base"))
+}
+
 pub fn point(id: Str, container: Str) -> Text {
   define("ConnectivityNode", id, reference("ConnectivityNode.ConnectivityNodeContainer", container))
 }
