@@ -1,6 +1,8 @@
 // Writes generated networks as XML, and compares their studies with a slow model of the spec.
 import random
-import ./cim_samples { describe, document, equipment, join, level, point, position, value }
+import ./cim_samples {
+  define, describe, document, equipment, join, level, own_voltage, point, position, value,
+}
 import ./report
 import ./catalog { Catalog }
 import ./rdf { Rdf }
@@ -15,15 +17,24 @@ const spots: List<Spot> = [0, 1, 2, 3, 4, 5]
 const bus_links: List<Link> = [:closed, :boundary]
 const island_links: List<Link> = [:closed, :boundary, :line, :transformer]
 
+// A level's name is its id.
+table Level | kilovolts: Str {
+  low       | "20"
+  high      | "110"
+  top       | "400"
+}
+
+// The level that each point is in. A point that has none is in a Line.
+type Containers = [Level?; point_count]
+
 // Only the last point is at another voltage, so that many networks are clean.
-fn is_low_voltage(spot: Int) -> Bool { spot == point_count - 1 }
+const usual_containers: Containers = [:high, :high, :high, :high, :high, :low]
 
 // The points, two regions, and the switch positions.
-fn to_files(parts: [Part]) -> List<Text> {
-  var files: List<Text> = [level("hv", "110") + level("mv", "20"), "", "", ""]
-  for spot in 0..point_count {
-    files[0].add(point("p{spot}", if is_low_voltage(spot) { "mv" } else { "hv" }))
-  }
+fn to_files(parts: [Part], containers: Containers) -> List<Text> {
+  var files: List<Text> = [define("Line", "route"), "", "", ""]
+  for each_level in Level.all { files[0].add(level(each_level.name, each_level.kilovolts)) }
+  for spot, container in containers { files[0].add(point("p{spot}", container?.name else "route")) }
 
   for at, piece in parts {
     id = "e{at}"
@@ -44,7 +55,7 @@ fn to_files(parts: [Part]) -> List<Text> {
 }
 
 fn study_of(parts: [Part], order: [Size] = [0, 1, 2, 3]) -> Study {
-  study_of_files(to_files(parts), order)
+  study_of_files(to_files(parts, usual_containers), order)
 }
 
 fn study_of_files(files: [Text], order: [Size]) -> Study {
@@ -91,7 +102,7 @@ test "a study agrees with a plain model" (parts: List<Part>) {
       expect (study.buses.of[a] == study.buses.of[b]) == bus.has(b)
     }
 
-    if bus.any(b => is_low_voltage(a) != is_low_voltage(b)) { is_clean = false }
+    if bus.any(b => usual_containers[a] != usual_containers[b]) { is_clean = false }
 
     island = reached(parts, island_links, a)
     expect study.is_supplied[study.islands.of[a]] == island.any(b => parts.has(:source(b)))
@@ -131,8 +142,8 @@ fn outage_of(planned: Planned) -> Outage? {
 }
 
 // An outage's two values go in two more files.
-fn study_with_outages(plan: [Planned], seed: u64) -> Study {
-  var files = to_files(plan.map(planned => planned.0)) + ["", ""]
+fn files_with_outages(plan: [Planned], containers: Containers) -> List<Text> {
+  var files = to_files(plan.map(planned => planned.0), containers) + ["", ""]
   for at, planned in plan {
     outage = outage_of(planned) else continue
     for file, text in outage.texts {
@@ -140,9 +151,21 @@ fn study_with_outages(plan: [Planned], seed: u64) -> Study {
     }
   }
 
-  var order: List<Size> = [0, 1, 2, 3, 4, 5], rng = random.new(seed)
+  files
+}
+
+fn study_shuffled(files: [Text], seed: u64) -> Study {
+  var order: List<Size> = List.filled_by(files.size, at => at), rng = random.new(seed)
   rng.shuffle(edit order)
   study_of_files(files, order)
+}
+
+fn has_fault(plan: [Planned]) -> Bool {
+  plan.any(planned => {
+    outage_of(planned)?.is_fault == true
+      or planned.0 is :link(:no_position, _, _)
+      or (planned.0 is :link(:boundary, a, b) and a == b)
+  })
 }
 
 fn working_parts(plan: [Planned]) -> List<Part> {
@@ -157,17 +180,30 @@ fn group_number(parts: [Part], links: [Link], spot: Spot) -> Int {
 
 fn bus_of(parts: [Part], spot: Spot) -> Text { "B{group_number(parts, bus_links, spot)}" }
 
-fn expected_buses(parts: [Part]) -> Text {
+// A voltage, and the point or the equipment that gives it at a point.
+type Given { spot: Spot, level: Level, id: Text }
+
+fn given_by_containers(containers: Containers) -> List<Given> {
+  spots.filter_map(spot => Given { spot, level: try containers[spot], id: "p{spot}" })
+}
+
+fn levels_at(given: [Given], members: Set<Spot>) -> List<Level> {
+  Level.all.filter(wanted => given.any(one => one.level == wanted and members.has(one.spot)))
+}
+
+fn kilovolts_of(levels: [Level]) -> Text {
+  if levels.is_empty() { "?" } else { levels.map(one => one.kilovolts).join("/") }
+}
+
+fn expected_buses(parts: [Part], given: [Given]) -> Text {
   var text = "Bus,kV,Island,Name,Points\n"
   for spot in spots {
     members = reached(parts, bus_links, spot).keys().sorted()
     if members[0] != spot { continue }
-    var levels = List<Str>()
-    if members.any(member => is_low_voltage(member)) { levels.push("20") }
-    if members.any(member => not is_low_voltage(member)) { levels.push("110") }
+    kilovolts = kilovolts_of(levels_at(given, Set.of(members)))
     island = group_number(parts, island_links, spot)
     ids = members.map(member => "p{member}")
-    text.add("{bus_of(parts, spot)},{levels.join("/")},I{island},,{ids.join(" ")}\n")
+    text.add("{bus_of(parts, spot)},{kilovolts},I{island},,{ids.join(" ")}\n")
   }
 
   text
@@ -192,9 +228,10 @@ test "the printed tables leave out what's off or in doubt, in any order of files
   plan: List<Planned>,
   seed: u64,
 ) {
-  study = study_with_outages(plan, seed)
+  study = study_shuffled(files_with_outages(plan, usual_containers), seed)
   parts = working_parts(plan)
-  expect report.csv_text(study, :buses) == expected_buses(parts)
+  expect report.csv_text(study, :buses)
+    == expected_buses(parts, given_by_containers(usual_containers))
   expect report.csv_text(study, :lines) == expected_lines(plan)
 
   var unsupplied = List<Int>()
@@ -208,12 +245,68 @@ test "the printed tables leave out what's off or in doubt, in any order of files
     .filter_map(line => { (try line.cut(' ').0.strip_prefix("I")).to_int() })
   expect listed == unsupplied
 
-  has_fault = plan.any(planned => {
-    outage_of(planned)?.is_fault == true
-      or planned.0 is :link(:no_position, _, _)
-      or (planned.0 is :link(:boundary, a, b) and a == b)
-  })
-
   mixes_voltages = reached(parts, bus_links, point_count - 1).size > 1
-  expect study.is_clean() == not (has_fault or mixes_voltages)
+  expect study.is_clean() == not (has_fault(plan) or mixes_voltages)
+}
+
+// ## Voltages from containers and from equipment
+
+// A piece, and the voltage that it gives as its own. A join has none.
+type Rated = (Planned, Level?)
+
+fn rated_files(pieces: [Rated], containers: Containers) -> List<Text> {
+  var voltages = ""
+  for at, ((piece, _), own) in pieces {
+    if own is some(given) and piece is not :link(:boundary, _, _) {
+      voltages.add(own_voltage("e{at}", given.name))
+    }
+  }
+
+  files_with_outages(pieces.map(rated => rated.0), containers) + [voltages]
+}
+
+// Neither an outage nor an open position makes any difference.
+fn given_by_equipment(pieces: [Rated]) -> List<Given> {
+  var given = List<Given>()
+  for at, ((piece, _), own) in pieces {
+    if piece is :link(:transformer, _, _) { continue }
+    given.extend(spots_of(piece).filter_map(spot => Given { spot, level: try own, id: "e{at}" }))
+  }
+
+  given
+}
+
+test "a bus has every voltage that's given at its points, and is clean only with one" (
+  containers: Containers,
+  pieces: List<Rated>,
+  seed: u64,
+) {
+  files = rated_files(pieces, containers)
+  study = study_shuffled(files, seed)
+  plan = pieces.map(rated => rated.0)
+  parts = working_parts(plan)
+  given = given_by_containers(containers) + given_by_equipment(pieces)
+  expect report.csv_text(study, :buses) == expected_buses(parts, given)
+
+  verdict = report.verdict_text(study)
+  var is_clean = not has_fault(plan)
+  for spot in spots {
+    members = reached(parts, bus_links, spot)
+    levels = levels_at(given, members)
+    has_gap = members.size > 1 and members.any(member => not given.any(one => one.spot == member))
+    if levels.size > 1 or has_gap { is_clean = false }
+
+    label = bus_of(parts, spot)
+    expect verdict.contains("- {label} may mix ") == (has_gap and levels.size <= 1)
+    mixed = verdict.lines().first_where(line => line.starts_with("- {label} mixes "))
+    expect (mixed is not none) == (levels.size > 1)
+    line = mixed else continue
+    expect levels.all(wanted => given.any(one => {
+      one.level == wanted
+        and members.has(one.spot)
+        and line.contains(" {one.id} is at {wanted.kilovolts} kV")
+    }))
+  }
+
+  expect study.is_clean() == is_clean
 }
