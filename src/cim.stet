@@ -54,6 +54,7 @@ pub table Property | tag: Str {
   sequence_number  | "ACDCTerminal.sequenceNumber"
   connected        | "ACDCTerminal.connected"
   in_service       | "Equipment.inService"
+  own_voltage      | "ConductingEquipment.BaseVoltage"
   open             | "Switch.open"
   operating_mode   | "SynchronousMachine.operatingMode"
   joined_point     | "BoundaryJoin.ConnectivityNode"
@@ -68,7 +69,7 @@ pub fn Property.belongs_to(self, kind: Kind) -> Bool {
     :voltage_level => kind is :bay
     :container => kind is :point
     :equipment | :point | :sequence_number | :connected => kind is :terminal
-    :in_service => equipment_kinds.has(kind)
+    :in_service | :own_voltage => equipment_kinds.has(kind)
     :open => kind is :switch
     :operating_mode => kind is :source
     :joined_point => kind is :join

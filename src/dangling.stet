@@ -20,7 +20,7 @@ pub fn find(grid: Grid) -> List<Dangling> {
   grid.equipment.filter_map(item => {
     reasons = item.ends.filter_map(end => match end {
       :loose => Reason.loose
-      :disconnected => Reason.disconnected
+      :disconnected(_) => Reason.disconnected
       :at(point) => if equipment_at[places.of[point]] == 1 { Reason.dead_end(point) } else { none }
     })
 

@@ -23,7 +23,7 @@ test "a line that only meets itself dangles" {
 }
 
 test "an end that's attached to no point dangles" {
-  (end, reason): (End, Reason) = each((:loose, :loose), (:disconnected, :disconnected))
+  (end, reason): (End, Reason) = each((:loose, :loose), (:disconnected(0), :disconnected))
   grid = grid_of([110], [(:source, [0])])
   line = Equipment { id: "l", class: "ACLineSegment", role: :line, ends: [:at(0), end] }
   expect reasons(Grid { ..grid, equipment: grid.equipment + [line] }) == [("l", reason)]

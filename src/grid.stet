@@ -18,10 +18,27 @@ pub type Role =
 // What a terminal is attached to.
 pub type End =
   | at(Size)
-  | disconnected  // The model says so, or says that the equipment is out of service.
-  | loose         // The model doesn't give its point.
+  // The model says so, or says that the equipment is out of service. It may still name a point.
+  | disconnected(Size?)
+  | loose  // The model doesn't give its point.
 
-pub data Equipment { id: Text, name: Text = "", class: Text, role: Role, ends: List<End> }
+// The point that its terminal names, whether or not it's attached there.
+pub fn End.named_point(self) -> Size? {
+  match self {
+    :at(point) => point
+    :disconnected(point) => point
+    :loose => none
+  }
+}
+
+pub data Equipment {
+  id: Text,
+  name: Text = "",
+  class: Text,
+  role: Role,
+  ends: List<End>,
+  voltage: Kilovolts? = none,  // its own, which a transformer never has
+}
 
 // A declaration that some boundary points are the same place.
 pub data Join { points: List<Size> }
@@ -32,7 +49,7 @@ pub data Grid { points: List<Point>, equipment: List<Equipment>, joins: List<Joi
   },
     every item in equipment {
       every end in item.ends {
-        if end is :at(point) { point < points.size }
+        if end.named_point() is some(point) { point < points.size }
       }
     }
 

@@ -208,6 +208,10 @@ spec fn has_one_voltage(object: Object) -> Bool {
   }
 }
 
+spec fn is_readable_item(objects: Map<Text, Object>, object: Object) -> Bool {
+  is_settled(object, :in_service) and resolves(objects, object, :own_voltage)
+}
+
 // The values that are read from it are valid, spelled right, and agree.
 pub spec fn is_readable(objects: Map<Text, Object>, object: Object) -> Bool {
   match object.kind {
@@ -224,10 +228,10 @@ pub spec fn is_readable(objects: Map<Text, Object>, object: Object) -> Bool {
         any id, point in objects { point.kind == :point and names(value, id) }
       }
     }
-    :switch => is_settled(object, :in_service) and is_settled(object, :open)
-    :source => is_settled(object, :in_service)
+    :switch => is_readable_item(objects, object) and is_settled(object, :open)
+    :source => is_readable_item(objects, object)
       and (runs_as(object, "generator") or runs_as(object, "motor") or runs_as(object, "condenser"))
-    :line | :transformer | :load | :passive => is_settled(object, :in_service)
+    :line | :transformer | :load | :passive => is_readable_item(objects, object)
     :container | :unknown => true
   }
 }

@@ -44,6 +44,8 @@ fn may_have(class: Str, property: Property) -> Bool {
   kind: Kind = match class {
     "ACDCTerminal" => :terminal
     "RotatingMachine" => :source
+    "Conductor" => :line
+    "Equipment" => :passive  // It has just the properties that all equipment has.
     else => cim.kind_of(class)
   }
 

@@ -24,7 +24,9 @@ test "every property is noticed under each class that may have it, even with a s
   sources: List<Str> = [
     "SynchronousMachine", "RotatingMachine", "ExternalNetworkInjection", "EnergySource",
   ]
-  others: List<Str> = ["Equipment", "ACLineSegment", "PowerTransformer", "ConformLoad", "Junction"]
+  others: List<Str> = [
+    "Equipment", "Conductor", "ACLineSegment", "PowerTransformer", "ConformLoad", "Junction",
+  ]
   (field, classes, property): (Str, List<Str>, Property) = each(
     ("ConductingEquipment", terminals, :equipment),
     ("ConnectivityNode", terminals, :point),
@@ -33,6 +35,7 @@ test "every property is noticed under each class that may have it, even with a s
     ("open", switches, :open),
     ("operatingMode", sources, :operating_mode),
     ("inService", switches + sources + others, :in_service),
+    ("BaseVoltage", switches + sources + others, :own_voltage),
   )
   for class in classes {
     for slip in slips_in(field) + [field] { expect intended("{class}.{slip}") == property }
@@ -63,7 +66,9 @@ test "CIM's own properties aren't taken for misspellings" {
     "Equipment.normallyInService",
     "BoundaryPoint.ConnectivityNode",
     "Terminal.TopologicalNode",
-    "ConductingEquipment.BaseVoltage",
+    "TransformerEnd.BaseVoltage",
+    "TopologicalNode.BaseVoltage",
+    "BaseVoltage.ConductingEquipment",
     "TopologicalNode.ConnectivityNodeContainer",
     "DCTerminal.DCConductingEquipment",
     "ACLineSegmentPhase.sequenceNumber",

@@ -303,7 +303,8 @@ fn Resolver.add_terminal(edit self, terminal: Object) {
   is_connected = @is_on(terminal, :connected) and not is_in_doubt(terminal)
   end: End = match point {
     none => :loose
-    some(id) => if is_connected { :at(@point_numbers[id]) } else { :disconnected }
+    some(id) if is_connected => :at(@point_numbers[id])
+    some(id) => :disconnected(@point_numbers[id])
   }
 
   sequence_number =
@@ -379,7 +380,8 @@ fn Resolver.equipment(edit self, object: Object) -> Equipment? {
 
   is_attached = @is_on(object, :in_service) and not has_extra_ends and not is_in_doubt(object)
   var all = terminals.map(terminal => {
-    if is_attached { terminal } else { Terminal { ..terminal, end: :disconnected } }
+    if is_attached { return terminal }
+    Terminal { ..terminal, end: :disconnected(terminal.end.named_point()) }
   })
 
   all.grow_to(expected, Terminal { sequence_number: none, end: :loose })
@@ -389,7 +391,14 @@ fn Resolver.equipment(edit self, object: Object) -> Equipment? {
     class: object.class,
     role,
     ends: in_sequence(all),
+    voltage: @own_voltage(object),
   }
+}
+
+// A transformer's ends differ, so its voltage is checked like any other, and then left out.
+fn Resolver.own_voltage(edit self, object: Object) -> Kilovolts? {
+  base = try @follow(object, :own_voltage, [:base_voltage])
+  if object.kind == :transformer { none } else { @voltages.get(base) }
 }
 
 // A terminal with no sequence number takes the lowest that's free.

@@ -1,6 +1,6 @@
 import ./cim_samples {
-  base_voltage, catalog_of, define, describe, equipment, join, level, point, position, reference,
-  value,
+  base_voltage, catalog_of, define, describe, equipment, join, level, own_voltage, point, position,
+  reference, value,
 }
 
 // Resolves these files after one that has the points a and b, at 110 kV.
@@ -98,16 +98,16 @@ test "an end can be missing, disconnected or out of service" {
   line = equipment("ACLineSegment", "l", ["a", "b"])
   expect only_item([equipment("ACLineSegment", "l", ["a"])]).ends == [:at(0), :loose]
   expect only_item([line, describe("l.1", value("ACDCTerminal.connected", "false"))]).ends
-    == [:disconnected, :at(1)]
+    == [:disconnected(0), :at(1)]
   expect only_item([line, describe("l", value("Equipment.inService", "false"))]).ends
-    == [:disconnected, :disconnected]
+    == [:disconnected(0), :disconnected(1)]
 }
 
 test "a closed switch is attached only while it's in service and connected" {
   switch = equipment("Breaker", "s", ["a", "b"]) + position("s", "false")
   (id, flag, off_ends): (Str, Str, List<End>) = each(
-    ("s", "Equipment.inService", [:disconnected, :disconnected]),
-    ("s.2", "ACDCTerminal.connected", [:at(0), :disconnected]),
+    ("s", "Equipment.inService", [:disconnected(0), :disconnected(1)]),
+    ("s.2", "ACDCTerminal.connected", [:at(0), :disconnected(1)]),
   )
   (on, off) = (describe(id, value(flag, "true")), describe(id, value(flag, "false")))
   expect only_item([switch, on]).ends == [:at(0), :at(1)] and faults_of([switch, on]) == []
@@ -117,8 +117,8 @@ test "a closed switch is attached only while it's in service and connected" {
 test "a flag that's invalid or disputed is a fault, and its connection is left out" {
   item = equipment(each("Breaker", "ACLineSegment"), "e", ["a", "b"])
   (id, flag, ends): (Str, Str, List<End>) = each(
-    ("e", "Equipment.inService", [:disconnected, :disconnected]),
-    ("e.2", "ACDCTerminal.connected", [:at(0), :disconnected]),
+    ("e", "Equipment.inService", [:disconnected(0), :disconnected(1)]),
+    ("e.2", "ACDCTerminal.connected", [:at(0), :disconnected(1)]),
   )
   (doubt, message): (Text, Text) = each(
     (value(flag, "yes"), "has an invalid {flag}, \"yes\""),
@@ -204,7 +204,7 @@ test "a misspelled flag is a fault, and puts the connection in doubt" {
   expect only_item([switch, describe("s", value("Switch.opne", "true"))]).role == :switch(:unknown)
 
   old_name = describe("s.1", value("Terminal.connected", "false"))
-  expect only_item([switch, old_name]).ends == [:disconnected, :at(1)]
+  expect only_item([switch, old_name]).ends == [:disconnected(0), :at(1)]
   expect faults_of([switch, old_name])
     == ["s.1 has Terminal.connected, which may be a misspelling of ACDCTerminal.connected"]
 
@@ -217,7 +217,7 @@ test "a switch that another file takes for a line is a fault, and connects nothi
   as_line = `<ACLineSegment rdf:about="#s"/>`
   files: [Str; 2] = each([switch[..], as_line], [as_line, switch[..]])
   expect faults_of(files) == ["s is of class Breaker, but is described as ACLineSegment"]
-  expect only_item(files).ends == [:disconnected, :disconnected]
+  expect only_item(files).ends == [:disconnected(0), :disconnected(1)]
 }
 
 test "a description may use a more general class" {
@@ -235,10 +235,10 @@ test "a description of a supported class needs a definition, even if none of it 
 test "a flag on the wrong kind of object is a fault, and that object connects nothing" {
   line = equipment("ACLineSegment", "l", ["a", "b"])
   (id, class, flag, ends): (Str, Str, Str, List<End>) = each(
-    ("l", "ACLineSegment", "Switch.open", [:disconnected, :disconnected]),
-    ("l", "ACLineSegment", "ACDCTerminal.connected", [:disconnected, :disconnected]),
-    ("l.1", "Terminal", "Switch.open", [:disconnected, :at(1)]),
-    ("l.1", "Terminal", "Equipment.inService", [:disconnected, :at(1)]),
+    ("l", "ACLineSegment", "Switch.open", [:disconnected(0), :disconnected(1)]),
+    ("l", "ACLineSegment", "ACDCTerminal.connected", [:disconnected(0), :disconnected(1)]),
+    ("l.1", "Terminal", "Switch.open", [:disconnected(0), :at(1)]),
+    ("l.1", "Terminal", "Equipment.inService", [:disconnected(0), :at(1)]),
   )
   misplaced = describe(id, value(flag, each("true", "false")))
   expect faults_of([line, misplaced]) == ["{id} has {flag}, but is of class {class}"]
@@ -266,6 +266,7 @@ test "each property is a fault on every class that it isn't read from" {
     ("ACDCTerminal.sequenceNumber", ["Terminal"]),
     ("ACDCTerminal.connected", ["Terminal"]),
     ("Equipment.inService", equipment_classes + ["GeneratingUnit"]),
+    ("ConductingEquipment.BaseVoltage", equipment_classes + ["GeneratingUnit"]),
     ("Switch.open", ["Breaker"]),
     ("SynchronousMachine.operatingMode", ["EnergySource"]),
     ("BoundaryJoin.ConnectivityNode", ["BoundaryJoin"]),
@@ -292,10 +293,10 @@ test "only a transformer can have extra terminals" {
 test "equipment with an extra terminal connects nothing, since any of them could be the stray" {
   closed = equipment("Breaker", "s", ["a", "b", "b"]) + position("s", "false")
   item = each(closed, equipment("ACLineSegment", "l", ["a", "b", "b"]))
-  expect only_item([item]).ends == [:disconnected, :disconnected, :disconnected]
+  expect only_item([item]).ends == [:disconnected(0), :disconnected(1), :disconnected(1)]
 
   source = equipment("EnergySource", "g", ["a", "b"])
-  expect only_item([source]).ends == [:disconnected, :disconnected]
+  expect only_item([source]).ends == [:disconnected(0), :disconnected(1)]
   expect faults_of([source]) == ["g has 2 terminals, and should have 1"]
 }
 
@@ -303,7 +304,7 @@ test "a flag that's an attribute with no class is a fault, as it is in an elemen
   switch = equipment("Breaker", "s", ["a", "b"]) + position("s", "false")
   flag = each(`xmlns:cim="http://iec.ch/TC57/CIM100#" cim:connected="false"`, `connected="false"`)
   unplugged = "<Terminal rdf:about=\"#s.1\" {flag}/>"
-  expect only_item([switch, unplugged]).ends == [:disconnected, :at(1)]
+  expect only_item([switch, unplugged]).ends == [:disconnected(0), :at(1)]
   expect faults_of([switch, unplugged])
     == ["s.1 has connected, which may be a misspelling of ACDCTerminal.connected"]
 }
@@ -313,7 +314,7 @@ test "a switch that rdf:type takes for a line is a fault, and connects nothing" 
   as_line = describe("s", `<rdf:type rdf:resource="http://iec.ch/TC57/CIM100#ACLineSegment"/>`)
   expect faults_of([switch, as_line])
     == ["s is of class Breaker, but is described as ACLineSegment"]
-  expect only_item([switch, as_line]).ends == [:disconnected, :disconnected]
+  expect only_item([switch, as_line]).ends == [:disconnected(0), :disconnected(1)]
 }
 
 test "a switch that only rdf:type calls one is a fault" {
@@ -332,4 +333,44 @@ test "a property that's given its object's own class, or its parent's, is a faul
   )
   expect faults_of([network, describe(id, value(tag, "0"))])
     == ["{id} has {tag}, which may be a misspelling of {intended}"]
+}
+
+test "any equipment but a transformer may have a voltage of its own" {
+  class = each(
+    "Breaker",
+    "SeriesCompensator",
+    "PowerTransformer",
+    "EnergySource",
+    "ConformLoad",
+    "Junction",
+  )
+  item = equipment(class, "e", ["a"])
+  expect only_item([item]).voltage is none
+
+  model = model_of([own_voltage("e", "mv"), item, own_voltage("e", "mv"), level("mv", "20")])
+  expect model.faults == []
+  expect model.grid.equipment[0].voltage == if class == "PowerTransformer" { none } else { 20 }
+}
+
+test "equipment's voltage that's in doubt is a fault, is left out, and disconnects nothing" {
+  tag = "ConductingEquipment.BaseVoltage"
+  sound = reference(tag, "hv-base")
+  slip = each("ConductingEquipment.BaseVoltge", "Breaker.BaseVoltage", "Equipment.BaseVoltage")
+  (doubt, message): (Text, Text) = each(
+    (reference(tag, "gone"), "has gone as its {tag}, which no file defines"),
+    (reference(tag, "hv"), "has hv as its {tag}, which is of class VoltageLevel"),
+    (value(tag, "110"), "has an invalid {tag}, \"110\""),
+    (sound + reference(tag, "mv-base"), "has values of {tag} that disagree"),
+    (sound + reference(slip, "hv-base"), "has {slip}, which may be a misspelling of {tag}"),
+  )
+  item = level("mv", "20") + equipment(each("Breaker", "PowerTransformer"), "e", ["a", "b"])
+  expect faults_of([item, describe("e", doubt)]) == ["e {message}"]
+  expect only_item([item, describe("e", doubt)]) == only_item([item])
+}
+
+test "equipment's voltage on a terminal, a point or a join is a fault, and changes nothing" {
+  network = level("mv", "20") + equipment("ACLineSegment", "l", ["a", "b"]) + join("j", ["a", "b"])
+  id = each("l.1", "a", "j")
+  model = model_of([network, own_voltage(id, "mv")])
+  expect model.faults.map(fault => fault.id) == [id] and model.grid == model_of([network]).grid
 }
