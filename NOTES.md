@@ -14,9 +14,6 @@
 - **Should a closed switch with a missing end prevent one?** It's only listed as dangling, though the
   missing end may split a bus. That includes an end that's only given from the other side, by
   `ConnectivityNode.Terminals` or `ConductingEquipment.Terminals`, which aren't read.
-- **Does equipment's own voltage count?** Only the points' voltages are compared. So a busbar whose
-  `ConductingEquipment.BaseVoltage` is 400 kV is clean on a 110 kV bus, and so is a line between buses
-  of different voltages. Either could be made a fault.
 - **Does a closed switch that's out of service connect its points?** The spec says that closed
   switches do, with no exception. Here it doesn't, and nor does one with a disconnected terminal.
 - **Are 380 kV and 400 kV one level?** Some neighbors call the same network by both. Here they're
@@ -49,8 +46,14 @@
   `Terminal.sequenceNumber` does. So is any unknown property of BoundaryJoin or in this program's
   namespace. `IdentifiedObject.name` isn't checked this way.
 - Voltages are compared by their value, to the nearest volt, and not by their ids.
-- A point gets its voltage from its VoltageLevel or Bay. Without one it prevents a clean verdict,
-  unless it's alone on its bus.
+- A point gets a voltage from its VoltageLevel or Bay, and from all equipment that has a terminal
+  naming it, even if that's open, disconnected, out of service or in doubt. Without one it prevents a
+  clean verdict, unless it's alone on its bus.
+- The kV column lists every voltage on the bus, lowest first, as `110/400`. More than one prevents a
+  clean verdict, even on a bus of one point. The problem names a point or equipment at each.
+- Equipment's voltage is optional. If it's broken, disputed, misplaced or misspelled, it gives none,
+  and prevents a clean verdict. A PowerTransformer's is checked in the same way, but counts nowhere.
+  `TransformerEnd.BaseVoltage` and `TopologicalNode.BaseVoltage` are skipped.
 - A SynchronousMachine that runs as a motor or a condenser isn't a source. A mode is read from the
   word after its last dot, whatever comes before that.
 - Equipment dangles if an end is missing or disconnected, or if no other equipment is at that end's

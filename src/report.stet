@@ -68,23 +68,23 @@ fn bus_label(bus: Size) -> Text { "B{bus + 1}" }
 
 fn island_label(island: Size) -> Text { "I{island + 1}" }
 
-fn kilovolts_text(voltage: Kilovolts?) -> Text {
-  if voltage is some(known) { known.text().without_trailing_zeros() } else { "?" }
+const unknown_kilovolts = "?"
+
+fn kilovolts_text(voltage: Kilovolts) -> Text { voltage.text().without_trailing_zeros() }
+
+fn levels_text(study: Study, members: [Size]) -> Text {
+  levels = study.voltages.levels(members).map(voltage => kilovolts_text(voltage))
+  if levels.is_empty() { unknown_kilovolts } else { levels.join("/") }
 }
 
 fn bus_rows(study: Study) -> Rows {
   var rows: Rows = [["Bus", "kV", "Island", "Name", "Points"]]
   for bus, members in study.buses.members() {
     points = members.map(point => study.grid.points[point])
-    var voltages = points.filter_map(point => point.voltage).sorted()
-    voltages.dedup()
-    var levels = voltages.map(voltage => kilovolts_text(voltage))
-    if levels.is_empty() { levels.push(kilovolts_text(none)) }
-
     name = points.first_where(point => not point.name.is_empty())?.name else ""
     island = island_label(study.islands.of[members[0]])
     ids = points.map(point => point.id)
-    rows.push([bus_label(bus), levels.join("/"), island, name, ids.join(" ")])
+    rows.push([bus_label(bus), levels_text(study, members), island, name, ids.join(" ")])
   }
 
   rows
@@ -150,17 +150,23 @@ fn explain(study: Study, members: [List<Size>], problem: Problem) -> Text {
     :no_points => "the files define no ConnectivityNode"
     :no_position(switch) => "switch {switch} has no known position, so it isn't taken as closed"
     :mixed_voltages(bus) =>
-      "{bus_label(bus)} mixes voltage levels: {point_at_each_voltage(study, members[bus])}"
+      "{bus_label(bus)} mixes voltage levels: {example_of_each_voltage(study, members[bus])}"
     :unknown_voltage(bus) =>
-      "{bus_label(bus)} may mix voltage levels: {point_at_each_voltage(study, members[bus])}"
+      "{bus_label(bus)} may mix voltage levels: {example_of_each_voltage(study, members[bus])}"
   }
 }
 
-fn point_at_each_voltage(study: Study, members: [Size]) -> Text {
+fn example_of_each_voltage(study: Study, members: [Size]) -> Text {
   var examples = Map<Text, Text>()
   for member in members {
-    point = study.grid.points[member]
-    _ = examples.get_or_insert(kilovolts_text(point.voltage), point.id)
+    ratings = study.voltages.at_point[member]
+    if ratings.is_empty() {
+      _ = examples.get_or_insert(unknown_kilovolts, study.grid.points[member].id)
+    }
+
+    for rating in ratings {
+      _ = examples.get_or_insert(kilovolts_text(rating.voltage), rating.id)
+    }
   }
 
   examples.map((voltage, id) => "{id} is at {voltage} kV").join(", ")

@@ -6,10 +6,12 @@ import ./groups { Groups }
 import ./resolve { Model }
 import ./topology { are_connected }
 import ./verdict { Problem, has_every_position, have_one_voltage }
+import ./voltages { Voltages }
 
 pub type Study {
   pub readonly grid: Grid,
   pub readonly buses: Groups,
+  pub readonly voltages: Voltages,
   pub readonly branches: List<Equipment>,  // the lines and transformers
   pub readonly islands: Groups,
   pub readonly is_supplied: List<Bool>,  // for each island
@@ -18,6 +20,8 @@ pub type Study {
 }
   // Two points share a bus exactly when closed switches or boundary joins connect them.
   claim topology.is_grouped_by(@grid, :bus, @buses)
+  // A point has its container's voltage, and that of any equipment whose terminal names it.
+  claim @voltages.are_those_of(@grid)
   // Every line and transformer keeps its row, even if closed switches bypass it.
   claim every item in @grid.equipment { @branches.has(item) == (item.role is :line | :transformer) }
   // An island is what conducts, and it's supplied exactly when a source reaches its points.
@@ -34,23 +38,33 @@ pub fn Study.of(take model: Model) -> Study {
     == ((old model).faults.is_empty()
       and not result.grid.points.is_empty()
       and has_every_position(result.grid)
-      and connects_only_equal_voltages(result.grid))
+      and connects_only_equal_voltages(result.grid, result.voltages))
 
   buses = topology.group_points(model.grid, :bus)
+  voltages = Voltages.of(model.grid)
   branches = model.grid.equipment.filter(item => item.role is :line | :transformer)
   islands = topology.group_points(model.grid, :island)
   is_supplied = topology.find_supplied(model.grid, islands)
   loose_ends = dangling.find(model.grid)
-  problems = verdict.find_problems(model, buses)
-  Study { grid: model.grid, buses, branches, islands, is_supplied, dangling: loose_ends, problems }
+  problems = verdict.find_problems(model, voltages, buses)
+  Study {
+    grid: model.grid,
+    buses,
+    voltages,
+    branches,
+    islands,
+    is_supplied,
+    dangling: loose_ends,
+    problems,
+  }
 }
 
 pub fn Study.is_clean(self) -> Bool { @problems.is_empty() }
 
-spec fn connects_only_equal_voltages(grid: Grid) -> Bool {
+spec fn connects_only_equal_voltages(grid: Grid, voltages: Voltages) -> Bool {
   every a in 0..grid.points.size {
     every b in 0..grid.points.size {
-      if are_connected(grid, :bus, a, b) { have_one_voltage(grid, a, b) }
+      if are_connected(grid, :bus, a, b) { have_one_voltage(voltages, a, b) }
     }
   }
 }

@@ -3,6 +3,7 @@ import ./catalog { Fault }
 import ./grid { Grid }
 import ./groups { Groups }
 import ./resolve { Model }
+import ./voltages { Voltages }
 
 pub type Problem =
   | input(Fault)
@@ -16,35 +17,31 @@ pub spec fn has_every_position(grid: Grid) -> Bool {
 }
 
 // An unknown voltage might be a different one.
-pub spec fn have_one_voltage(grid: Grid, a: Size, b: Size) -> Bool {
-  a == b
-    or (a < grid.points.size
-      and b < grid.points.size
-      and grid.points[a].voltage is not none
-      and grid.points[a].voltage == grid.points[b].voltage)
+pub spec fn have_one_voltage(voltages: Voltages, a: Size, b: Size) -> Bool {
+  voltages.agree(a, b) and (a == b or (voltages.is_known(a) and voltages.is_known(b)))
 }
 
-spec fn has_one_voltage_per_bus(grid: Grid, buses: Groups) -> Bool {
+spec fn has_one_voltage_per_bus(voltages: Voltages, buses: Groups) -> Bool {
   every a, bus in buses.of {
     every b, other in buses.of {
-      if bus == other { have_one_voltage(grid, a, b) }
+      if bus == other { have_one_voltage(voltages, a, b) }
     }
   }
 }
 
 // The model is clean if there are none.
-pub fn find_problems(model: Model, buses: Groups) -> List<Problem> {
-  require buses.of.size == model.grid.points.size
+pub fn find_problems(model: Model, voltages: Voltages, buses: Groups) -> List<Problem> {
+  require buses.of.size == voltages.at_point.size
   claim result.is_empty()
     == (model.faults.is_empty()
       and not model.grid.points.is_empty()
       and has_every_position(model.grid)
-      and has_one_voltage_per_bus(model.grid, buses))
+      and has_one_voltage_per_bus(voltages, buses))
 
   grid = model.grid
   var problems = model.faults.map(fault => Problem.input(fault))
   if grid.points.is_empty() { problems.push(:no_points) }
-  problems + missing_positions(grid) + voltage_problems(grid, buses)
+  problems + missing_positions(grid) + voltage_problems(voltages, buses)
 }
 
 fn missing_positions(grid: Grid) -> List<Problem> {
@@ -55,36 +52,36 @@ fn missing_positions(grid: Grid) -> List<Problem> {
     .map(item => Problem.no_position(item.id))
 }
 
-fn voltage_problems(grid: Grid, buses: Groups) -> List<Problem> {
-  require buses.of.size == grid.points.size
-  claim result.is_empty() == has_one_voltage_per_bus(grid, buses)
+fn voltage_problems(voltages: Voltages, buses: Groups) -> List<Problem> {
+  require buses.of.size == voltages.at_point.size
+  claim result.is_empty() == has_one_voltage_per_bus(voltages, buses)
 
   var problems = List<Problem>()
   members = buses.members()
   for bus, points in members {
-    invariant problems.is_empty() == every earlier in members[..bus] { is_uniform(grid, earlier) }
+    invariant problems.is_empty()
+      == every earlier in members[..bus] { is_uniform(voltages, earlier) }
 
-    if voltage_problem(grid, bus, points) is some(problem) { problems.push(problem) }
+    if voltage_problem(voltages, bus, points) is some(problem) { problems.push(problem) }
   }
 
   problems
 }
 
-spec fn is_uniform(grid: Grid, points: [Size]) -> Bool {
+spec fn is_uniform(voltages: Voltages, points: [Size]) -> Bool {
   every a in points {
-    every b in points { have_one_voltage(grid, a, b) }
+    every b in points { have_one_voltage(voltages, a, b) }
   }
 }
 
-fn voltage_problem(grid: Grid, bus: Size, points: [Size]) -> Problem? {
-  require every point in points { point < grid.points.size }
-  claim (result is none) == is_uniform(grid, points)
+fn voltage_problem(voltages: Voltages, bus: Size, points: [Size]) -> Problem? {
+  require every point in points { point < voltages.at_point.size }
+  claim (result is none) == is_uniform(voltages, points)
+
+  if voltages.levels(points).size > 1 { return :mixed_voltages(bus) }
 
   // A lone point, such as a tap on a line, has nothing to be mixed with.
   if points.all(point => point == points[0]) { return none }
-
-  known = points.filter_map(point => grid.points[point].voltage)
-  if known.any(voltage => voltage != known[0]) { return :mixed_voltages(bus) }
-  if points.any(point => grid.points[point].voltage is none) { return :unknown_voltage(bus) }
+  if points.any(point => voltages.at_point[point].is_empty()) { return :unknown_voltage(bus) }
   none
 }

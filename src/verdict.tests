@@ -2,7 +2,7 @@ import ./samples { grid_of }
 import ./topology
 
 fn problems_of(grid: Grid) -> List<Problem> {
-  find_problems(Model { grid, faults: [] }, topology.group_points(grid, :bus))
+  find_problems(Model { grid, faults: [] }, Voltages.of(grid), topology.group_points(grid, :bus))
 }
 
 test "a missing position prevents a clean verdict, even where it couldn't change a bus" {
