@@ -353,3 +353,15 @@ test "a transformer's voltage, and a missing end on an open switch or a line, ar
     """
   expect stitch([two_levels(), transformer, skipped, spare, spur]) == CommandResult { stdout }
 }
+
+// ## Lines between voltages
+
+test "a chain of lines can't change the voltage, even through a bus that has none" with scenarios {
+  chain = point("x", "route")
+    + equipment("ACLineSegment", "l1", ["a", "x"])
+    + equipment("SeriesCompensator", "l2", ["x", "b"])
+  expect stitch([two_levels(), chain], "--csv buses") == not_clean(
+    ["B1,400,I1,,a", "B2,110,I1,,b", "B3,?,I1,,x"],
+    ["lines connect B1 at 400 kV to B2 at 110 kV, with no transformer"],
+  )
+}
