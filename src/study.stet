@@ -38,7 +38,8 @@ pub fn Study.of(take model: Model) -> Study {
     == ((old model).faults.is_empty()
       and not result.grid.points.is_empty()
       and has_every_position(result.grid)
-      and connects_only_equal_voltages(result.grid, result.voltages))
+      and connects_only_equal_voltages(result.grid, result.voltages)
+      and keeps_voltage_along_lines(result.grid, result.voltages))
 
   buses = topology.group_points(model.grid, :bus)
   voltages = Voltages.of(model.grid)
@@ -65,6 +66,14 @@ spec fn connects_only_equal_voltages(grid: Grid, voltages: Voltages) -> Bool {
   every a in 0..grid.points.size {
     every b in 0..grid.points.size {
       if are_connected(grid, :bus, a, b) { have_one_voltage(voltages, a, b) }
+    }
+  }
+}
+
+spec fn keeps_voltage_along_lines(grid: Grid, voltages: Voltages) -> Bool {
+  every a in 0..grid.points.size {
+    every b in 0..grid.points.size {
+      if are_connected(grid, :circuit, a, b) { voltages.agree(a, b) }
     }
   }
 }

@@ -15,6 +15,7 @@ type Part = link(Link, Spot, Spot) | source(Spot) | load(Spot)
 
 const spots: List<Spot> = [0, 1, 2, 3, 4, 5]
 const bus_links: List<Link> = [:closed, :boundary]
+const circuit_links: List<Link> = [:closed, :boundary, :line]
 const island_links: List<Link> = [:closed, :boundary, :line, :transformer]
 
 // A level's name is its id.
@@ -102,7 +103,8 @@ test "a study agrees with a plain model" (parts: List<Part>) {
       expect (study.buses.of[a] == study.buses.of[b]) == bus.has(b)
     }
 
-    if bus.any(b => usual_containers[a] != usual_containers[b]) { is_clean = false }
+    circuit = reached(parts, circuit_links, a)
+    if circuit.any(b => usual_containers[a] != usual_containers[b]) { is_clean = false }
 
     island = reached(parts, island_links, a)
     expect study.is_supplied[study.islands.of[a]] == island.any(b => parts.has(:source(b)))
@@ -245,7 +247,7 @@ test "the printed tables leave out what's off or in doubt, in any order of files
     .filter_map(line => { (try line.cut(' ').0.strip_prefix("I")).to_int() })
   expect listed == unsupplied
 
-  mixes_voltages = reached(parts, bus_links, point_count - 1).size > 1
+  mixes_voltages = reached(parts, circuit_links, point_count - 1).size > 1
   expect study.is_clean() == not (has_fault(plan) or mixes_voltages)
 }
 
@@ -281,8 +283,7 @@ test "a bus has every voltage that's given at its points, and is clean only with
   pieces: List<Rated>,
   seed: u64,
 ) {
-  files = rated_files(pieces, containers)
-  study = study_shuffled(files, seed)
+  study = study_shuffled(rated_files(pieces, containers), seed)
   plan = pieces.map(rated => rated.0)
   parts = working_parts(plan)
   given = given_by_containers(containers) + given_by_equipment(pieces)
@@ -294,7 +295,9 @@ test "a bus has every voltage that's given at its points, and is clean only with
     members = reached(parts, bus_links, spot)
     levels = levels_at(given, members)
     has_gap = members.size > 1 and members.any(member => not given.any(one => one.spot == member))
-    if levels.size > 1 or has_gap { is_clean = false }
+    if has_gap or levels_at(given, reached(parts, circuit_links, spot)).size > 1 {
+      is_clean = false
+    }
 
     label = bus_of(parts, spot)
     expect verdict.contains("- {label} may mix ") == (has_gap and levels.size <= 1)
@@ -309,4 +312,38 @@ test "a bus has every voltage that's given at its points, and is clean only with
   }
 
   expect study.is_clean() == is_clean
+}
+
+test "each set of buses that lines connect at different voltages is reported once" (
+  containers: Containers,
+  pieces: List<Rated>,
+  seed: u64,
+) {
+  files = rated_files(pieces, containers)
+  verdict = report.verdict_text(study_shuffled(files, seed))
+  reported = verdict.lines().filter(line => line.starts_with("- lines connect "))
+  expect reported.all(line => report.verdict_text(study_shuffled(files, 0)).contains(line))
+
+  parts = working_parts(pieces.map(rated => rated.0))
+  given = given_by_containers(containers) + given_by_equipment(pieces)
+  kilovolts = spots.map(spot => kilovolts_of(levels_at(given, reached(parts, bus_links, spot))))
+  buses = spots.map(spot => "{bus_of(parts, spot)} at {kilovolts[spot]} kV")
+  var count = 0
+  for spot in spots {
+    circuit = reached(parts, circuit_links, spot).keys().sorted()
+    if circuit[0] != spot { continue }
+
+    known = circuit.filter(member => kilovolts[member] != "?")
+    allowed = known.flat_map(a => {
+      known
+        .filter(b => kilovolts[a] != kilovolts[b])
+        .map(b => "- lines connect {buses[a]} to {buses[b]}, with no transformer")
+    })
+
+    if allowed.is_empty() { continue }
+    expect reported.any(line => allowed.has(line))
+    count += 1
+  }
+
+  expect reported.size == count
 }

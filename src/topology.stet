@@ -6,15 +6,17 @@ part proofs/topology
 
 // How far a group extends. Boundary joins are always followed.
 pub type Reach =
-  | place   // through nothing else
-  | bus     // through closed switches
-  | island  // through those, lines and transformers
+  | place    // through nothing else
+  | bus      // through closed switches
+  | circuit  // through those and lines, which can't change the voltage
+  | island   // through those and transformers
 
 // The rule, for the claims. `conducts` is the code's own copy, which the proof compares with it.
 pub spec fn may_cross(reach: Reach, role: Role) -> Bool {
   match reach {
     :place => false
     :bus => role == :switch(:closed)
+    :circuit => role == :switch(:closed) or role == :line
     :island => role == :switch(:closed) or role == :line or role == :transformer
   }
 }
@@ -55,9 +57,10 @@ pub fn group_points(grid: Grid, reach: Reach) -> Groups {
 }
 
 table conducts(reach: Reach, role: Role) -> Bool {
-  :bus or :island | :switch(:closed)      => true
-  :island         | :line or :transformer => true
-  _               | _                     => false
+  :bus or :circuit or :island | :switch(:closed) => true
+  :circuit or :island         | :line            => true
+  :island                     | :transformer     => true
+  _                           | _                => false
 }
 
 fn find_bundles(grid: Grid, reach: Reach) -> List<List<Size>> {
