@@ -27,6 +27,8 @@
 5. Broken or contradictory input is refused or reported, and never passes as clean. That leaves out
    what isn't read, differing names and repeated sequence numbers.
 6. The order of the files doesn't change the tables or the verdict.
+7. A clean verdict means that the voltage changes only across a transformer or an open connection,
+   whether a point's container or its equipment gives that voltage.
 
 ## Other rules
 - Ids are shared by all the files. An id that's defined twice is refused, apart from a BaseVoltage's.
@@ -54,6 +56,10 @@
 - Equipment's voltage is optional. If it's broken, disputed, misplaced or misspelled, it gives none,
   and prevents a clean verdict. A PowerTransformer's is checked in the same way, but counts nowhere.
   `TransformerEnd.BaseVoltage` and `TopologicalNode.BaseVoltage` are skipped.
+- Buses of different known voltages prevent a clean verdict if a chain of lines or series compensators
+  connects them by attached ends, even through buses with no voltage. Those keep their `?`. One problem
+  names two such buses for each connected set. A mixed bus has its own problem, so this one names it
+  only if it lacks the one voltage that the set's unmixed buses have.
 - A SynchronousMachine that runs as a motor or a condenser isn't a source. A mode is read from the
   word after its last dot, whatever comes before that.
 - Equipment dangles if an end is missing or disconnected, or if no other equipment is at that end's

@@ -24,6 +24,20 @@ pub fn Groups.members(self) -> List<List<Size>> {
   members
 }
 
+// The groups that these nodes are in, each once.
+pub fn Groups.holding(self, nodes: [Size]) -> List<Size> {
+  require every node in nodes { node < @of.size }
+  claim every group in result {
+    any node in nodes { @of[node] == group }
+  }
+
+  claim every node in nodes { result.has(@of[node]) }
+
+  var found = nodes.map(node => @of[node]).sorted()
+  found.dedup()
+  found
+}
+
 pub spec fn share_a_bundle(bundles: [List<Size>], a: Size, b: Size) -> Bool {
   any bundle in bundles { bundle.has(a) and bundle.has(b) }
 }

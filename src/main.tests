@@ -255,7 +255,10 @@ test "two lines of different voltages can't meet at a boundary point" with scena
   south = equipment("ACLineSegment", "south_tie", ["x", "b"]) + own_voltage("south_tie", "lv")
   expect stitch([two_levels(), north, south, point("x", "route")], "--csv buses") == not_clean(
     ["B1,400,I1,,a", "B2,110,I1,,b", "B3,110/400,I1,,x"],
-    ["B3 mixes voltage levels: north_tie is at 400 kV, south_tie is at 110 kV"],
+    [
+      "B3 mixes voltage levels: north_tie is at 400 kV, south_tie is at 110 kV",
+      "lines connect B1 at 400 kV to B2 at 110 kV, with no transformer",
+    ],
   )
 }
 

@@ -123,8 +123,7 @@ fn unsupplied_rows(study: Study) -> Rows {
   var rows: Rows = [["Island", "Buses"]]
   for island, members in study.islands.members() {
     if study.is_supplied[island] { continue }
-    var buses = members.map(point => study.buses.of[point]).sorted()
-    buses.dedup()
+    buses = study.buses.holding(members)
     rows.push([island_label(island), buses.map(bus => bus_label(bus)).join(" ")])
   }
 
@@ -153,6 +152,11 @@ fn explain(study: Study, members: [List<Size>], problem: Problem) -> Text {
       "{bus_label(bus)} mixes voltage levels: {example_of_each_voltage(study, members[bus])}"
     :unknown_voltage(bus) =>
       "{bus_label(bus)} may mix voltage levels: {example_of_each_voltage(study, members[bus])}"
+    :voltage_change(from, to) => {
+      (first, second) = (levels_text(study, members[from]), levels_text(study, members[to]))
+      "lines connect {bus_label(from)} at {first} kV to {bus_label(to)} at {second} kV"
+        + ", with no transformer"
+    }
   }
 }
 

@@ -47,7 +47,8 @@ pub fn Study.of(take model: Model) -> Study {
   islands = topology.group_points(model.grid, :island)
   is_supplied = topology.find_supplied(model.grid, islands)
   loose_ends = dangling.find(model.grid)
-  problems = verdict.find_problems(model, voltages, buses)
+  circuits = topology.group_points(model.grid, :circuit)
+  problems = verdict.find_problems(model, voltages, buses, circuits)
   Study {
     grid: model.grid,
     buses,

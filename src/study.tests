@@ -316,9 +316,14 @@ test "a bus has every voltage that's given at its points, and is clean only with
 
 test "each set of buses that lines connect at different voltages is reported once" (
   containers: Containers,
-  pieces: List<Rated>,
+  others: List<Rated>,
+  lines: [(Spot, Spot); 3],
   seed: u64,
 ) {
+  // A drawn piece is seldom a working line, so each network has three more.
+  var pieces = copy others
+  for (a, b) in lines { pieces.push(((:link(:line, a, b), none), none)) }
+
   files = rated_files(pieces, containers)
   verdict = report.verdict_text(study_shuffled(files, seed))
   reported = verdict.lines().filter(line => line.starts_with("- lines connect "))
@@ -326,17 +331,17 @@ test "each set of buses that lines connect at different voltages is reported onc
 
   parts = working_parts(pieces.map(rated => rated.0))
   given = given_by_containers(containers) + given_by_equipment(pieces)
-  kilovolts = spots.map(spot => kilovolts_of(levels_at(given, reached(parts, bus_links, spot))))
-  buses = spots.map(spot => "{bus_of(parts, spot)} at {kilovolts[spot]} kV")
+  levels = spots.map(spot => levels_at(given, reached(parts, bus_links, spot)))
+  buses = spots.map(spot => "{bus_of(parts, spot)} at {kilovolts_of(levels[spot])} kV")
   var count = 0
   for spot in spots {
     circuit = reached(parts, circuit_links, spot).keys().sorted()
     if circuit[0] != spot { continue }
 
-    known = circuit.filter(member => kilovolts[member] != "?")
+    known = circuit.filter(member => not levels[member].is_empty())
     allowed = known.flat_map(a => {
       known
-        .filter(b => kilovolts[a] != kilovolts[b])
+        .filter(b => levels[a].size == 1 and not levels[b].has(levels[a][0]))
         .map(b => "- lines connect {buses[a]} to {buses[b]}, with no transformer")
     })
 

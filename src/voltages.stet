@@ -35,6 +35,12 @@ pub spec fn Voltages.agree(self, a: Size, b: Size) -> Bool {
   }
 }
 
+pub spec fn Voltages.all_agree(self, points: [Size]) -> Bool {
+  every a in points {
+    every b in points { @agree(a, b) }
+  }
+}
+
 pub spec fn Voltages.is_known(self, point: Size) -> Bool {
   point < @at_point.size and not @at_point[point].is_empty()
 }
@@ -94,6 +100,7 @@ pub fn Voltages.levels(self, points: [Size]) -> List<Kilovolts> {
   }
 
   claim every at in 1..result.size { result[at - 1] < result[at] }
+  claim (result.size <= 1) == @all_agree(points)
 
   var found = points.flat_map(point => @at_point[point].map(rating => rating.voltage)).sorted()
   found.dedup()
