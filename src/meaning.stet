@@ -128,12 +128,13 @@ pub spec fn refers_to(object: Object, property: Property, id: Text) -> Bool {
   }
 }
 
+pub spec fn is_terminal_of(terminal: Object, equipment: Text) -> Bool {
+  terminal.kind == :terminal and refers_to(terminal, :equipment, equipment)
+}
+
 // Whether this is a live terminal between some equipment and a point.
 pub spec fn attaches(terminal: Object, equipment: Text, point: Text) -> Bool {
-  terminal.kind == :terminal
-    and is_live(terminal)
-    and refers_to(terminal, :equipment, equipment)
-    and refers_to(terminal, :point, point)
+  is_terminal_of(terminal, equipment) and is_live(terminal) and refers_to(terminal, :point, point)
 }
 
 pub spec fn has_terminal(objects: Map<Text, Object>, equipment: Text, point: Text) -> Bool {
@@ -234,6 +235,22 @@ pub spec fn is_readable(objects: Map<Text, Object>, object: Object) -> Bool {
     :line | :transformer | :load | :passive => is_readable_item(objects, object)
     :container | :unknown => true
   }
+}
+
+pub spec fn names_a_point(objects: Map<Text, Object>, terminal: Object) -> Bool {
+  any id, point in objects { point.kind == :point and refers_to(terminal, :point, id) }
+}
+
+// It has two terminals, and none that names no point. They needn't be connected or in service.
+pub spec fn has_both_ends(objects: Map<Text, Object>, equipment: Text) -> Bool {
+  (any a, first in objects {
+    any b, second in objects {
+      a != b and is_terminal_of(first, equipment) and is_terminal_of(second, equipment)
+    }
+  })
+    and every _, terminal in objects {
+      if is_terminal_of(terminal, equipment) { names_a_point(objects, terminal) }
+    }
 }
 
 // No file gives it another kind, or a value that wouldn't be read.

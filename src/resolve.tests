@@ -374,3 +374,34 @@ test "equipment's voltage on a terminal, a point or a join is a fault, and chang
   model = model_of([network, own_voltage(id, "mv")])
   expect model.faults.map(fault => fault.id) == [id] and model.grid == model_of([network]).grid
 }
+
+type Stub = attached | unplugged | no_point | unplugged_with_no_point | missing
+
+fn stub_terminal(id: Str, stub: Stub) -> Text {
+  if stub is :missing { return "" }
+  var properties = reference("Terminal.ConductingEquipment", "e")
+  if stub is :attached | :unplugged { properties.add(reference("Terminal.ConnectivityNode", "a")) }
+  if stub is :unplugged | :unplugged_with_no_point {
+    properties.add(value("ACDCTerminal.connected", "false"))
+  }
+
+  define("Terminal", id, properties)
+}
+
+test "a missing end is a fault on a closed switch, in service or not, and on nothing else" {
+  (class, is_open): (Str, Str?) = each(
+    ("Fuse", "false"),
+    ("Fuse", "true"),
+    ("Fuse", none),
+    ("ACLineSegment", none),
+    ("PowerTransformer", none),
+  )
+  stubs = [each(Stub.all), each(Stub.all)]
+  var file = define(class, "e", value("Equipment.inService", each("true", "false")))
+  if is_open is some(text) { file.add(position("e", text)) }
+  for at, stub in stubs { file.add(stub_terminal("e.{at}", stub)) }
+
+  is_fault = is_open == "false" and not stubs.all(stub => stub is :attached | :unplugged)
+  expect model_of([file]).faults.map(fault => fault.id)
+    == if is_fault { ["e"] } else { List<Text>() }
+}

@@ -3,6 +3,7 @@ import ./catalog { Catalog, Value }
 import ./dangling { Dangling }
 import ./grid { Equipment, Grid }
 import ./groups { Groups }
+import ./meaning { has_both_ends }
 import ./resolve { Model }
 import ./topology { are_connected }
 import ./verdict { Problem, has_every_position, have_one_voltage }
@@ -116,5 +117,21 @@ pub proof fn a_clean_study_was_told_every_position(files: Catalog) {
         any value in object.values { value.property == :open and value.form == :literal }
       }
     }
+  }
+}
+
+// The harm: planners trust a clean verdict, though a closed switch has lost an end and split a bus.
+pub proof fn a_clean_study_has_both_ends_of_each_closed_switch(
+  files: Catalog,
+  id: Text,
+  value: Value,
+) {
+  require files.objects.get(id) is some(object) and object.values.has(value)
+  require value.property == :open and (value.text == "false" or value.text == "0")
+
+  claim if resolve.resolve(files) returns model
+      and Study.of(model) returns study
+      and study.is_clean() {
+    has_both_ends(files.objects, id)
   }
 }
