@@ -11,9 +11,6 @@
   program has no use for, and it has no list of them. So it only reports one that resembles a
   property that it reads. A worse misspelling, such as `ACDCTerminal.isOn`, is still skipped, and
   leaves its terminal connected. To catch it takes a list of the properties that the regions export.
-- **Should a closed switch with a missing end prevent one?** It's only listed as dangling, though the
-  missing end may split a bus. That includes an end that's only given from the other side, by
-  `ConnectivityNode.Terminals` or `ConductingEquipment.Terminals`, which aren't read.
 - **Does a closed switch that's out of service connect its points?** The spec says that closed
   switches do, with no exception. Here it doesn't, and nor does one with a disconnected terminal.
 - **Are 380 kV and 400 kV one level?** Some neighbors call the same network by both. Here they're
@@ -29,6 +26,7 @@
 6. The order of the files doesn't change the tables or the verdict.
 7. A clean verdict means that the voltage changes only across a transformer or an open connection,
    whether a point's container or its equipment gives that voltage.
+8. A clean verdict means that every closed switch has both of its ends.
 
 ## Other rules
 - Ids are shared by all the files. An id that's defined twice is refused, apart from a BaseVoltage's.
@@ -65,6 +63,9 @@
 - Equipment dangles if an end is missing or disconnected, or if no other equipment is at that end's
   point or a point that's joined to it. An open switch counts as other equipment. An end that's left
   out because it's in doubt is listed as disconnected, and the verdict gives the reason.
+- A closed switch with fewer than two terminals, or with one that names no point, prevents a clean
+  verdict, in service or not, and is also listed as dangling. A missing end on anything else is only
+  listed. `ConnectivityNode.Terminals` and `ConductingEquipment.Terminals` aren't read.
 - A switch or a line with more than two terminals prevents a clean verdict, and so does a source,
   a load or a busbar with more than one. It's then attached to nothing.
 - A DOCTYPE, a nested object, or a supported class or property in an unknown namespace is refused.

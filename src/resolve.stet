@@ -3,9 +3,10 @@ import ./catalog { Catalog, Fault, Object, Value }
 import ./cim { Kind, Property, equipment_kinds }
 import ./grid { End, Equipment, Grid, Join, Kilovolts, Point, Role }
 import ./meaning {
-  all_say, are_distinct, attaches, fits_its_class, has_each_item, has_each_join, has_each_point,
-  has_its_voltage, has_role, has_terminal, is_at, is_equipment, is_given, is_item_for, is_join_for,
-  is_live, is_readable, is_wired, names, refers_to, resolves,
+  all_say, are_distinct, attaches, fits_its_class, has_both_ends, has_each_item, has_each_join,
+  has_each_point, has_its_voltage, has_role, has_terminal, is_at, is_equipment, is_given,
+  is_item_for, is_join_for, is_live, is_readable, is_terminal_of, is_wired, names, names_a_point,
+  refers_to, resolves,
 }
 
 part proofs/resolve
@@ -46,6 +47,12 @@ pub fn resolve(files: Catalog) -> Model {
   claim if result.faults.is_empty() {
     files.defines_all() and every _, object in files.objects {
       fits_its_class(object) and is_readable(files.objects, object)
+    }
+  }
+
+  claim every item in result.grid.equipment {
+    if item.role == :switch(:closed) and result.faults.is_empty() {
+      has_both_ends(files.objects, item.id)
     }
   }
 
@@ -284,6 +291,10 @@ fn Resolver.add_terminals(edit self) {
       }
     }
 
+    invariant every owner, object in files.objects {
+      if equipment_kinds.has(object.kind) { @has_counted(owner, ids[..done]) }
+    }
+
     @add_terminal(files.objects[id])
   }
 }
@@ -296,6 +307,16 @@ fn Resolver.add_terminal(edit self, terminal: Object) {
       if equipment_kinds.has(object.kind) {
         @has_end(id, at) == ((old self).has_end(id, at) or attaches(terminal, id, point.id))
       }
+    }
+  }
+
+  claim every id, object in @files.objects {
+    if equipment_kinds.has(object.kind) {
+      is_added = is_terminal_of(terminal, id)
+      @terminal_count(id) == (old self).terminal_count(id) + (if is_added { 1 } else { 0 })
+        and @has_loose_end(id)
+          == ((old self).has_loose_end(id)
+            or (is_added and not names_a_point(@files.objects, terminal)))
     }
   }
 
@@ -322,6 +343,7 @@ fn Resolver.all_equipment(edit self) -> List<Equipment> {
   claim @has_checked_all(equipment_kinds)
   claim has_each_item(@files.objects, result)
   claim every item in result { is_wired(@files.objects, @points, item, @faults.is_empty()) }
+  claim every item in result { @has_checked_ends(item) }
 
   files = @files
   ids = ids_of(files, equipment_kinds)
@@ -339,6 +361,7 @@ fn Resolver.all_equipment(edit self) -> List<Equipment> {
 
     invariant are_distinct(items) and every item in items { ids[..done].has(item.id) }
     invariant every item in items { is_wired(files.objects, @points, item, @faults.is_empty()) }
+    invariant every item in items { @has_checked_ends(item) }
     invariant every past in ids[..done] { @has_checked(files.objects[past]) }
     invariant every later in done..ids.size { @has_ends_of(ids[later]) }
 
@@ -361,6 +384,10 @@ fn Resolver.equipment(edit self, object: Object) -> Equipment? {
     }
   }
 
+  claim if result?.role == :switch(:closed) and @faults.is_empty() {
+    (old self).terminal_count(object.id) >= 2 and not (old self).has_loose_end(object.id)
+  }
+
   claim every other: Text {
     other == object.id or @terminals.get(other) == (old @terminals).get(other)
   }
@@ -376,6 +403,12 @@ fn Resolver.equipment(edit self, object: Object) -> Equipment? {
   has_extra_ends = terminals.size > expected and object.kind is not :transformer | :unknown
   if has_extra_ends {
     @report(object, "has {terminals.size} terminals, and should have {expected}")
+  }
+
+  // This comes before the ends are disconnected, since an outage doesn't excuse it.
+  has_missing_end = terminals.size < expected or terminals.any(terminal => terminal.end is :loose)
+  if role is :switch(:closed) and has_missing_end {
+    @report(object, "is a closed switch with an end that has no point")
   }
 
   is_attached = @is_on(object, :in_service) and not has_extra_ends and not is_in_doubt(object)

@@ -20,9 +20,36 @@ spec fn Resolver.has_end(self, owner: Text, at: Size) -> Bool {
   @terminals.get(owner) is some(terminals) and any terminal in terminals { terminal.end == :at(at) }
 }
 
+spec fn Resolver.has_loose_end(self, owner: Text) -> Bool {
+  @terminals.get(owner) is some(terminals) and any terminal in terminals { terminal.end == :loose }
+}
+
+spec fn Resolver.terminal_count(self, owner: Text) -> Int { @terminals.get(owner)?.size else 0 }
+
+// None of these terminals has been counted twice, and none that's loose has been missed.
+spec fn Resolver.has_counted(self, owner: Text, ids: [Str]) -> Bool {
+  (@terminal_count(owner) < 1 or any a in 0..ids.size { @is_owned(ids[a], owner) })
+    and (@terminal_count(owner) < 2 or any a in 0..ids.size {
+      any b in 0..a { @is_owned(ids[a], owner) and @is_owned(ids[b], owner) }
+    })
+    and (@has_loose_end(owner) or every id in ids {
+      if @is_owned(id, owner) { names_a_point(@files.objects, @files.objects[id]) }
+    })
+}
+
+spec fn Resolver.is_owned(self, id: Str, owner: Text) -> Bool {
+  @files.objects.get(id) is some(terminal) and is_terminal_of(terminal, owner)
+}
+
 // The ends that have been gathered for this equipment are those that the files give it.
 spec fn Resolver.has_ends_of(self, owner: Text) -> Bool {
-  every at, point in @points {
-    @has_end(owner, at) == has_terminal(@files.objects, owner, point.id)
-  }
+  (@terminal_count(owner) < 2 or @has_loose_end(owner) or has_both_ends(@files.objects, owner))
+    and every at, point in @points {
+      @has_end(owner, at) == has_terminal(@files.objects, owner, point.id)
+    }
+}
+
+// If it's a closed switch with a missing end, there has been a fault.
+spec fn Resolver.has_checked_ends(self, item: Equipment) -> Bool {
+  item.role != :switch(:closed) or not @faults.is_empty() or has_both_ends(@files.objects, item.id)
 }
