@@ -58,3 +58,8 @@ pub fn Equipment.points(self) -> List<Size> {
 
   @ends.filter_map(end => if end is :at(point) { point } else { none })
 }
+
+// Whether one of its terminals names the point, even if it isn't attached there.
+pub spec fn Equipment.names(self, point: Size) -> Bool {
+  @ends.has(:at(point)) or @ends.has(:disconnected(point))
+}

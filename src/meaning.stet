@@ -181,14 +181,52 @@ pub spec fn is_at(objects: Map<Text, Object>, id: Text, voltage: Kilovolts) -> B
       or is_bay_at(objects, object, voltage))
 }
 
-// If the point has a voltage, it's its container's, and no file disputes any step of that.
+// Its container leads to this voltage, and no file disputes any step of that.
+spec fn is_contained_at(objects: Map<Text, Object>, point: Text, voltage: Kilovolts) -> Bool {
+  objects.get(point) is some(object) and any id, container in objects {
+    refers_to(object, :container, id)
+      and container.kind != :base_voltage
+      and is_at(objects, id, voltage)
+  }
+}
+
 pub spec fn has_its_voltage(objects: Map<Text, Object>, point: Point) -> Bool {
-  if point.voltage is some(voltage) {
-    objects.get(point.id) is some(object) and any id, _ in objects {
-      refers_to(object, :container, id) and is_at(objects, id, voltage)
-    }
-  } else {
-    true
+  every voltage: Kilovolts {
+    (point.voltage == voltage) == is_contained_at(objects, point.id, voltage)
+  }
+}
+
+// It gives this voltage as its own, undisputed, and isn't a transformer.
+pub spec fn is_rated_at(objects: Map<Text, Object>, object: Object, voltage: Kilovolts) -> Bool {
+  object.kind != :transformer and any id, base in objects {
+    refers_to(object, :own_voltage, id) and is_base_at(base, voltage)
+  }
+}
+
+// Whether this is a terminal between some equipment and a point, even if it isn't live.
+pub spec fn ties(terminal: Object, equipment: Text, point: Text) -> Bool {
+  is_terminal_of(terminal, equipment) and refers_to(terminal, :point, point)
+}
+
+pub spec fn is_tied(objects: Map<Text, Object>, equipment: Text, point: Text) -> Bool {
+  any _, terminal in objects { ties(terminal, equipment, point) }
+}
+
+// It has exactly the voltage that the files give it, and names exactly its terminals' points.
+pub spec fn is_rated(objects: Map<Text, Object>, points: [Point], item: Equipment) -> Bool {
+  objects.get(item.id) is some(object)
+    and (every voltage: Kilovolts {
+      (item.voltage == voltage) == is_rated_at(objects, object, voltage)
+    })
+    and every at, point in points { item.names(at) == is_tied(objects, item.id, point.id) }
+}
+
+// The files give this voltage at the point, by its container or by equipment of a supported class.
+pub spec fn is_given_at(objects: Map<Text, Object>, point: Text, voltage: Kilovolts) -> Bool {
+  is_contained_at(objects, point, voltage) or any id, object in objects {
+    is_equipment(object.kind)
+      and is_rated_at(objects, object, voltage)
+      and is_tied(objects, id, point)
   }
 }
 

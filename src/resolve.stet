@@ -5,8 +5,8 @@ import ./grid { End, Equipment, Grid, Join, Kilovolts, Point, Role }
 import ./meaning {
   all_say, are_distinct, attaches, fits_its_class, has_both_ends, has_each_item, has_each_join,
   has_each_point, has_its_voltage, has_role, has_terminal, is_at, is_equipment, is_given,
-  is_item_for, is_join_for, is_live, is_readable, is_terminal_of, is_wired, names, names_a_point,
-  refers_to, resolves,
+  is_item_for, is_join_for, is_live, is_readable, is_rated, is_rated_at, is_terminal_of, is_tied,
+  is_wired, names, names_a_point, refers_to, resolves, ties,
 }
 
 part proofs/resolve
@@ -42,6 +42,8 @@ pub fn resolve(files: Catalog) -> Model {
   claim every item in result.grid.equipment {
     is_wired(files.objects, result.grid.points, item, result.faults.is_empty())
   }
+
+  claim every item in result.grid.equipment { is_rated(files.objects, result.grid.points, item) }
 
   // Input that's broken or contradictory is always a fault.
   claim if result.faults.is_empty() {
@@ -163,12 +165,16 @@ fn Resolver.is_on(edit self, object: Object, property: Property) -> Bool {
 
 fn Resolver.add_voltages(edit self, kind: Kind) {
   proved require kind is :base_voltage | :voltage_level | :bay
+  proved require kind != :voltage_level or @has_voltages_of(:base_voltage)
+  proved require kind != :bay or @has_voltages_of(:voltage_level)
   claim @has_checked_all([kind])
+  claim @has_voltages_of(kind) and @keeps_voltages(old @voltages)
 
   files = @files
   ids = ids_of(files, [kind])
   for done, id in ids {
     invariant every past in ids[..done] { @has_checked(files.objects[past]) }
+    invariant @keeps_voltages(old @voltages) and every past in ids[..done] { @has_voltage_of(past) }
 
     object = files.objects[id]
     match kind {
@@ -182,6 +188,7 @@ fn Resolver.add_voltages(edit self, kind: Kind) {
 fn Resolver.add_base_voltage(edit self, base: Object) {
   proved require @is_defined(base) and base.kind == :base_voltage
   claim @has_checked(base)
+  claim @has_voltage_of(base.id) and @keeps_voltages(old @voltages)
 
   @require_value(base, :nominal_voltage)
   voltage = base.read(:nominal_voltage, edit @faults, value => value.to_kilovolts()) else return
@@ -192,7 +199,9 @@ fn Resolver.inherit_voltage(edit self, object: Object, property: Property, paren
   proved require @is_defined(object) and property.belongs_to(object.kind)
   proved require (property == :base_voltage and parent_kind == :base_voltage)
     or (property == :voltage_level and parent_kind == :voltage_level)
+  proved require @has_voltages_of(parent_kind)
   claim @has_checked(object)
+  claim @has_voltage_of(object.id) and @keeps_voltages(old @voltages)
 
   parent = @follow(object, property, [parent_kind]) else return
   voltage = @voltages.get(parent) else return
@@ -201,6 +210,7 @@ fn Resolver.inherit_voltage(edit self, object: Object, property: Property, paren
 
 fn Resolver.add_points(edit self) {
   proved require @points.is_empty()
+  proved require @has_voltages_of(:voltage_level) and @has_voltages_of(:bay)
   claim @has_checked_all([:point])
   claim has_each_point(@files.objects, @points)
 
@@ -216,6 +226,7 @@ fn Resolver.add_points(edit self) {
 
 fn Resolver.add_point(edit self, object: Object) {
   proved require @is_defined(object) and object.kind == :point and not @point_numbers.has(object.id)
+  proved require @has_voltages_of(:voltage_level) and @has_voltages_of(:bay)
   claim @has_checked(object)
 
   container = @follow(object, :container, container_kinds)
@@ -292,6 +303,15 @@ fn Resolver.add_terminals(edit self) {
     }
 
     invariant every owner, object in files.objects {
+      every at, point in @points {
+        if equipment_kinds.has(object.kind) {
+          @names_point(owner, at)
+            == any past in ids[..done] { ties(files.objects[past], owner, point.id) }
+        }
+      }
+    }
+
+    invariant every owner, object in files.objects {
       if equipment_kinds.has(object.kind) { @has_counted(owner, ids[..done]) }
     }
 
@@ -306,6 +326,8 @@ fn Resolver.add_terminal(edit self, terminal: Object) {
     every at, point in @points {
       if equipment_kinds.has(object.kind) {
         @has_end(id, at) == ((old self).has_end(id, at) or attaches(terminal, id, point.id))
+          and @names_point(id, at)
+            == ((old self).names_point(id, at) or ties(terminal, id, point.id))
       }
     }
   }
@@ -340,10 +362,12 @@ fn Resolver.all_equipment(edit self) -> List<Equipment> {
     if equipment_kinds.has(object.kind) { @has_ends_of(id) }
   }
 
+  proved require @has_voltages_of(:base_voltage)
   claim @has_checked_all(equipment_kinds)
   claim has_each_item(@files.objects, result)
   claim every item in result { is_wired(@files.objects, @points, item, @faults.is_empty()) }
   claim every item in result { @has_checked_ends(item) }
+  claim every item in result { is_rated(@files.objects, @points, item) }
 
   files = @files
   ids = ids_of(files, equipment_kinds)
@@ -362,6 +386,7 @@ fn Resolver.all_equipment(edit self) -> List<Equipment> {
     invariant are_distinct(items) and every item in items { ids[..done].has(item.id) }
     invariant every item in items { is_wired(files.objects, @points, item, @faults.is_empty()) }
     invariant every item in items { @has_checked_ends(item) }
+    invariant every item in items { is_rated(files.objects, @points, item) }
     invariant every past in ids[..done] { @has_checked(files.objects[past]) }
     invariant every later in done..ids.size { @has_ends_of(ids[later]) }
 
@@ -374,6 +399,7 @@ fn Resolver.all_equipment(edit self) -> List<Equipment> {
 // An object of an unknown class is only equipment if it has a terminal.
 fn Resolver.equipment(edit self, object: Object) -> Equipment? {
   proved require is_equipment(object.kind) or object.kind == :unknown
+  proved require @has_voltages_of(:base_voltage)
   claim @has_checked(object)
   claim if is_equipment(object.kind) { result is not none }
   claim if result is some(item) { is_item_for(object, item) }
@@ -382,6 +408,13 @@ fn Resolver.equipment(edit self, object: Object) -> Equipment? {
       is_declared = is_live(object) and (old self).has_end(object.id, at)
       if item.ends.has(:at(at)) { is_declared } else { not (is_declared and @faults.is_empty()) }
     }
+  }
+
+  claim if result is some(item) {
+    (every at: Size { item.names(at) == (old self).names_point(object.id, at) })
+      and every voltage: Kilovolts {
+        (item.voltage == voltage) == is_rated_at(@files.objects, object, voltage)
+      }
   }
 
   claim if result?.role == :switch(:closed) and @faults.is_empty() {
@@ -430,6 +463,12 @@ fn Resolver.equipment(edit self, object: Object) -> Equipment? {
 
 // A transformer's ends differ, so its voltage is checked like any other, and then left out.
 fn Resolver.own_voltage(edit self, object: Object) -> Kilovolts? {
+  proved require @has_voltages_of(:base_voltage)
+  claim if @faults.is_empty() { resolves(@files.objects, object, :own_voltage) }
+  claim every voltage: Kilovolts {
+    (result == voltage) == is_rated_at(@files.objects, object, voltage)
+  }
+
   base = try @follow(object, :own_voltage, [:base_voltage])
   if object.kind == :transformer { none } else { @voltages.get(base) }
 }

@@ -1,13 +1,13 @@
 // Everything that's worked out from a model. The claims here are the rules in NOTES.md.
 import ./catalog { Catalog, Value }
 import ./dangling { Dangling }
-import ./grid { Equipment, Grid }
+import ./grid { Equipment, Grid, Kilovolts }
 import ./groups { Groups }
-import ./meaning { has_both_ends }
+import ./meaning { has_both_ends, is_given_at }
 import ./resolve { Model }
 import ./topology { are_connected }
 import ./verdict { Problem, has_every_position, have_one_voltage }
-import ./voltages { Voltages }
+import ./voltages { Voltages, counts_at }
 
 pub type Study {
   pub readonly grid: Grid,
@@ -134,4 +134,39 @@ pub proof fn a_clean_study_has_both_ends_of_each_closed_switch(
       and study.is_clean() {
     has_both_ends(files.objects, id)
   }
+}
+
+// Every voltage that the files give at a point counts there.
+proof fn given_voltages_count(files: Catalog) {
+  claim if resolve.resolve(files) returns model {
+    every at, point in model.grid.points {
+      every voltage: Kilovolts {
+        if is_given_at(files.objects, point.id, voltage) { counts_at(model.grid, at, voltage) }
+      }
+    }
+  }
+}
+
+// The harm: planners trust a clean verdict, though the files give two voltages with no transformer
+// or open connection between them.
+pub proof fn a_clean_study_has_one_voltage_per_circuit(
+  files: Catalog,
+  first: Kilovolts,
+  second: Kilovolts,
+) {
+  claim if resolve.resolve(files) returns model
+      and Study.of(model) returns study
+      and study.is_clean() {
+    every a, here in study.grid.points {
+      every b, there in study.grid.points {
+        if are_connected(study.grid, :circuit, a, b)
+            and is_given_at(files.objects, here.id, first)
+            and is_given_at(files.objects, there.id, second) {
+          first == second
+        }
+      }
+    }
+  }
+
+  given_voltages_count(files)
 }

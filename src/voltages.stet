@@ -8,7 +8,7 @@ pub data Voltages { at_point: List<List<Rating>> }
 
 // Equipment's voltage counts even where it isn't attached.
 spec fn gives(item: Equipment, point: Size, voltage: Kilovolts) -> Bool {
-  item.voltage == voltage and (item.ends.has(:at(point)) or item.ends.has(:disconnected(point)))
+  item.voltage == voltage and item.names(point)
 }
 
 pub spec fn counts_at(grid: Grid, point: Size, voltage: Kilovolts) -> Bool {

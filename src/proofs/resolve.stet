@@ -16,8 +16,30 @@ spec fn Resolver.has_checked_all(self, kinds: [Kind]) -> Bool {
   }
 }
 
+// If the files give it a voltage, that has been found.
+spec fn Resolver.has_voltage_of(self, id: Text) -> Bool {
+  every voltage: Kilovolts {
+    if is_at(@files.objects, id, voltage) { @voltages.get(id) == voltage }
+  }
+}
+
+spec fn Resolver.has_voltages_of(self, kind: Kind) -> Bool {
+  every id, object in @files.objects {
+    if object.kind == kind { @has_voltage_of(id) }
+  }
+}
+
+spec fn Resolver.keeps_voltages(self, earlier: Map<Text, Kilovolts>) -> Bool {
+  every id, voltage in earlier { @voltages.get(id) == voltage }
+}
+
 spec fn Resolver.has_end(self, owner: Text, at: Size) -> Bool {
   @terminals.get(owner) is some(terminals) and any terminal in terminals { terminal.end == :at(at) }
+}
+
+spec fn Resolver.names_point(self, owner: Text, at: Size) -> Bool {
+  @terminals.get(owner) is some(terminals)
+    and any terminal in terminals { terminal.end.named_point() == at }
 }
 
 spec fn Resolver.has_loose_end(self, owner: Text) -> Bool {
@@ -46,6 +68,7 @@ spec fn Resolver.has_ends_of(self, owner: Text) -> Bool {
   (@terminal_count(owner) < 2 or @has_loose_end(owner) or has_both_ends(@files.objects, owner))
     and every at, point in @points {
       @has_end(owner, at) == has_terminal(@files.objects, owner, point.id)
+        and @names_point(owner, at) == is_tied(@files.objects, owner, point.id)
     }
 }
 
