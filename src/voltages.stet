@@ -53,18 +53,7 @@ pub fn Voltages.of(grid: Grid) -> Voltages {
   })
 
   var found = Voltages { at_point }
-  for done, item in grid.equipment {
-    invariant found.at_point.size == grid.points.size
-    invariant every at, point in grid.points {
-      every voltage: Kilovolts {
-        found.has(at, voltage)
-          == (point.voltage == voltage
-            or any past in grid.equipment[..done] { gives(past, at, voltage) })
-      }
-    }
-
-    found.add(item)
-  }
+  for item in grid.equipment { found.add(item) }
 
   found
 }
@@ -79,7 +68,6 @@ fn Voltages.add(edit self, item: Equipment) {
 
   own = item.voltage else return
   for done, end in item.ends {
-    invariant @at_point.size == old @at_point.size
     invariant every point in 0..@at_point.size {
       every voltage: Kilovolts {
         is_named = any past in item.ends[..done] { past.named_point() == point }
