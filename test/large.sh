@@ -46,3 +46,22 @@ grep -qx "Lines and transformers: $((links / 5))" out
 grep -qx 'Dangling equipment: 2' out
 grep -qx 'Unsupplied islands: 1' out
 grep -qx 'Verdict: clean' out
+
+# A third file gives each of the north's links a voltage of its own, and no two are the same.
+awk -v links="$links" 'BEGIN {
+  print "<rdf:RDF xmlns:rdf=\"http://www.w3.org/1999/02/22-rdf-syntax-ns#\""
+  print " xmlns=\"http://iec.ch/TC57/CIM100#\">"
+  for (i = 1; i <= links; i++) {
+    printf "<BaseVoltage rdf:ID=\"kv%d\">", i
+    printf "<BaseVoltage.nominalVoltage>%d</BaseVoltage.nominalVoltage></BaseVoltage>\n", 1000 + i
+    printf "<rdf:Description rdf:about=\"#north_link%d\">", i
+    printf "<ConductingEquipment.BaseVoltage rdf:resource=\"#kv%d\"/></rdf:Description>\n", i
+  }
+  print "</rdf:RDF>"
+}' > voltages.xml
+code=0
+"$PROGRAM" north.xml south.xml voltages.xml > out || code=$?
+
+test "$code" = 1
+test "$(grep '^Verdict' out | tr -d ,)" = "Verdict: not clean with $((links / 10 + 1)) problems"
+test "$(grep -c '^- B[0-9]* mixes voltage levels: ' out)" = $((links / 10 + 1))
