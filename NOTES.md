@@ -1,20 +1,9 @@
 # Notes
 
 ## Open questions
-- **How is a boundary join declared?** The spec doesn't say, and CIM has no class for it. Here it's
-  a `BoundaryJoin` in this program's own namespace. Regions may also refer to one shared point.
-- **Do dangling equipment and unsupplied islands prevent a clean verdict?** The spec only has them
-  listed, and an open breaker makes an island in a correct model. So they don't.
-- **What else prevents one?** Here, anything that could hide a switch, a join or a voltage does:
-  a broken reference, values that disagree or are misplaced, or equipment of an unknown class.
-- **Should every unknown CIM property prevent one?** Real exports are full of properties that this
-  program has no use for, and it has no list of them. So it only reports one that resembles a
-  property that it reads. A worse misspelling, such as `ACDCTerminal.isOn`, is still skipped, and
-  leaves its terminal connected. To catch it takes a list of the properties that the regions export.
-- **Does a closed switch that's out of service connect its points?** The spec says that closed
-  switches do, with no exception. Here it doesn't, and nor does one with a disconnected terminal.
-- **Are 380 kV and 400 kV one level?** Some neighbors call the same network by both. Here they're
-  two, so a bus that has both isn't clean.
+- **Is `ConductingEquipment.BaseVoltage` misplaced on an unsupported class that has no terminal?**
+  Here it's skipped with its object, as `Equipment.inService` is, since the class may be equipment
+  and the voltage would count nowhere. Any other reference there prevents a clean verdict.
 
 ## Rules that must always hold
 1. Two points share a bus exactly when closed switches or declared boundary joins connect them.
@@ -29,23 +18,31 @@
 8. A clean verdict means that every closed switch has both of its ends.
 
 ## Other rules
+- A join is declared by a `BoundaryJoin`, in this program's own namespace, since CIM has no class for
+  it. Regions may also refer to one shared point.
+- Dangling equipment and unsupplied islands don't in themselves prevent a clean verdict. Broken input
+  does: a broken reference, values that disagree or are misplaced, or equipment of an unknown class.
 - Ids are shared by all the files. An id that's defined twice is refused, apart from a BaseVoltage's.
 - A reference to `other.xml#x` or `urn:uuid:x` isn't followed, and prevents a clean verdict.
 - No file overrules another. If two give a switch different positions, it has none.
 - `Switch.normalOpen` isn't a position. A switch with no position connects nothing.
-- A terminal with `connected` false, or on equipment with `inService` false, is attached to nothing,
-  even if it's a closed switch's.
-- A property on a class that can't have it, such as `Switch.open` on a line, prevents a clean verdict.
-  If it's `open`, `connected` or `inService`, that equipment, terminal or join connects nothing.
+- A terminal with `connected` false, or on equipment with `inService` false, is attached to nothing.
+  So a closed switch that's out of service, or has a disconnected terminal, connects nothing.
+- A property on a class that can't have it, such as `Switch.open` on a line, prevents a clean
+  verdict. If it's `open`, `connected` or `inService`, that equipment, terminal or join connects
+  nothing.
 - A description may use any class of the object's kind, such as Switch for a Breaker, or one that
   isn't supported. Another supported class prevents a clean verdict, and the equipment, terminal or
   join connects nothing. An `rdf:type` counts as a description, so it can't define an object.
+- An unknown property is skipped unless it looks misspelled, so `ACDCTerminal.isOn` is skipped.
 - A property that looks misspelled counts as an invalid value of the one that it resembles. That's
   a name that differs by case or one slip (a letter added, dropped or changed, or two swapped), has
   no class, gives a flag another class, or has another class of its object's kind, as
   `Terminal.sequenceNumber` does. So is any unknown property of BoundaryJoin or in this program's
-  namespace. `IdentifiedObject.name` isn't checked this way.
-- Voltages are compared by their value, to the nearest volt, and not by their ids.
+  namespace. `IdentifiedObject.name` isn't checked this way. A `BaseVoltage` with no class is taken
+  for a VoltageLevel's, so on equipment it's reported as misplaced.
+- Voltages are compared by their value, to the nearest volt, and not by their ids. So 380 kV and
+  400 kV are different levels.
 - A point gets a voltage from its VoltageLevel or Bay, and from all equipment that has a terminal
   naming it, even if that's open, disconnected, out of service or in doubt. Without one it prevents a
   clean verdict, unless it's alone on its bus.
@@ -54,10 +51,10 @@
 - Equipment's voltage is optional. If it's broken, disputed, misplaced or misspelled, it gives none,
   and prevents a clean verdict. A PowerTransformer's is checked in the same way, but counts nowhere.
   `TransformerEnd.BaseVoltage` and `TopologicalNode.BaseVoltage` are skipped.
-- Buses of different known voltages prevent a clean verdict if a chain of lines or series compensators
-  connects them by attached ends, even through buses with no voltage. Those keep their `?`. One problem
-  names two such buses for each connected set. A mixed bus has its own problem, so this one names it
-  only if it lacks the one voltage that the set's unmixed buses have.
+- Buses of different known voltages prevent a clean verdict if a chain of lines or series
+  compensators connects them by attached ends, even through buses with no voltage. Those keep their
+  `?`. One problem names two such buses for each connected set. A mixed bus has its own problem, so
+  this one names it only if it lacks the one voltage that the set's unmixed buses have.
 - A SynchronousMachine that runs as a motor or a condenser isn't a source. A mode is read from the
   word after its last dot, whatever comes before that.
 - Equipment dangles if an end is missing or disconnected, or if no other equipment is at that end's
@@ -76,8 +73,8 @@
   switch moves. A bus takes the name of its first named point.
 - An object that's given several names takes the first that isn't empty, in the order of their bytes.
 - The order of the files can change which place or which bad value a problem's message quotes.
-- A line's ends go by their terminals' sequence numbers, and then by id. A repeated number is allowed.
-  A terminal that has no number, or is missing, takes the lowest from 1 that's free.
+- A line's ends go by their terminals' sequence numbers, and then by id. A repeated number is
+  allowed. A terminal that has no number, or is missing, takes the lowest from 1 that's free.
 - In the line table, `-` is an end that's on no bus, and To has every end after the first.
 - A row isn't lined up with the rest of its table if a cell before its last is over 256 bytes.
 - CSV cells aren't escaped for a spreadsheet, which would run a name that starts with `=`.
