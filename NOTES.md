@@ -1,9 +1,10 @@
 # Notes
 
 ## Open questions
-- **Is `ConductingEquipment.BaseVoltage` misplaced on an unsupported class that has no terminal?**
-  Here it's skipped with its object, as `Equipment.inService` is, since the class may be equipment
-  and the voltage would count nowhere. Any other reference there prevents a clean verdict.
+- **Should `--case` print a transformer whose ratio rounds to 0?** Here that's a problem, since
+  MATPOWER takes a ratio of 0 to mean 1, which isn't the files' value.
+- **May two PowerTransformerEnds name a terminal that isn't attached?** Here they may, since neither
+  is used. It could be called a contradiction instead.
 
 ## Rules that must always hold
 1. Two points share a bus exactly when closed switches or declared boundary joins connect them.
@@ -16,6 +17,10 @@
 7. A clean verdict means that the voltage changes only across a transformer or an open connection,
    whether a point's container or its equipment gives that voltage.
 8. A clean verdict means that every closed switch has both of its ends.
+9. A printed case counts every load, machine, source, shunt, line and transformer exactly once: at
+   its own buses with the files' values, or as left out.
+10. In a case, each supplied island has exactly one reference bus, and no other island has any.
+11. Without `--case`, nothing that only it reads changes an answer.
 
 ## Other rules
 - A join is declared by a `BoundaryJoin`, in this program's own namespace, since CIM has no class for
@@ -50,7 +55,8 @@
   clean verdict, even on a bus of one point. The problem names a point or equipment at each.
 - Equipment's voltage is optional. If it's broken, disputed, misplaced or misspelled, it gives none,
   and prevents a clean verdict. A PowerTransformer's is checked in the same way, but counts nowhere.
-  `TransformerEnd.BaseVoltage` and `TopologicalNode.BaseVoltage` are skipped.
+  `TransformerEnd.BaseVoltage` and `TopologicalNode.BaseVoltage` are skipped. So is
+  `ConductingEquipment.BaseVoltage` on an unsupported class that has no terminal.
 - Buses of different known voltages prevent a clean verdict if a chain of lines or series
   compensators connects them by attached ends, even through buses with no voltage. Those keep their
   `?`. One problem names two such buses for each connected set. A mixed bus has its own problem, so
@@ -78,3 +84,36 @@
 - In the line table, `-` is an end that's on no bus, and To has every end after the first.
 - A row isn't lined up with the rest of its table if a cell before its last is over 256 bytes.
 - CSV cells aren't escaped for a spreadsheet, which would run a name that starts with `=`.
+
+### With `--case`
+- Its values are checked like other properties, even on what's left out, but not for misspelling.
+  Numbers agree if they're equal in value. A value that's missing where it's needed is a problem,
+  which names the object and the property.
+- A value is misplaced on any class but its own, even one of the same kind, as `ACLineSegment.bch` is
+  on a SeriesCompensator. The definition's class decides.
+- PowerTransformerEnd is a supported class, and isn't equipment. It's a problem if one names a
+  terminal that isn't a transformer's. `PowerTransformerEnd.PowerTransformer` isn't read.
+- Each attached terminal of a transformer needs exactly one PowerTransformerEnd. If the transformer
+  is left out, it may have none.
+- A load, machine, source or shunt that isn't attached is left out, and so is a line or a transformer
+  with fewer than two attached ends. Those need no values, and nor does an end that isn't attached.
+- Buses keep their numbers, and the area is the island's. Pd and Qd sum the attached loads, motors and
+  condensers. Bs sums bPerSection × sections × kV², and sections needn't be whole.
+- A bus's type is 4 in an unsupplied island, 2 with a source, and otherwise 1. A supplied island's
+  reference bus, of type 3, is that of its first ExternalNetworkInjection by id, or else of its source
+  with the greatest Pg before rounding, the first by id in a tie.
+- A bus's kV is the bus table's, to the nearest volt. A `?` bus takes the voltage of the buses that a
+  chain of lines connects it to. Failing that, its baseKV is 0, and a branch row or an attached shunt
+  there is a problem.
+- Each attached source has a generator's row, with its values negated.
+- Generators, branches and what's left out go in the order of their ids' bytes. A branch's attached
+  ends are in the line table's order, and may share a bus.
+- A line's r and x are multiplied by 100/kV², and its bch by kV²/100. Its ratio is 0.
+- A winding's t is ratedU over its bus's kV, and its z is its r or x times 100/ratedU². Two attached
+  windings make one row, with ratio t1/t2 and impedance (z1+z2) × t2².
+- Three or more get a star bus, and a row to it from each winding's bus, with that winding's z and t.
+  Star buses are numbered after the others, by transformer id. Each is in its transformer's island,
+  at its first attached winding's ratedU.
+- A row whose r and x both print as 0 is a problem, which names the equipment.
+- Arithmetic is exact. A number is rounded as it's printed, to eight decimals, and a tie goes away
+  from 0.
