@@ -1,5 +1,5 @@
 // Gathers what all the files say about each object, by its id.
-import ./cim { Kind, Property }
+import ./cim { Kind, Property, Scope }
 import ./grid { Kilovolts }
 import ./misspelling
 import ./rdf { Description, Name, Statement }
@@ -27,12 +27,14 @@ pub data Fault { place: Text, id: Text, message: Text }
 pub data Refusal { message: Text }
 
 pub type Catalog {
+  pub readonly scope: Scope,
   pub readonly objects: Map<Text, Object> = Map(),
   // Descriptions of objects that no file has defined yet, by their rdf:about.
   waiting: Map<Text, List<Object>> = Map(),
 }
   claim every id, object in @objects { object.id == id }
   claim every _, descriptions in @waiting { not descriptions.is_empty() }
+  claim every method { @scope == old @scope }
 
 // Whether an object has this value, or will have it once it's defined.
 pub spec fn Catalog.holds(self, id: Text, value: Value) -> Bool {
@@ -43,24 +45,25 @@ pub spec fn Catalog.holds(self, id: Text, value: Value) -> Bool {
   }
 }
 
-pub fn Catalog.new() -> Catalog {
-  claim result.objects.is_empty() and result.defines_all()
+pub fn Catalog.new(scope: Scope = :tables) -> Catalog {
+  claim result.scope == scope and result.objects.is_empty() and result.defines_all()
 
-  Catalog {}
+  Catalog { scope }
 }
 
 spec fn is_about(description: Description, id: Text) -> Bool {
   if description.is_definition { description.subject == id } else { description.subject == "#{id}" }
 }
 
-spec fn is_copy_of(value: Value, statement: Statement) -> Bool {
-  value.property.tag == statement.property.local
+spec fn is_copy_of(scope: Scope, value: Value, statement: Statement) -> Bool {
+  scope.reads(value.property)
+    and value.property.tag == statement.property.local
     and value.text == statement.value
     and value.form == if statement.is_reference { Form.reference } else { Form.literal }
 }
 
-spec fn gives(description: Description, value: Value) -> Bool {
-  any statement in description.statements { is_copy_of(value, statement) }
+spec fn gives(scope: Scope, description: Description, value: Value) -> Bool {
+  any statement in description.statements { is_copy_of(scope, value, statement) }
 }
 
 // Each object has gained exactly the supported values that it's given, and has lost none.
@@ -68,7 +71,7 @@ spec fn has_gained(earlier: Catalog, later: Catalog, descriptions: [Description]
   every id: Text {
     every value: Value {
       is_given = any description in descriptions {
-        is_about(description, id) and gives(description, value)
+        is_about(description, id) and gives(earlier.scope, description, value)
       }
 
       value.form == :misspelled or later.holds(id, value) == (earlier.holds(id, value) or is_given)
@@ -80,10 +83,10 @@ spec fn Catalog.defines(self, id: Text, kind: Kind) -> Bool {
   @objects.get(id) is some(object) and object.kind == kind
 }
 
-spec fn is_definition_of(description: Description, id: Text, kind: Kind) -> Bool {
+spec fn is_definition_of(scope: Scope, description: Description, id: Text, kind: Kind) -> Bool {
   description.is_definition
     and description.subject == id
-    and cim.kind_of(description.class.local) == kind
+    and scope.kind_of(description.class.local) == kind
 }
 
 // There's a new object for just those ids that are defined, of its class's kind. None is lost, and
@@ -91,7 +94,10 @@ spec fn is_definition_of(description: Description, id: Text, kind: Kind) -> Bool
 spec fn has_defined(earlier: Catalog, later: Catalog, descriptions: [Description]) -> Bool {
   every id: Text {
     every kind: Kind {
-      is_given = any description in descriptions { is_definition_of(description, id, kind) }
+      is_given = any description in descriptions {
+        is_definition_of(earlier.scope, description, id, kind)
+      }
+
       later.defines(id, kind) == (earlier.defines(id, kind) or is_given)
     }
   }
@@ -103,42 +109,42 @@ pub fn Catalog.add(edit self, file: Str, descriptions: [Description]) {
   claim if succeeds { has_defined(old self, self, descriptions) }
 
   for description in descriptions {
-    object = to_object(file, description)
+    object = to_object(@scope, file, description)
     if description.is_definition { @define(object) } else { @describe(object) }
   }
 }
 
-fn to_object(file: Str, description: Description) -> Object {
-  claim if succeeds { result.kind == cim.kind_of(description.class.local) }
+fn to_object(scope: Scope, file: Str, description: Description) -> Object {
+  claim if succeeds { result.kind == scope.kind_of(description.class.local) }
   claim if succeeds {
     result.id == description.subject and every value: Value {
-      value.form == :misspelled or result.values.has(value) == gives(description, value)
+      value.form == :misspelled or result.values.has(value) == gives(scope, description, value)
     }
   }
 
   class = description.class
-  kind = cim.kind_of(class.local)
+  kind = scope.kind_of(class.local)
   place = "{file}:{description.line}"
   if kind != :unknown { check_namespace(class, place) }
 
   var values = List<Value>()
   for statement in description.statements {
-    if to_value(statement, place) is some(value) { values.push(value) }
+    if to_value(scope, statement, place) is some(value) { values.push(value) }
   }
 
   Object { id: description.subject, class: class.local, kind, place, values }
 }
 
 // It's none for a property that's skipped.
-fn to_value(statement: Statement, place: Str) -> Value? {
+fn to_value(scope: Scope, statement: Statement, place: Str) -> Value? {
   claim if succeeds {
     every value: Value {
-      value.form == :misspelled or (result == value) == is_copy_of(value, statement)
+      value.form == :misspelled or (result == value) == is_copy_of(scope, value, statement)
     }
   }
 
   name = statement.property
-  if cim.find_property(name.local) is some(property) {
+  if cim.find_property(name.local) is some(property) and scope.reads(property) {
     check_namespace(name, place)
     form: Form = if statement.is_reference { :reference } else { :literal }
     return Value { property, text: statement.value, form }

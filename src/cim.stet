@@ -14,6 +14,7 @@ pub type Kind =
   | source
   | load
   | passive
+  | winding
   | unknown
 
 pub const equipment_kinds: List<Kind> = [
@@ -40,24 +41,44 @@ pub table kind_of(class: Str) -> Kind {
   "SynchronousMachine" or "ExternalNetworkInjection" or "EnergySource" => :source
   "EnergyConsumer" or "ConformLoad" or "NonConformLoad" => :load
   "BusbarSection" or "Junction" or "LinearShuntCompensator" => :passive
+  "PowerTransformerEnd"                  => :winding
   else                                   => :unknown
 }
 
-pub table Property | tag: Str {
-  label            | "IdentifiedObject.name"
-  nominal_voltage  | "BaseVoltage.nominalVoltage"
-  base_voltage     | "VoltageLevel.BaseVoltage"
-  voltage_level    | "Bay.VoltageLevel"
-  container        | "ConnectivityNode.ConnectivityNodeContainer"
-  equipment        | "Terminal.ConductingEquipment"
-  point            | "Terminal.ConnectivityNode"
-  sequence_number  | "ACDCTerminal.sequenceNumber"
-  connected        | "ACDCTerminal.connected"
-  in_service       | "Equipment.inService"
-  own_voltage      | "ConductingEquipment.BaseVoltage"
-  open             | "Switch.open"
-  operating_mode   | "SynchronousMachine.operatingMode"
-  joined_point     | "BoundaryJoin.ConnectivityNode"
+pub table Property | tag: Str                                     | is_electrical: Bool {
+  label            | "IdentifiedObject.name"                      | false
+  nominal_voltage  | "BaseVoltage.nominalVoltage"                 | false
+  base_voltage     | "VoltageLevel.BaseVoltage"                   | false
+  voltage_level    | "Bay.VoltageLevel"                           | false
+  container        | "ConnectivityNode.ConnectivityNodeContainer" | false
+  equipment        | "Terminal.ConductingEquipment"               | false
+  point            | "Terminal.ConnectivityNode"                  | false
+  sequence_number  | "ACDCTerminal.sequenceNumber"                | false
+  connected        | "ACDCTerminal.connected"                     | false
+  in_service       | "Equipment.inService"                        | false
+  own_voltage      | "ConductingEquipment.BaseVoltage"            | false
+  open             | "Switch.open"                                | false
+  operating_mode   | "SynchronousMachine.operatingMode"           | false
+  joined_point     | "BoundaryJoin.ConnectivityNode"              | false
+  load_p           | "EnergyConsumer.p"                           | true
+  load_q           | "EnergyConsumer.q"                           | true
+  machine_p        | "RotatingMachine.p"                          | true
+  machine_q        | "RotatingMachine.q"                          | true
+  injection_p      | "ExternalNetworkInjection.p"                 | true
+  injection_q      | "ExternalNetworkInjection.q"                 | true
+  source_p         | "EnergySource.activePower"                   | true
+  source_q         | "EnergySource.reactivePower"                 | true
+  section_b        | "LinearShuntCompensator.bPerSection"         | true
+  sections         | "ShuntCompensator.sections"                  | true
+  line_r           | "ACLineSegment.r"                            | true
+  line_x           | "ACLineSegment.x"                            | true
+  line_b           | "ACLineSegment.bch"                          | true
+  series_r         | "SeriesCompensator.r"                        | true
+  series_x         | "SeriesCompensator.x"                        | true
+  winding_terminal | "TransformerEnd.Terminal"                    | true
+  rated_voltage    | "PowerTransformerEnd.ratedU"                 | true
+  winding_r        | "PowerTransformerEnd.r"                      | true
+  winding_x        | "PowerTransformerEnd.x"                      | true
 }
 
 // A value on any other kind of object would never be read.
@@ -73,7 +94,36 @@ pub fn Property.belongs_to(self, kind: Kind) -> Bool {
     :open => kind is :switch
     :operating_mode => kind is :source
     :joined_point => kind is :join
+    :load_p | :load_q => kind is :load
+    :machine_p | :machine_q | :injection_p | :injection_q | :source_p | :source_q => kind is :source
+    :section_b | :sections => kind is :passive
+    :line_r | :line_x | :line_b | :series_r | :series_x => kind is :line
+    :winding_terminal | :rated_voltage | :winding_r | :winding_x => kind is :winding
   }
+}
+
+// These are read from just one class of their kind.
+pub table only_class(property: Property) -> Str? {
+  :machine_p or :machine_q      => "SynchronousMachine"
+  :injection_p or :injection_q  => "ExternalNetworkInjection"
+  :source_p or :source_q        => "EnergySource"
+  :section_b or :sections       => "LinearShuntCompensator"
+  :line_r or :line_x or :line_b => "ACLineSegment"
+  :series_r or :series_x        => "SeriesCompensator"
+  else                          => none
+}
+
+// How much is read. Only a power flow needs windings and electrical values, so for the tables
+// they're like any other class or property that isn't supported.
+pub type Scope = tables | power_flow
+
+pub fn Scope.reads(self, property: Property) -> Bool {
+  self is :power_flow or not property.is_electrical
+}
+
+pub fn Scope.kind_of(self, class: Str) -> Kind {
+  kind = kind_of(class)
+  if kind is :winding and self is :tables { :unknown } else { kind }
 }
 
 pub fn Property.can_disconnect(self) -> Bool { self is :connected | :in_service | :open }

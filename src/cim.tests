@@ -1,6 +1,8 @@
 // The vocabulary is written out again here, from README.md, and judged by what it does to a study.
-import ./cim_samples { catalog_of, define, document, equipment, level, point, position }
-import ./catalog { Catalog }
+import ./cim_samples {
+  catalog_of, define, describe, document, equipment, level, point, position, value,
+}
+import ./catalog { Catalog, Refusal }
 import ./rdf { Rdf }
 import ./resolve
 import ./study { Study }
@@ -60,4 +62,65 @@ test "CIM 16 and CIM 100 are both read, and can be mixed" {
   objects.add("positions", Rdf.parse(document(position("s", "false"), each(spaces))))
   study = Study.of(resolve.resolve(objects))
   expect study.is_clean() and study.buses.count == 1
+}
+
+// ## What only a power flow reads
+
+const classes: List<Str> = [
+  "EnergyConsumer", "ConformLoad", "NonConformLoad", "SynchronousMachine",
+  "ExternalNetworkInjection", "EnergySource", "LinearShuntCompensator", "BusbarSection",
+  "ACLineSegment", "SeriesCompensator", "PowerTransformer", "PowerTransformerEnd", "Breaker",
+  "Terminal", "AsynchronousMachine",
+]
+
+fn faults_in(scope: Scope, body: Str) -> List<Text> {
+  resolve.resolve(catalog_of([body], scope)).faults.map(fault => "{fault.id} {fault.message}")
+}
+
+test "each electrical property is a fault on any class but its own, and the tables skip it" {
+  (tags, owners): (List<Str>, List<Str>) = each(
+    (["EnergyConsumer.p", "EnergyConsumer.q"], ["EnergyConsumer", "ConformLoad", "NonConformLoad"]),
+    (["RotatingMachine.p", "RotatingMachine.q"], ["SynchronousMachine"]),
+    (["ExternalNetworkInjection.p", "ExternalNetworkInjection.q"], ["ExternalNetworkInjection"]),
+    (["EnergySource.activePower", "EnergySource.reactivePower"], ["EnergySource"]),
+    (["LinearShuntCompensator.bPerSection"], ["LinearShuntCompensator"]),
+    (["ShuntCompensator.sections"], ["LinearShuntCompensator"]),
+    (["ACLineSegment.r", "ACLineSegment.x", "ACLineSegment.bch"], ["ACLineSegment"]),
+    (["SeriesCompensator.r", "SeriesCompensator.x"], ["SeriesCompensator"]),
+    (["PowerTransformerEnd.r", "PowerTransformerEnd.x"], ["PowerTransformerEnd"]),
+    (["PowerTransformerEnd.ratedU", "TransformerEnd.Terminal"], ["PowerTransformerEnd"]),
+  )
+  for tag in tags {
+    for class in classes {
+      body = define(class, "x", value(tag, "1"))
+      expect faults_in(:power_flow, body).has("x has {tag}, but is of class {class}")
+        == not owners.has(class)
+      expect catalog_of([body], :tables) == catalog_of([define(class, "x")], :tables)
+    }
+  }
+}
+
+test "only a power flow refuses its own names in an unknown namespace" {
+  body = each(
+    `<PowerTransformerEnd xmlns="urn:typo" rdf:ID="w"/>`,
+    define("ACLineSegment", "l", `<ACLineSegment.r xmlns="urn:typo">1</ACLineSegment.r>`),
+  )
+  expect faults_in(:power_flow, body) fails Refusal { .. }
+  expect faults_in(:tables, body) == []
+}
+
+test "only a power flow checks a winding's class, and that what's described is defined" {
+  (body, fault): (Text, Text) = each(
+    (describe("x", value("EnergyConsumer.p", "1")), "#x is described, but no file defines it"),
+    (`<PowerTransformerEnd rdf:about="#x"/>`, "#x is described, but no file defines it"),
+    (
+      define("Breaker", "x") + `<PowerTransformerEnd rdf:about="#x"/>`,
+      "x is of class Breaker, but is described as PowerTransformerEnd",
+    ),
+    (
+      define("PowerTransformerEnd", "x", value("Equipment.inService", "false")),
+      "x has Equipment.inService, but is of class PowerTransformerEnd",
+    ),
+  )
+  expect faults_in(:power_flow, body) == [fault] and faults_in(:tables, body) == []
 }

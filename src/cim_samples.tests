@@ -1,5 +1,6 @@
 // Writes CIM/XML for the tests.
 import ./catalog { Catalog }
+import ./cim { Scope }
 import ./rdf { Rdf }
 
 const prefixes =
@@ -11,8 +12,8 @@ pub fn document(body: Str, space: Str = "http://iec.ch/TC57/CIM100#") -> Text {
 }
 
 // Reads each body as a file, and names those f0, f1 and so on.
-pub fn catalog_of(bodies: [Str]) -> Catalog {
-  var catalog = Catalog.new()
+pub fn catalog_of(bodies: [Str], scope: Scope = :tables) -> Catalog {
+  var catalog = Catalog.new(scope)
   for at, body in bodies { catalog.add("f{at}", Rdf.parse(document(body))) }
   catalog
 }

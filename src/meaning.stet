@@ -1,5 +1,5 @@
 // What a catalog's objects say about the network. The claims on `resolve` are written in these
-// terms, and they share only `to_kilovolts` and `belongs_to` with its code.
+// terms, and they share only `to_kilovolts`, `belongs_to` and `only_class` with its code.
 import ./catalog { Object, Value }
 import ./cim { Kind, Property }
 import ./grid { Equipment, Join, Kilovolts, Point, Role }
@@ -271,7 +271,7 @@ pub spec fn is_readable(objects: Map<Text, Object>, object: Object) -> Bool {
     :source => is_readable_item(objects, object)
       and (runs_as(object, "generator") or runs_as(object, "motor") or runs_as(object, "condenser"))
     :line | :transformer | :load | :passive => is_readable_item(objects, object)
-    :container | :unknown => true
+    :container | :winding | :unknown => true
   }
 }
 
@@ -293,6 +293,8 @@ pub spec fn has_both_ends(objects: Map<Text, Object>, equipment: Text) -> Bool {
 
 // No file gives it another kind, or a value that wouldn't be read.
 pub spec fn fits_its_class(object: Object) -> Bool {
-  object.rival_classes.is_empty()
-    and every value in object.values { value.property.belongs_to(object.kind) }
+  object.rival_classes.is_empty() and every value in object.values {
+    value.property.belongs_to(object.kind)
+      and if cim.only_class(value.property) is some(class) { object.class == class }
+  }
 }

@@ -2,10 +2,14 @@
 import ./cim { Kind, Property }
 import ./rdf { Name }
 
-// Returns the property that an unsupported name was probably meant to be. A misspelled
-// IdentifiedObject.name does no harm, and isn't looked for.
+// A misspelled IdentifiedObject.name does no harm. An electrical one is missed where it's needed,
+// and real names such as ACLineSegment.r0 are just a letter away.
+const checked_properties: List<Property> =
+  Property.all.filter(property => property != :label and not property.is_electrical)
+
+// Returns the property that an unsupported name was probably meant to be.
 pub fn intended_property(name: Name) -> Property? {
-  similar = Property.all.first_where(property => property != :label and resembles(name, property))
+  similar = checked_properties.first_where(property => resembles(name, property))
   if similar is not none { return similar }
 
   // This program's own vocabulary has just the one property.
