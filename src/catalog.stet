@@ -1,5 +1,6 @@
 // Gathers what all the files say about each object, by its id.
 import ./cim { Kind, Property, Scope }
+import ./fraction { Fraction }
 import ./grid { Kilovolts }
 import ./misspelling
 import ./rdf { Description, Name, Statement }
@@ -352,3 +353,5 @@ pub fn Value.to_kilovolts(self) -> Kilovolts? {
   voltage = try Kilovolts.from_float(try (try @literal()).to_float(), :half_even)
   if voltage > 0 { voltage } else { none }
 }
+
+pub fn Value.to_number(self) -> Fraction? { Fraction.read(try @literal()) }

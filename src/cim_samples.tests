@@ -30,6 +30,16 @@ pub fn value(property: Str, text: Str) -> Text { "<{property}>{text}</{property}
 
 pub fn reference(property: Str, id: Str) -> Text { "<{property} rdf:resource=\"#{id}\"/>" }
 
+// Gives an object some of a class's properties, which are written as in "r=1.2 x=12".
+pub fn values(id: Str, class: Str, pairs: Str) -> Text {
+  properties = pairs.words().map(pair => {
+    (name, some(text)) = pair.cut('=') else panic("{pair} has no value")
+    value("{class}.{name}", text)
+  })
+
+  describe(id, properties.join(""))
+}
+
 pub fn position(id: Str, is_open: Str) -> Text { describe(id, value("Switch.open", is_open)) }
 
 pub fn base_voltage(id: Str, kilovolts: Str) -> Text {
