@@ -354,4 +354,7 @@ pub fn Value.to_kilovolts(self) -> Kilovolts? {
   if voltage > 0 { voltage } else { none }
 }
 
-pub fn Value.to_number(self) -> Fraction? { Fraction.read(try @literal()) }
+pub fn Value.to_number(self) -> Fraction? {
+  number = try Fraction.read(try @literal())
+  if @property is :rated_voltage and not number.is_positive() { none } else { number }
+}

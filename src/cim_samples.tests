@@ -77,3 +77,9 @@ pub fn join(id: Str, points: [Str]) -> Text {
   properties = points.map(point_id => reference("st:BoundaryJoin.ConnectivityNode", point_id))
   define("st:BoundaryJoin", id, properties.join(""))
 }
+
+// A PowerTransformerEnd, with values as in "ratedU=110 r=0 x=1".
+pub fn winding(id: Str, terminal: Str, pairs: Str) -> Text {
+  define("PowerTransformerEnd", id, reference("TransformerEnd.Terminal", terminal))
+    + values(id, "PowerTransformerEnd", pairs)
+}

@@ -1,4 +1,6 @@
-import ./cim_samples { catalog_of, describe, equipment, level, point, reference, value, values }
+import ./cim_samples {
+  catalog_of, describe, equipment, level, point, reference, value, values, define, winding,
+}
 import ./resolve
 
 // Reads these files after one that has the points a, b and c.
@@ -111,4 +113,71 @@ test "a switch, a busbar or a junction isn't an element, attached or not" {
   item = equipment(each("Breaker", "BusbarSection", "Junction"), "e", ["a"])
   service = describe("e", value("Equipment.inService", each("true", "false")))
   expect inventory_of([item, service]) == Inventory { elements: [], faults: [] }
+}
+
+// ## Transformers
+
+// The terminal t.3 has no winding, and the others' are named against the order of the terminals.
+fn transformer(points: [Str]) -> Text {
+  equipment("PowerTransformer", "t", points)
+    + winding("w2", "t.1", "ratedU=400 r=1 x=2")
+    + winding("w1", "t.2", "ratedU=115 r=3 x=4")
+}
+
+fn unplug(terminal: Str) -> Text { describe(terminal, value("ACDCTerminal.connected", "false")) }
+
+test "each winding is its terminal's, in the order of the ends, even on one point" {
+  (far_id, far_point): (Str, Size) = each(("b", 1), ("a", 0))
+  high = Winding { point: 0, rated_voltage: Fraction.of(400), impedance: impedance(1, 2) }
+  low = Winding { point: far_point, rated_voltage: Fraction.of(115), impedance: impedance(3, 4) }
+  item = transformer(["a", far_id])
+  expect forms_of([item]) == [:transformer([high, low])] and faults_of([item]) == []
+
+  second = describe("t.1", value("ACDCTerminal.sequenceNumber", "2"))
+  expect forms_of([item, second]) == [:transformer([low, high])]
+}
+
+test "an attached terminal needs exactly one winding, and any other needs none" {
+  item = transformer(["a", "b", "c"])
+  (third, fourth) = (winding("w3", "t.3", "ratedU=20 r=0 x=1"), winding("w4", "t.3", ""))
+  ending = "PowerTransformerEnd whose TransformerEnd.Terminal is t.3"
+  expect faults_of([item]) == ["t has no {ending}"] and forms_of([item]) == []
+  expect faults_of([item, third]) == []
+  expect faults_of([item, third, fourth]) == ["t has more than one {ending}"]
+  for extra in ["", fourth[..], (third + fourth)[..]] {
+    expect inventory_of([item, unplug("t.3"), extra]) == inventory_of([transformer(["a", "b"])])
+  }
+}
+
+test "a transformer with one attached end needs no winding, and still can't have two there" {
+  item = equipment("PowerTransformer", "t", ["a", "b"]) + unplug("t.2")
+  expect faults_of([item, each("", winding("w1", "t.1", ""))]) == []
+  expect forms_of([each(item, equipment("PowerTransformer", "t", ["a"]))]) == [:left_out]
+  expect faults_of([item, winding("w1", "t.1", ""), winding("w2", "t.1", "")])
+    == ["t has more than one PowerTransformerEnd whose TransformerEnd.Terminal is t.1"]
+}
+
+test "a winding needs all three values, and a rated voltage above 0" {
+  item = transformer(["a", "b", "c"])
+  expect faults_of([item, winding("w3", "t.3", "")])
+    == ["r", "ratedU", "x"].map(name => "w3 has no PowerTransformerEnd.{name}")
+
+  text = each("0", "-0.0", "-20")
+  expect faults_of([item, winding("w3", "t.3", "ratedU={text} r=0 x=1"), each("", unplug("t.3"))])
+    == ["w3 has an invalid PowerTransformerEnd.ratedU, \"{text}\""]
+}
+
+test "a winding that names anything but one terminal of a transformer is a fault" {
+  tag = "TransformerEnd.Terminal"
+  (given, fault): (Text, Text) = each(
+    (reference(tag, "gone"), "has gone as its {tag}, which no file defines"),
+    (reference(tag, ""), "has  as its {tag}, which no file defines"),
+    (reference(tag, "t"), "has t as its {tag}, which isn't a transformer's terminal"),
+    (reference(tag, "j.1"), "has j.1 as its {tag}, which isn't a transformer's terminal"),
+    (value(tag, "t.1"), "has an invalid {tag}, \"t.1\""),
+    (reference(tag, "t.1") + reference(tag, "j.1"), "has values of {tag} that disagree"),
+  )
+  network = equipment("PowerTransformer", "t", ["a"]) + equipment("Junction", "j", ["a"])
+  expect faults_of([network, define("PowerTransformerEnd", "w", given)]) == ["w {fault}"]
+  expect faults_of([network, define("PowerTransformerEnd", "w")]) == []
 }

@@ -31,13 +31,17 @@ pub fn End.named_point(self) -> Size? {
   }
 }
 
+// One that's missing has an empty id.
+pub data Terminal { id: Text, sequence_number: Int?, end: End }
+
 pub data Equipment {
   id: Text,
   name: Text = "",
   class: Text,
   role: Role,
   ends: List<End>,
-  voltage: Kilovolts? = none,  // its own, which a transformer never has
+  voltage: Kilovolts? = none,      // its own, which a transformer never has
+  terminals: List<Terminal> = [],  // just a transformer's, in the order of its ends
 }
 
 // A declaration that some boundary points are the same place.

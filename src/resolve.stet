@@ -1,7 +1,7 @@
 // Follows the references between a catalog's objects, to make a Grid.
 import ./catalog { Catalog, Fault, Object, Value }
 import ./cim { Kind, Property, equipment_kinds }
-import ./grid { End, Equipment, Grid, Join, Kilovolts, Point, Role }
+import ./grid { End, Equipment, Grid, Join, Kilovolts, Point, Role, Terminal }
 import ./meaning {
   all_say, are_distinct, attaches, fits_its_class, has_both_ends, has_each_item, has_each_join,
   has_each_point, has_its_voltage, has_role, has_terminal, is_at, is_equipment, is_given,
@@ -13,8 +13,6 @@ part proofs/resolve
 
 // Where there's a fault, the grid leaves out the connection or the value that's in doubt.
 pub data Model { grid: Grid, faults: List<Fault> }
-
-data Terminal { sequence_number: Int?, end: End }
 
 // It's filled in one kind of object at a time, each after the kinds that it refers to.
 type Resolver {
@@ -360,7 +358,7 @@ fn Resolver.add_terminal(edit self, terminal: Object) {
     terminal.read(:sequence_number, edit @faults, value => (try value.literal()).to_int())
   @require_value(terminal, :equipment)
   owner = @follow(terminal, :equipment, equipment_kinds) else return
-  @terminals.get_or_insert(owner, []).push(Terminal { sequence_number, end })
+  @terminals.get_or_insert(owner, []).push(Terminal { id: terminal.id, sequence_number, end })
 }
 
 fn Resolver.all_equipment(edit self) -> List<Equipment> {
@@ -456,14 +454,16 @@ fn Resolver.equipment(edit self, object: Object) -> Equipment? {
     Terminal { ..terminal, end: :disconnected(terminal.end.named_point()) }
   })
 
-  all.grow_to(expected, Terminal { sequence_number: none, end: :loose })
+  all.grow_to(expected, Terminal { id: "", sequence_number: none, end: :loose })
+  ordered = in_sequence(all)
   Equipment {
     id: object.id,
     name: object.name(),
     class: object.class,
     role,
-    ends: in_sequence(all),
+    ends: ordered.map(terminal => terminal.end),
     voltage: @own_voltage(object),
+    terminals: if role is :transformer { ordered } else { [] },
   }
 }
 
@@ -480,23 +480,21 @@ fn Resolver.own_voltage(edit self, object: Object) -> Kilovolts? {
 }
 
 // A terminal with no sequence number takes the lowest that's free.
-fn in_sequence(terminals: [Terminal]) -> List<End> {
-  claim every end: End {
-    result.has(end) == any terminal in terminals { terminal.end == end }
-  }
+fn in_sequence(terminals: [Terminal]) -> List<Terminal> {
+  claim every terminal: Terminal { result.has(terminal) == terminals.has(terminal) }
 
   taken = Set.of(terminals.filter_map(terminal => terminal.sequence_number))
-  var numbered = List<(Int, End)>(), free = 0
+  var numbered = List<(Int, Terminal)>(), free = 0
   for terminal in terminals {
     if terminal.sequence_number is none {
       free += 1
       while taken.has(free) { free += 1 }
     }
 
-    numbered.push((terminal.sequence_number else free, terminal.end))
+    numbered.push((terminal.sequence_number else free, terminal))
   }
 
-  numbered.sorted_by(((number, _)) => number).map(((_, end)) => end)
+  numbered.sorted_by(((number, _)) => number).map(((_, terminal)) => terminal)
 }
 
 table usual_terminal_count(role: Role) -> Size {
