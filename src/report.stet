@@ -157,6 +157,7 @@ fn explain(study: Study, members: [List<Size>], problem: Problem) -> Text {
       "lines connect {bus_label(from)} at {first} kV to {bus_label(to)} at {second} kV"
         + ", with no transformer"
     }
+    :no_voltage(id, bus) => "{id} is on {bus_label(bus)}, which has no voltage"
   }
 }
 

@@ -12,6 +12,8 @@ pub type Problem =
   | mixed_voltages(bus: Size)
   | unknown_voltage(bus: Size)
   | voltage_change(from_bus: Size, to_bus: Size)  // Lines connect them, at different voltages.
+  // Only a power flow's case has the rest.
+  | no_voltage(equipment: Text, bus: Size)
 
 pub spec fn has_every_position(grid: Grid) -> Bool {
   every item in grid.equipment { item.role != :switch(:unknown) }

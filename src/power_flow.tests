@@ -1,0 +1,104 @@
+import ./cim_samples { catalog_of, define, describe, equipment, join, level, point, value, values }
+import ./resolve
+
+// The points a, b and c are at 110 kV, and x and y have no voltage.
+fn case_of(bodies: [Str]) -> Case {
+  base = level("mv", "110")
+    + point("a", "mv")
+    + point("b", "mv")
+    + point("c", "mv")
+    + define("ConnectivityNode", "x")
+    + define("ConnectivityNode", "y")
+  files = catalog_of([base[..]] + bodies, :power_flow)
+  model = resolve.resolve(files)
+  inventory = Inventory.of(files, model.grid)
+  Case.of(Study.of(model), inventory)
+}
+
+fn load(id: Str, at: Str, pairs: Str) -> Text {
+  equipment("EnergyConsumer", id, [at]) + values(id, "EnergyConsumer", pairs)
+}
+
+fn shunt(id: Str, at: Str, susceptance: Str, sections: Str) -> Text {
+  equipment("LinearShuntCompensator", id, [at])
+    + values(id, "LinearShuntCompensator", "bPerSection={susceptance}")
+    + values(id, "ShuntCompensator", "sections={sections}")
+}
+
+fn machine(id: Str, at: Str, p: Str) -> Text {
+  equipment("SynchronousMachine", id, [at]) + values(id, "RotatingMachine", "p={p} q=2")
+}
+
+fn injection(id: Str, at: Str, p: Str) -> Text {
+  equipment("ExternalNetworkInjection", id, [at])
+    + values(id, "ExternalNetworkInjection", "p={p} q=0")
+}
+
+fn line(id: Str, ends: [Str], pairs: Str = "r=1.21 x=12.1 bch=0") -> Text {
+  equipment("ACLineSegment", id, ends) + values(id, "ACLineSegment", pairs)
+}
+
+fn out_of_service(id: Str) -> Text { describe(id, value("Equipment.inService", "false")) }
+
+test "a bus sums the loads and the shunts at all of its points" {
+  case = case_of([
+    join("j", ["a", "b"]),
+    load("l1", "a", "p=0.000000004 q=3") + load("l2", "b", "p=0.000000004 q=-4.5"),
+    load("l3", "c", "p=7 q=1") + load("l4", "a", "p=100 q=100") + out_of_service("l4"),
+    shunt("s1", "a", "0.0005", "2") + shunt("s2", "b", "-1e-4", "0.5"),
+  ])
+  (first, second) = (case.buses[0], case.buses[1])
+  expect case.is_clean() and case.left_out == ["l4"]
+  expect first.demand().p.rounded_text() == "0.00000001"
+    and first.demand().q.rounded_text() == "-1.5"
+  expect first.shunt_power().rounded_text() == "11.495"
+  expect second.demand().p == Fraction.of(7) and second.shunt_power() == Fraction.of(0)
+}
+
+fn types_with(sources: [Str]) -> List<Int> {
+  case_of([line("ab", ["a", "b"])[..], line("bc", ["b", "c"])[..]] + sources).buses
+    .map(bus => bus.bus_type.code)
+}
+
+test "the reference is the first external injection, or else the first of the greatest sources" {
+  expect types_with([]) == [4, 4, 4, 4, 4]
+  expect types_with([machine("g1", "a", "-10"), machine("g2", "c", "-20")]) == [2, 1, 3, 4, 4]
+  expect types_with([machine("g1", "a", "10"), machine("g2", "c", "20")]) == [3, 1, 2, 4, 4]
+  expect types_with([machine("g2", "a", "-10"), machine("g10", "c", "-1e1")]) == [2, 1, 3, 4, 4]
+  expect types_with([machine("g1", "a", "-1"), machine("g2", "c", "-1.000000001")])
+    == [2, 1, 3, 4, 4]
+  expect types_with([
+    machine("g", "a", "-900"),
+    injection("i1", "b", "5"),
+    injection("i2", "c", "-50"),
+  ]) == [2, 3, 2, 4, 4]
+  expect types_with([injection("i", "a", "0"), machine("m", "a", "-9")]) == [3, 1, 1, 4, 4]
+  expect types_with([injection("i", "a", "0"), out_of_service("i"), machine("m", "b", "0")])
+    == [1, 3, 1, 4, 4]
+}
+
+test "each island chooses its own reference, even with no voltage" {
+  expect types_with([injection("i", "b", "0"), machine("m", "y", "-1")]) == [1, 3, 1, 4, 3]
+}
+
+test "a generator has its source's values, negated" {
+  output = Power { p: Fraction.of(10), q: Fraction.of(-2) }
+  expect case_of([machine("g", "b", "-10")]).generators
+    == [Generator { id: "g", bus: 1, output, is_external: false }]
+}
+
+test "a bus with no voltage takes that of a chain of lines, and a shunt needs one" {
+  chain = line("l1", ["c", "y"]) + line("l2", ["y", "x"]) + shunt("s", "x", "0", "0")
+  expect case_of([chain]).is_clean()
+  expect case_of([chain]).buses.all(bus => bus.kilovolts == Fraction.of(110))
+
+  cut = case_of([chain, out_of_service("l2"), load("mill", "x", "p=1 q=0")])
+  expect cut.problems == [:no_voltage("s", 3)] and cut.buses[3].kilovolts == Fraction.of(0)
+  expect case_of([chain, out_of_service("l2"), out_of_service("s")]).is_clean()
+}
+
+test "the study's problems come first, and don't hide a missing value" {
+  problems = case_of([equipment("Breaker", "s", ["a", "b"]), load("l", "a", "p=1")]).problems
+  expect problems is [:no_position("s"), :input(fault)]
+    and fault.message == "has no EnergyConsumer.q"
+}
