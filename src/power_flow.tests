@@ -1,4 +1,6 @@
-import ./cim_samples { catalog_of, define, describe, equipment, join, level, point, value, values }
+import ./cim_samples {
+  catalog_of, define, describe, equipment, join, level, point, value, values, winding,
+}
 import ./resolve
 
 // The points a, b and c are at 110 kV, and x and y have no voltage.
@@ -101,4 +103,87 @@ test "the study's problems come first, and don't hide a missing value" {
   problems = case_of([equipment("Breaker", "s", ["a", "b"]), load("l", "a", "p=1")]).problems
   expect problems is [:no_position("s"), :input(fault)]
     and fault.message == "has no EnergyConsumer.q"
+}
+
+// ## Branches
+
+// Each end has a point and its winding's values.
+fn transformer(id: Str, ends: [(Str, Str)]) -> Text {
+  var text = equipment("PowerTransformer", id, ends.map(end => end.0))
+  for at, (_, pairs) in ends { text.add(winding("{id}.w{at + 1}", "{id}.{at + 1}", pairs)) }
+  text
+}
+
+// Each row's id, buses, r, x, charging and ratio.
+fn rows_of(case: Case) -> List<Text> {
+  case.branches.flat_map(branch => branch.rows.map(row => {
+    numbers = [row.impedance.r, row.impedance.x, row.charging].map(number => number.rounded_text())
+    ratio = row.ratio?.rounded_text() else "-"
+    "{branch.id} {row.from} {row.to} {numbers.join(" ")} {ratio}"
+  }))
+}
+
+test "a line is per unit of its buses' voltage, and its ends may share a bus" {
+  case = case_of([line("l2", ["x", "a"], "r=1.21 x=-24.2 bch=1e-3"), line("l1", ["b", "b"])])
+  expect rows_of(case) == ["l1 1 1 0.01 0.1 0 -", "l2 3 0 0.01 -0.2 0.121 -"] and case.is_clean()
+}
+
+test "two windings make one row, whose impedance is on the second's side" {
+  high = ("b", "ratedU=220 r=4.84 x=48.4")
+  low = ("a", "ratedU=55 r=0.605 x=0")
+  case = case_of([transformer("t1", [high, low]), transformer("t2", [low, high])])
+  expect rows_of(case) == ["t1 1 0 0.0075 0.025 0 4", "t2 0 1 0.12 0.4 0 0.25"]
+  expect case.buses.size == 5 and case.is_clean()
+}
+
+test "more windings get a star bus, in their island and at the first that's attached" {
+  (high, low) = ("ratedU=220 r=4.84 x=48.4", "ratedU=55 r=0.605 x=0")
+  case = case_of([
+    transformer("t2", [("a", high), ("a", low), ("a", low)]) + machine("g", "a", "0"),
+    transformer("t1", [("a", high), ("c", low), ("b", high), ("b", low)]),
+    describe("t1.1", value("ACDCTerminal.connected", "false")),
+  ])
+  expect case.is_clean()
+    and rows_of(case) == [
+      "t1 2 5 0.02 0 0 0.5",
+      "t1 1 5 0.01 0.1 0 2",
+      "t1 1 5 0.02 0 0 0.5",
+      "t2 0 6 0.01 0.1 0 2",
+      "t2 0 6 0.02 0 0 0.5",
+      "t2 0 6 0.02 0 0 0.5",
+    ]
+  expect case.buses[5..] == [
+    Bus { island: 1, bus_type: :unsupplied, kilovolts: Fraction.of(55), star_of: "t1" },
+    Bus { island: 0, bus_type: :plain, kilovolts: Fraction.of(220), star_of: "t2" },
+  ]
+}
+
+test "a row needs a voltage at each end, which a transformer doesn't pass on" {
+  given = "ratedU=110 r=0 x=1"
+  item = each(
+    line("e", ["x", "y"]),
+    transformer("e", [("x", given), ("a", given)]),
+    transformer("e", [("a", given), ("x", given)]),
+    transformer("e", [("a", given), ("b", given), ("x", given)]),
+  )
+  expect case_of([item]).problems == [:no_voltage("e", 3)]
+  expect case_of([item, out_of_service("e")]).is_clean()
+}
+
+test "a row needs an r or an x that doesn't print as 0" {
+  expect case_of([line("e", ["b", "a"], each("r=6.05e-7 x=0 bch=0", "r=0 x=-6.05e-7 bch=0"))])
+    .is_clean()
+
+  (some_x, zero) = ("ratedU=110 r=0 x=1", "ratedU=110 r=0 x=0")
+  item = each(
+    line("e", ["b", "a"], "r=6.04e-7 x=-6.04e-7 bch=1"),
+    transformer("e", [("b", some_x), ("a", "ratedU=220 r=0 x=-4")]),
+    transformer("e", [("a", some_x), ("b", zero), ("c", some_x)]),
+  )
+  expect case_of([item]).problems == [:no_impedance("e", 1)]
+}
+
+test "a transformer's ratio can't print as a line's" {
+  item = transformer("t", [("b", "ratedU=1e-7 r=0 x=0"), ("a", "ratedU=110 r=0 x=1")])
+  expect case_of([item]).problems == [:no_ratio("t", 1)]
 }

@@ -158,6 +158,8 @@ fn explain(study: Study, members: [List<Size>], problem: Problem) -> Text {
         + ", with no transformer"
     }
     :no_voltage(id, bus) => "{id} is on {bus_label(bus)}, which has no voltage"
+    :no_impedance(id, bus) => "{id} has a row from {bus_label(bus)} whose r and x both print as 0"
+    :no_ratio(id, bus) => "{id} has a row from {bus_label(bus)} whose ratio prints as 0"
   }
 }
 

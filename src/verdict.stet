@@ -14,6 +14,8 @@ pub type Problem =
   | voltage_change(from_bus: Size, to_bus: Size)  // Lines connect them, at different voltages.
   // Only a power flow's case has the rest.
   | no_voltage(equipment: Text, bus: Size)
+  | no_impedance(equipment: Text, from_bus: Size)
+  | no_ratio(equipment: Text, from_bus: Size)
 
 pub spec fn has_every_position(grid: Grid) -> Bool {
   every item in grid.equipment { item.role != :switch(:unknown) }
