@@ -1,6 +1,5 @@
-import ./cim_samples {
-  catalog_of, define, describe, equipment, join, level, point, value, values, winding,
-}
+import ./cim_samples { catalog_of, define, describe, equipment, join, level, point, value }
+import ./flow_samples { injection, line, load, machine, out_of_service, shunt, transformer }
 import ./resolve
 
 // The points a, b and c are at 110 kV, and x and y have no voltage.
@@ -16,31 +15,6 @@ fn case_of(bodies: [Str]) -> Case {
   inventory = Inventory.of(files, model.grid)
   Case.of(Study.of(model), inventory)
 }
-
-fn load(id: Str, at: Str, pairs: Str) -> Text {
-  equipment("EnergyConsumer", id, [at]) + values(id, "EnergyConsumer", pairs)
-}
-
-fn shunt(id: Str, at: Str, susceptance: Str, sections: Str) -> Text {
-  equipment("LinearShuntCompensator", id, [at])
-    + values(id, "LinearShuntCompensator", "bPerSection={susceptance}")
-    + values(id, "ShuntCompensator", "sections={sections}")
-}
-
-fn machine(id: Str, at: Str, p: Str) -> Text {
-  equipment("SynchronousMachine", id, [at]) + values(id, "RotatingMachine", "p={p} q=2")
-}
-
-fn injection(id: Str, at: Str, p: Str) -> Text {
-  equipment("ExternalNetworkInjection", id, [at])
-    + values(id, "ExternalNetworkInjection", "p={p} q=0")
-}
-
-fn line(id: Str, ends: [Str], pairs: Str = "r=1.21 x=12.1 bch=0") -> Text {
-  equipment("ACLineSegment", id, ends) + values(id, "ACLineSegment", pairs)
-}
-
-fn out_of_service(id: Str) -> Text { describe(id, value("Equipment.inService", "false")) }
 
 test "a bus sums the loads and the shunts at all of its points" {
   case = case_of([
@@ -106,13 +80,6 @@ test "the study's problems come first, and don't hide a missing value" {
 }
 
 // ## Branches
-
-// Each end has a point and its winding's values.
-fn transformer(id: Str, ends: [(Str, Str)]) -> Text {
-  var text = equipment("PowerTransformer", id, ends.map(end => end.0))
-  for at, (_, pairs) in ends { text.add(winding("{id}.w{at + 1}", "{id}.{at + 1}", pairs)) }
-  text
-}
 
 // Each row's id, buses, r, x, charging and ratio.
 fn rows_of(case: Case) -> List<Text> {

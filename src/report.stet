@@ -130,12 +130,15 @@ fn unsupplied_rows(study: Study) -> Rows {
   rows
 }
 
-pub fn verdict_text(study: Study) -> Text {
-  if study.is_clean() { return "Verdict: clean\n" }
+pub fn verdict_text(study: Study) -> Text { verdict_on(study, study.problems) }
 
-  var output = "Verdict: not clean, with {study.problems.size.with_noun("problem", "problems")}\n"
+// A case has problems of its own, as well as its study's.
+pub fn verdict_on(study: Study, problems: [Problem]) -> Text {
+  if problems.is_empty() { return "Verdict: clean\n" }
+
+  var output = "Verdict: not clean, with {problems.size.with_noun("problem", "problems")}\n"
   members = study.buses.members()
-  for problem in study.problems {
+  for problem in problems {
     // A value may hold a line break, which mustn't be able to forge a line of the report.
     output.add("- {printf.replace_control_chars(explain(study, members, problem))}\n")
   }
