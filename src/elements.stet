@@ -1,8 +1,9 @@
 // Reads what a power flow needs of each piece of equipment, in ohms, siemens, kV, MW and Mvar.
-import ./catalog { Catalog, Fault, Object }
+import ./catalog { Catalog, Fault, Object, Value }
 import ./cim { Property }
 import ./fraction { Fraction }
-import ./grid { Equipment, Grid }
+import ./grid { Equipment, Grid, Terminal }
+import ./meaning { is_given, refers_to }
 
 // It's positive if it's consumed.
 pub data Power { p: Fraction, q: Fraction }
@@ -34,13 +35,36 @@ pub data Inventory { elements: List<Element>, faults: List<Fault> }
 type WindingIds = Map<Text, List<Text>>
 
 pub fn Inventory.of(files: Catalog, grid: Grid) -> Inventory {
+  // Unless there's a fault, each piece that counts is one element, with the files' values.
+  claim if result.faults.is_empty() {
+    are_elements_of(files.objects, grid.equipment, result.elements)
+  }
+
+  // A number that's invalid or disputed is always a fault.
+  claim if result.faults.is_empty() {
+    every _, object in files.objects { has_sound_numbers(object) }
+  }
+
   var faults = List<Fault>(), elements = List<Element>()
-  for _, object in files.objects { check_numbers(object, edit faults) }
+  for _, object in files.objects {
+    invariant every id, past in files.objects {
+      if faults.is_empty() and not _rest.has(id) { has_sound_numbers(past) }
+    }
+
+    check_numbers(object, edit faults)
+  }
 
   windings = find_windings(files, grid, edit faults)
-  for item in grid.equipment {
+  counted = grid.equipment.filter(item => is_counted(files.objects[item.id]))
+  spec checked = faults.size
+  for done, item in counted {
+    invariant faults.size >= checked
+    invariant if faults.is_empty() {
+      elements.size == done
+        and every at in 0..done { is_element_for(files.objects, counted[at], elements[at]) }
+    }
+
     object = files.objects[item.id]
-    if not is_counted(object) { continue }
     found = if object.kind is :transformer {
       read_transformer(files, windings, item, edit faults)
     } else {
@@ -58,23 +82,45 @@ pub fn Inventory.of(files: Catalog, grid: Grid) -> Inventory {
 
 // A bad number is a fault even where none is needed.
 fn check_numbers(object: Object, edit faults: List<Fault>) {
+  claim faults.size >= (old faults).size
+  claim if faults.is_empty() { has_sound_numbers(object) }
+
   var given = List<Property>()
-  for value in object.values {
+  for done, value in object.values {
+    invariant every past in object.values[..done] {
+      if past.property.is_electrical and past.property != :winding_terminal {
+        given.has(past.property)
+      }
+    }
+
     if value.property.is_electrical and value.property != :winding_terminal {
       given.push_unique(value.property)
     }
   }
 
-  for property in given {
+  for done, property in given {
+    invariant faults.size >= (old faults).size
+    invariant every value in object.values {
+      if faults.is_empty() and given[..done].has(value.property) { is_sound(object, value) }
+    }
+
     _ = object.read(property, edit faults, value => value.to_number())
   }
 }
 
 fn is_counted(object: Object) -> Bool {
-  object.kind is :load | :source | :line | :transformer or object.class == "LinearShuntCompensator"
+  claim result == counts(object)
+
+  if object.kind is :passive { return object.class == "LinearShuntCompensator" }
+  object.kind is :load | :source | :line | :transformer
 }
 
 fn read_form(object: Object, item: Equipment, edit faults: List<Fault>) -> Form? {
+  claim faults.size >= (old faults).size + if result is none { 1 } else { 0 }
+  claim if result is some(form) and counts(object) and object.kind != :transformer {
+    is_form_of(object, item, form)
+  }
+
   points = item.points()
   if object.kind is :line {
     if points.size < 2 { return :left_out }
@@ -119,6 +165,9 @@ fn read_line(object: Object, from: Size, to: Size, edit faults: List<Fault>) -> 
 }
 
 fn find_windings(files: Catalog, grid: Grid, edit faults: List<Fault>) -> WindingIds {
+  claim faults.size >= (old faults).size
+  claim names_its_terminal(files.objects, result)
+
   var windings = WindingIds()
   for item in grid.equipment {
     for terminal in item.terminals {
@@ -151,12 +200,22 @@ fn read_transformer(
   item: Equipment,
   edit faults: List<Fault>,
 ) -> Form? {
-  count = item.points().size
+  proved require names_its_terminal(files.objects, windings)
+  claim faults.size >= (old faults).size + if result is none { 1 } else { 0 }
+  claim if result is some(form) { is_transformer_form_of(files.objects, item, form) }
+
+  attached = item.terminals.filter(terminal => terminal.end is :at(_))
   var found = List<Winding>()
-  for terminal in item.terminals {
-    :at(point) = terminal.end else continue
+  for done, terminal in attached {
+    invariant found.size <= done and faults.size >= (old faults).size
+    invariant if attached.size >= 2 and found.size < done { faults.size > (old faults).size }
+    invariant if found.size == done {
+      every at in 0..done { is_winding_of(files.objects, attached[at], found[at]) }
+    }
+
+    :at(point) = terminal.end else panic("it's attached")
     ids = windings[terminal.id]
-    if count < 2 and ids.size <= 1 { continue }
+    if attached.size < 2 and ids.size <= 1 { continue }
     [id] = ids else {
       amount = if ids.is_empty() { "no" } else { "more than one" }
       message = "has {amount} PowerTransformerEnd whose TransformerEnd.Terminal is {terminal.id}"
@@ -167,8 +226,8 @@ fn read_transformer(
     if read_winding(files.objects[id], point, edit faults) is some(winding) { found.push(winding) }
   }
 
-  if count < 2 { return :left_out }
-  if found.size == count { :transformer(found) } else { none }
+  if attached.size < 2 { return :left_out }
+  if found.size == attached.size { :transformer(found) } else { none }
 }
 
 fn read_winding(object: Object, point: Size, edit faults: List<Fault>) -> Winding? {
@@ -177,8 +236,10 @@ fn read_winding(object: Object, point: Size, edit faults: List<Fault>) -> Windin
   Winding { point, rated_voltage: try rated_voltage, impedance: Impedance { r, x } }
 }
 
-// It's none only with a fault.
 fn need(object: Object, property: Property, edit faults: List<Fault>) -> Fraction? {
+  claim faults.size == (old faults).size + if result is none { 1 } else { 0 }
+  claim if result is some(number) { has_number(object, property, number) }
+
   if not object.has(property) { faults.push(object.fault("has no {property.tag}")) }
   object.read(property, edit faults, value => value.to_number())
 }
@@ -192,4 +253,128 @@ fn need_both(
 ) -> (Fraction, Fraction)? {
   (a, b) = (need(object, first, edit faults), need(object, second, edit faults))
   (try a, try b)
+}
+
+// ## What the files say, for the claims
+
+spec fn has_number(object: Object, property: Property, number: Fraction) -> Bool {
+  is_given(object, property) and every value in object.values {
+    if value.property == property { value.to_number() == number }
+  }
+}
+
+spec fn is_sound(object: Object, value: Value) -> Bool {
+  value.to_number() is some(number) and has_number(object, value.property, number)
+}
+
+spec fn has_sound_numbers(object: Object) -> Bool {
+  every value in object.values {
+    if value.property.is_electrical and value.property != :winding_terminal {
+      is_sound(object, value)
+    }
+  }
+}
+
+// It's a load, a machine, a source, a shunt, a line or a transformer.
+pub spec fn counts(object: Object) -> Bool {
+  object.kind == :load
+    or object.kind == :source
+    or object.kind == :line
+    or object.kind == :transformer
+    or (object.kind == :passive and object.class == "LinearShuntCompensator")
+}
+
+spec fn has_power(object: Object, power: Power) -> Bool {
+  match object.class {
+    "SynchronousMachine" =>
+      has_number(object, :machine_p, power.p) and has_number(object, :machine_q, power.q)
+    "ExternalNetworkInjection" =>
+      has_number(object, :injection_p, power.p) and has_number(object, :injection_q, power.q)
+    "EnergySource" =>
+      has_number(object, :source_p, power.p) and has_number(object, :source_q, power.q)
+    else => has_number(object, :load_p, power.p) and has_number(object, :load_q, power.q)
+  }
+}
+
+spec fn has_line_values(object: Object, line: Line) -> Bool {
+  if object.class == "SeriesCompensator" {
+    has_number(object, :series_r, line.impedance.r)
+      and has_number(object, :series_x, line.impedance.x)
+      and line.charging == Fraction.of(0)
+  } else {
+    has_number(object, :line_r, line.impedance.r)
+      and has_number(object, :line_x, line.impedance.x)
+      and has_number(object, :line_b, line.charging)
+  }
+}
+
+spec fn is_form_of(object: Object, item: Equipment, form: Form) -> Bool {
+  points = item.attached_points()
+  has_power_class = object.kind == :load or object.kind == :source
+  match form {
+    :load(point, power) =>
+      has_power_class and item.role != :source and points == [point] and has_power(object, power)
+    :source(source) => has_power_class
+      and item.role == :source
+      and points == [source.point]
+      and has_power(object, source.power)
+      and source.is_external == (object.class == "ExternalNetworkInjection")
+    :shunt(shunt) => object.kind == :passive
+      and points == [shunt.point]
+      and has_number(object, :section_b, shunt.susceptance_per_section)
+      and has_number(object, :sections, shunt.sections)
+    :line(line) =>
+      object.kind == :line and points == [line.from, line.to] and has_line_values(object, line)
+    :transformer(_) => false
+    :left_out => points.size < if object.kind == :line { 2 } else { 1 }
+  }
+}
+
+spec fn is_winding_at(object: Object, terminal: Text) -> Bool {
+  object.kind == :winding and refers_to(object, :winding_terminal, terminal)
+}
+
+spec fn names_its_terminal(objects: Map<Text, Object>, windings: WindingIds) -> Bool {
+  every terminal, ids in windings {
+    every id in ids {
+      objects.get(id) is some(object) and is_winding_at(object, terminal)
+    }
+  }
+}
+
+spec fn is_winding_of(objects: Map<Text, Object>, terminal: Terminal, winding: Winding) -> Bool {
+  terminal.end == :at(winding.point) and any _, object in objects {
+    is_winding_at(object, terminal.id)
+      and has_number(object, :rated_voltage, winding.rated_voltage)
+      and has_number(object, :winding_r, winding.impedance.r)
+      and has_number(object, :winding_x, winding.impedance.x)
+  }
+}
+
+spec fn is_transformer_form_of(objects: Map<Text, Object>, item: Equipment, form: Form) -> Bool {
+  attached = item.terminals.filter(terminal => terminal.end is :at(_))
+  if attached.size < 2 { return form == :left_out }
+  form is :transformer(windings)
+    and windings.size == attached.size
+    and every at, terminal in attached { is_winding_of(objects, terminal, windings[at]) }
+}
+
+pub spec fn is_element_for(objects: Map<Text, Object>, item: Equipment, element: Element) -> Bool {
+  element.id == item.id
+    and objects.get(item.id) is some(object)
+    and if object.kind == :transformer {
+      is_transformer_form_of(objects, item, element.form)
+    } else {
+      is_form_of(object, item, element.form)
+    }
+}
+
+pub spec fn are_elements_of(
+  objects: Map<Text, Object>,
+  items: [Equipment],
+  elements: [Element],
+) -> Bool {
+  counted = items.filter(item => objects.get(item.id) is some(object) and counts(object))
+  elements.size == counted.size
+    and every at, item in counted { is_element_for(objects, item, elements[at]) }
 }

@@ -57,7 +57,16 @@ pub data Grid { points: List<Point>, equipment: List<Equipment>, joins: List<Joi
       }
     }
 
+// The point of each end that's attached, in order.
+pub spec fn Equipment.attached_points(self) -> [Size] {
+  @ends.filter_map(end => match end {
+    :at(point) => point
+    :disconnected(_) | :loose => none
+  })
+}
+
 pub fn Equipment.points(self) -> List<Size> {
+  claim result == @attached_points()
   claim every point: Size { result.has(point) == @ends.has(:at(point)) }
 
   @ends.filter_map(end => if end is :at(point) { point } else { none })

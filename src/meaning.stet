@@ -2,7 +2,7 @@
 // terms, and they share only `to_kilovolts`, `belongs_to` and `only_class` with its code.
 import ./catalog { Object, Value }
 import ./cim { Kind, Property }
-import ./grid { Equipment, Join, Kilovolts, Point, Role }
+import ./grid { Equipment, Join, Kilovolts, Point, Role, Terminal }
 
 pub spec fn is_given(object: Object, property: Property) -> Bool {
   any value in object.values { value.property == property }
@@ -151,6 +151,32 @@ pub spec fn is_wired(
   objects.get(item.id) is some(object) and every at, point in points {
     is_declared = is_live(object) and has_terminal(objects, item.id, point.id)
     if item.ends.has(:at(at)) { is_declared } else { not (is_declared and is_complete) }
+  }
+}
+
+// This terminal in the files attaches the equipment there, if the grid says that it does.
+pub spec fn is_its_terminal(
+  objects: Map<Text, Object>,
+  points: [Point],
+  equipment: Text,
+  terminal: Terminal,
+) -> Bool {
+  if terminal.end is :at(at) {
+    at < points.size
+      and objects.get(terminal.id) is some(object)
+      and attaches(object, equipment, points[at].id)
+  }
+}
+
+// A transformer has a terminal for each end.
+pub spec fn has_its_terminals(
+  objects: Map<Text, Object>,
+  points: [Point],
+  item: Equipment,
+) -> Bool {
+  if item.role == :transformer {
+    item.terminals.map(terminal => terminal.end) == item.ends
+      and every terminal in item.terminals { is_its_terminal(objects, points, item.id, terminal) }
   }
 }
 

@@ -4,9 +4,9 @@ import ./cim { Kind, Property, equipment_kinds }
 import ./grid { End, Equipment, Grid, Join, Kilovolts, Point, Role, Terminal }
 import ./meaning {
   all_say, are_distinct, attaches, fits_its_class, has_both_ends, has_each_item, has_each_join,
-  has_each_point, has_its_voltage, has_role, has_terminal, is_at, is_equipment, is_given,
-  is_item_for, is_join_for, is_live, is_readable, is_rated, is_rated_at, is_terminal_of, is_tied,
-  is_wired, names, names_a_point, refers_to, resolves, ties,
+  has_each_point, has_its_terminals, is_its_terminal, has_its_voltage, has_role, has_terminal,
+  is_at, is_equipment, is_given, is_item_for, is_join_for, is_live, is_readable, is_rated,
+  is_rated_at, is_terminal_of, is_tied, is_wired, names, names_a_point, refers_to, resolves, ties,
 }
 
 part proofs/resolve
@@ -27,6 +27,10 @@ type Resolver {
   claim every at, point in @points { @point_numbers.get(point.id) == at }
   claim every id, voltage in @voltages { is_at(@files.objects, id, voltage) }
   claim every point in @points { has_its_voltage(@files.objects, point) }
+  claim every owner, terminals in @terminals {
+    every terminal in terminals { is_its_terminal(@files.objects, @points, owner, terminal) }
+  }
+
   claim every method { @faults.size >= old @faults.size }
 
 const container_kinds: List<Kind> = [:voltage_level, :bay, :container]
@@ -42,6 +46,9 @@ pub fn resolve(files: Catalog) -> Model {
   }
 
   claim every item in result.grid.equipment { is_rated(files.objects, result.grid.points, item) }
+  claim every item in result.grid.equipment {
+    has_its_terminals(files.objects, result.grid.points, item)
+  }
 
   // Input that's broken or contradictory is always a fault.
   claim if result.faults.is_empty() {
@@ -324,7 +331,9 @@ fn Resolver.add_terminals(edit self) {
 }
 
 fn Resolver.add_terminal(edit self, terminal: Object) {
-  proved require terminal.kind == :terminal and has_each_point(@files.objects, @points)
+  proved require @is_defined(terminal)
+    and terminal.kind == :terminal
+    and has_each_point(@files.objects, @points)
   claim @has_checked(terminal)
   claim every id, object in @files.objects {
     every at, point in @points {
@@ -372,6 +381,7 @@ fn Resolver.all_equipment(edit self) -> List<Equipment> {
   claim every item in result { is_wired(@files.objects, @points, item, @faults.is_empty()) }
   claim every item in result { @has_checked_ends(item) }
   claim every item in result { is_rated(@files.objects, @points, item) }
+  claim every item in result { has_its_terminals(@files.objects, @points, item) }
 
   files = @files
   ids = ids_of(files, equipment_kinds)
@@ -391,6 +401,7 @@ fn Resolver.all_equipment(edit self) -> List<Equipment> {
     invariant every item in items { is_wired(files.objects, @points, item, @faults.is_empty()) }
     invariant every item in items { @has_checked_ends(item) }
     invariant every item in items { is_rated(files.objects, @points, item) }
+    invariant every item in items { has_its_terminals(files.objects, @points, item) }
     invariant every past in ids[..done] { @has_checked(files.objects[past]) }
     invariant every later in done..ids.size { @has_ends_of(ids[later]) }
 
@@ -407,6 +418,7 @@ fn Resolver.equipment(edit self, object: Object) -> Equipment? {
   claim @has_checked(object)
   claim if is_equipment(object.kind) { result is not none }
   claim if result is some(item) { is_item_for(object, item) }
+  claim if result is some(item) { has_its_terminals(@files.objects, @points, item) }
   claim if result is some(item) {
     every at: Size {
       is_declared = is_live(object) and (old self).has_end(object.id, at)
