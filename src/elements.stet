@@ -1,6 +1,6 @@
 // Reads what a power flow needs of each piece of equipment, in ohms, siemens, kV, MW and Mvar.
 import ./catalog { Catalog, Fault, Object, Value }
-import ./cim { Property }
+import ./cim { Kind, Property }
 import ./fraction { Fraction }
 import ./grid { Equipment, Grid, Terminal }
 import ./meaning { is_given, refers_to }
@@ -40,6 +40,10 @@ pub fn Inventory.of(files: Catalog, grid: Grid) -> Inventory {
     are_elements_of(files.objects, grid.equipment, result.elements)
   }
 
+  claim if result.faults.is_empty() {
+    have_their_values(files.objects, grid.equipment, result.elements)
+  }
+
   // A number that's invalid or disputed is always a fault.
   claim if result.faults.is_empty() {
     every _, object in files.objects { has_sound_numbers(object) }
@@ -62,6 +66,12 @@ pub fn Inventory.of(files: Catalog, grid: Grid) -> Inventory {
     invariant if faults.is_empty() {
       elements.size == done
         and every at in 0..done { is_element_for(files.objects, counted[at], elements[at]) }
+    }
+
+    invariant if faults.is_empty() {
+      every at in 0..done {
+        has_its_values(files.objects, counted[at], elements[at].form)
+      }
     }
 
     object = files.objects[item.id]
@@ -118,8 +128,10 @@ fn is_counted(object: Object) -> Bool {
 fn read_form(object: Object, item: Equipment, edit faults: List<Fault>) -> Form? {
   claim faults.size >= (old faults).size + if result is none { 1 } else { 0 }
   claim if result is some(form) and counts(object) and object.kind != :transformer {
-    is_form_of(object, item, form)
+    is_placed(object.kind, item, form)
   }
+
+  claim if result is some(form) { has_values(object, form) }
 
   points = item.points()
   if object.kind is :line {
@@ -202,13 +214,20 @@ fn read_transformer(
 ) -> Form? {
   proved require names_its_terminal(files.objects, windings)
   claim faults.size >= (old faults).size + if result is none { 1 } else { 0 }
-  claim if result is some(form) { is_transformer_form_of(files.objects, item, form) }
+  claim if result is some(form) { is_placed(:transformer, item, form) }
+  claim if result is some(form) and files.objects.has(item.id) {
+    has_its_values(files.objects, item, form)
+  }
 
   attached = item.terminals.filter(terminal => terminal.end is :at(_))
   var found = List<Winding>()
   for done, terminal in attached {
     invariant found.size <= done and faults.size >= (old faults).size
     invariant if attached.size >= 2 and found.size < done { faults.size > (old faults).size }
+    invariant if found.size == done {
+      every at in 0..done { attached[at].end == :at(found[at].point) }
+    }
+
     invariant if found.size == done {
       every at in 0..done { is_winding_of(files.objects, attached[at], found[at]) }
     }
@@ -300,7 +319,7 @@ spec fn has_line_values(object: Object, line: Line) -> Bool {
   if object.class == "SeriesCompensator" {
     has_number(object, :series_r, line.impedance.r)
       and has_number(object, :series_x, line.impedance.x)
-      and line.charging == Fraction.of(0)
+      and line.charging.is_zero()
   } else {
     has_number(object, :line_r, line.impedance.r)
       and has_number(object, :line_x, line.impedance.x)
@@ -308,25 +327,16 @@ spec fn has_line_values(object: Object, line: Line) -> Bool {
   }
 }
 
-spec fn is_form_of(object: Object, item: Equipment, form: Form) -> Bool {
-  points = item.attached_points()
-  has_power_class = object.kind == :load or object.kind == :source
+spec fn has_values(object: Object, form: Form) -> Bool {
   match form {
-    :load(point, power) =>
-      has_power_class and item.role != :source and points == [point] and has_power(object, power)
-    :source(source) => has_power_class
-      and item.role == :source
-      and points == [source.point]
-      and has_power(object, source.power)
+    :load(_, power) => has_power(object, power)
+    :source(source) => has_power(object, source.power)
       and source.is_external == (object.class == "ExternalNetworkInjection")
-    :shunt(shunt) => object.kind == :passive
-      and points == [shunt.point]
-      and has_number(object, :section_b, shunt.susceptance_per_section)
+    :shunt(shunt) => has_number(object, :section_b, shunt.susceptance_per_section)
       and has_number(object, :sections, shunt.sections)
-    :line(line) =>
-      object.kind == :line and points == [line.from, line.to] and has_line_values(object, line)
-    :transformer(_) => false
-    :left_out => points.size < if object.kind == :line { 2 } else { 1 }
+    :line(line) => has_line_values(object, line)
+    :transformer(_) => false  // Its values are on other objects.
+    :left_out => true
   }
 }
 
@@ -343,7 +353,7 @@ spec fn names_its_terminal(objects: Map<Text, Object>, windings: WindingIds) -> 
 }
 
 spec fn is_winding_of(objects: Map<Text, Object>, terminal: Terminal, winding: Winding) -> Bool {
-  terminal.end == :at(winding.point) and any _, object in objects {
+  any _, object in objects {
     is_winding_at(object, terminal.id)
       and has_number(object, :rated_voltage, winding.rated_voltage)
       and has_number(object, :winding_r, winding.impedance.r)
@@ -351,22 +361,49 @@ spec fn is_winding_of(objects: Map<Text, Object>, terminal: Terminal, winding: W
   }
 }
 
-spec fn is_transformer_form_of(objects: Map<Text, Object>, item: Equipment, form: Form) -> Bool {
-  attached = item.terminals.filter(terminal => terminal.end is :at(_))
-  if attached.size < 2 { return form == :left_out }
-  form is :transformer(windings)
-    and windings.size == attached.size
-    and every at, terminal in attached { is_winding_of(objects, terminal, windings[at]) }
+spec fn attached_terminals(item: Equipment) -> [Terminal] {
+  item.terminals.filter(terminal => terminal.end is :at(_))
+}
+
+spec fn has_its_values(objects: Map<Text, Object>, item: Equipment, form: Form) -> Bool {
+  if form is :transformer(windings) {
+    terminals = attached_terminals(item)
+    windings.size == terminals.size
+      and every at, terminal in terminals { is_winding_of(objects, terminal, windings[at]) }
+  } else {
+    objects.get(item.id) is some(object) and has_values(object, form)
+  }
+}
+
+// It's the right form for its kind, at the points where it's attached.
+spec fn is_placed(kind: Kind, item: Equipment, form: Form) -> Bool {
+  points = item.attached_points()
+  terminals = attached_terminals(item)
+  match form {
+    :load(point, _) => kind is :load | :source and item.role != :source and points == [point]
+    :source(source) => kind is :load | :source and item.role == :source and points == [source.point]
+    :shunt(shunt) => kind == :passive and points == [shunt.point]
+    :line(line) => kind == :line and points == [line.from, line.to]
+    :transformer(windings) => kind == :transformer
+      and windings.size == terminals.size
+      and windings.size >= 2
+      and every at, terminal in terminals { terminal.end == :at(windings[at].point) }
+    :left_out => match kind {
+      :transformer => terminals.size < 2
+      :line => points.size < 2
+      else => points.is_empty()
+    }
+  }
 }
 
 pub spec fn is_element_for(objects: Map<Text, Object>, item: Equipment, element: Element) -> Bool {
   element.id == item.id
     and objects.get(item.id) is some(object)
-    and if object.kind == :transformer {
-      is_transformer_form_of(objects, item, element.form)
-    } else {
-      is_form_of(object, item, element.form)
-    }
+    and is_placed(object.kind, item, element.form)
+}
+
+spec fn counted_items(objects: Map<Text, Object>, items: [Equipment]) -> [Equipment] {
+  items.filter(item => objects.get(item.id) is some(object) and counts(object))
 }
 
 pub spec fn are_elements_of(
@@ -374,7 +411,17 @@ pub spec fn are_elements_of(
   items: [Equipment],
   elements: [Element],
 ) -> Bool {
-  counted = items.filter(item => objects.get(item.id) is some(object) and counts(object))
+  counted = counted_items(objects, items)
   elements.size == counted.size
     and every at, item in counted { is_element_for(objects, item, elements[at]) }
+}
+
+spec fn have_their_values(
+  objects: Map<Text, Object>,
+  items: [Equipment],
+  elements: [Element],
+) -> Bool {
+  counted = counted_items(objects, items)
+  elements.size == counted.size
+    and every at, item in counted { has_its_values(objects, item, elements[at].form) }
 }

@@ -44,6 +44,8 @@ fn divide(dividend: Integer, divisor: Integer) -> Integer {
   dividend.div_rounded(divisor, :half_up) else panic("a denominator isn't 0")
 }
 
+pub spec fn Fraction.is_zero(self) -> Bool { @numerator.magnitude.limbs.is_empty() }
+
 pub fn Fraction.is_positive(self) -> Bool { @numerator.sign() > 0 }
 
 pub fn Fraction.exceeds(self, other: Fraction) -> Bool {

@@ -1,9 +1,18 @@
 // Lays a study's elements out as the rows of a power flow's case. Buses and islands count from 0.
-import ./elements { Element, Form, Impedance, Inventory, Line, Power, Shunt, Winding }
+import ./catalog { Catalog }
+import ./elements {
+  are_elements_of, counts, is_element_for, Element, Form, Impedance, Inventory, Line, Power, Shunt,
+  Winding,
+}
 import ./fraction { Fraction }
+import ./grid { Grid }
+import ./meaning { has_each_item }
+import ./resolve
 import ./study { Study }
 import ./topology
 import ./verdict { Problem }
+
+part proofs/power_flow
 
 pub const base_mva = 100
 
@@ -42,11 +51,26 @@ pub data Case {
 }
 
 pub fn Case.of(study: Study, inventory: Inventory) -> Case {
+  claim if result.is_clean() { study.is_clean() and inventory.faults.is_empty() }
+
+  // Each element is in just the one place that its form calls for, and nothing else is there.
+  claim has_loads(study, inventory.elements, result.buses)
+  claim has_shunts(study, inventory.elements, result.buses)
+  claim are_generators_of(study, inventory.elements, result.generators)
+  claim if result.is_clean() {
+    are_branches_of(study, inventory.elements, result.buses, result.branches)
+  }
+
+  claim are_left_out_of(inventory.elements, result.left_out)
+
+  claim has_islands(study, result.buses)
+  claim has_references(result.buses, result.generators)
+
   var buses = empty_buses(study)
   var problems = study.problems + inventory.faults.map(fault => Problem.input(fault))
+  branches = find_branches(edit buses, study, inventory.elements, edit problems)
   add_loads(edit buses, study, inventory.elements)
   add_shunts(edit buses, study, inventory.elements, edit problems)
-  branches = find_branches(edit buses, study, inventory.elements, edit problems)
   generators = inventory.elements.filter_map(element => to_generator(study, element))
   mark_sources(edit buses, generators, study.islands.count)
   left_out =
@@ -60,6 +84,10 @@ pub fn Case.is_clean(self) -> Bool { @problems.is_empty() }
 
 // A bus takes its circuit's voltage. If that has several, the study already has a problem.
 fn empty_buses(study: Study) -> List<Bus> {
+  claim result.size == study.buses.count and are_bare(result)
+  claim has_islands(study, result)
+
+  proof a_bus_is_in_one_island(study)
   circuits = topology.group_points(study.grid, :circuit)
   voltages = circuits.members().map(points => {
     lowest = study.voltages.levels(points).first() else return Fraction.of(0)
@@ -78,7 +106,16 @@ fn empty_bus(study: Study, island: Size, kilovolts: Fraction) -> Bus {
 fn Bus.has_voltage(self) -> Bool { @kilovolts.is_positive() }
 
 fn add_loads(edit buses: List<Bus>, study: Study, elements: [Element]) {
-  for element in elements {
+  proved require every bus in buses { bus.loads.is_empty() }
+  claim has_loads(study, elements, buses)
+  claim buses.size == (old buses).size
+    and every at, bus in buses { bus == Bus { ..(old buses)[at], loads: bus.loads } }
+
+  for done, element in elements {
+    invariant has_loads(study, elements[..done], buses)
+    invariant buses.size == (old buses).size
+      and every at, bus in buses { bus == Bus { ..(old buses)[at], loads: bus.loads } }
+
     if element.form is :load(point, power) { buses[study.buses.of[point]].loads.push(power) }
   }
 }
@@ -89,7 +126,16 @@ fn add_shunts(
   elements: [Element],
   edit problems: List<Problem>,
 ) {
-  for element in elements {
+  proved require every bus in buses { bus.shunts.is_empty() }
+  claim has_shunts(study, elements, buses) and problems.size >= (old problems).size
+  claim buses.size == (old buses).size
+    and every at, bus in buses { bus == Bus { ..(old buses)[at], shunts: bus.shunts } }
+
+  for done, element in elements {
+    invariant has_shunts(study, elements[..done], buses)
+    invariant buses.size == (old buses).size
+      and every at, bus in buses { bus == Bus { ..(old buses)[at], shunts: bus.shunts } }
+
     :shunt(shunt) = element.form else continue
     bus = study.buses.of[shunt.point]
     if not buses[bus].has_voltage() { problems.push(:no_voltage(element.id, bus)) }
@@ -131,8 +177,24 @@ fn to_generator(study: Study, element: Element) -> Generator? {
 }
 
 fn mark_sources(edit buses: List<Bus>, generators: [Generator], island_count: Size) {
+  proved require every bus in buses { bus.bus_type != :reference }
+  claim has_references(buses, generators)
+  claim differ_only_in_type(old buses, buses)
+
   var leaders = List<Size?>.filled(island_count, none)
   for at, generator in generators {
+    invariant differ_only_in_type(old buses, buses)
+      and every bus in buses { bus.bus_type != :reference }
+    invariant every island, leader in leaders {
+      if leader is some(past) { past < at and is_in(old buses, generators[past].bus, island) }
+    }
+
+    invariant every past in generators[..at] {
+      past.bus < buses.size
+        and buses[past.bus].island < leaders.size
+        and leaders[buses[past.bus].island] is not none
+    }
+
     edit bus = buses[generator.bus]
     bus.bus_type = :source
     if leaders[bus.island] is some(leader) and not outranks(generator, generators[leader]) {
@@ -142,7 +204,13 @@ fn mark_sources(edit buses: List<Bus>, generators: [Generator], island_count: Si
     leaders[bus.island] = at
   }
 
-  for leader in leaders {
+  for done, leader in leaders {
+    invariant differ_only_in_type(old buses, buses)
+    invariant every number, bus in buses {
+      (bus.bus_type == :reference)
+        == (bus.island < done and leaders[bus.island] is some(at) and generators[at].bus == number)
+    }
+
     if leader is some(at) { buses[generators[at].bus].bus_type = :reference }
   }
 }
@@ -161,8 +229,17 @@ fn find_branches(
   elements: [Element],
   edit problems: List<Problem>,
 ) -> List<Branch> {
+  proved require are_bare(buses)
+  claim are_bare(buses) and starts_as(buses, old buses) and problems.size >= (old problems).size
+  claim if problems.is_empty() { are_branches_of(study, elements, buses, result) }
+
   var branches = List<Branch>()
-  for element in elements {
+  for done, element in elements {
+    invariant are_bare(buses)
+      and starts_as(buses, old buses)
+      and problems.size >= (old problems).size
+    invariant if problems.is_empty() { are_branches_of(study, elements[..done], buses, branches) }
+
     if find_branch(edit buses, study, element, edit problems) is some(branch) {
       branches.push(branch)
     }
@@ -177,6 +254,11 @@ fn find_branch(
   element: Element,
   edit problems: List<Problem>,
 ) -> Branch? {
+  proved require are_bare(buses)
+  claim are_bare(buses) and starts_as(buses, old buses) and problems.size >= (old problems).size
+  claim if problems.is_empty() { (result is not none) == is_branch(element) }
+  claim if result is some(branch) { is_branch_for(study, buses, element, branch) }
+
   points: List<Size> = match element.form {
     :line(line) => [line.from, line.to]
     :transformer(windings) => windings.map(winding => winding.point)
@@ -252,4 +334,144 @@ fn add_star(edit buses: List<Bus>, study: Study, id: Str, windings: [Winding]) -
   island = study.islands.of[windings[0].point]
   buses.push(Bus { ..empty_bus(study, island, windings[0].rated_voltage), star_of: id })
   rows
+}
+
+// ## The terms of the claims
+
+spec fn is_on(study: Study, point: Size, bus: Int) -> Bool {
+  point < study.buses.of.size and study.buses.of[point] == bus
+}
+
+spec fn has_loads(study: Study, elements: [Element], buses: [Bus]) -> Bool {
+  every at, bus in buses {
+    bus.loads == elements.filter_map(element => {
+      if element.form is :load(point, power) and is_on(study, point, at) { power } else { none }
+    })
+  }
+}
+
+spec fn has_shunts(study: Study, elements: [Element], buses: [Bus]) -> Bool {
+  every at, bus in buses {
+    bus.shunts == elements.filter_map(element => {
+      if element.form is :shunt(shunt) and is_on(study, shunt.point, at) { shunt } else { none }
+    })
+  }
+}
+
+spec fn is_generator_for(study: Study, element: Element, generator: Generator) -> Bool {
+  element.form is :source(source)
+    and generator.id == element.id
+    and is_on(study, source.point, generator.bus)
+    and generator.output.p == source.power.p.negated()
+    and generator.output.q == source.power.q.negated()
+}
+
+spec fn are_generators_of(study: Study, elements: [Element], generators: [Generator]) -> Bool {
+  sources = elements.filter(element => element.form is :source(_))
+  generators.size == sources.size
+    and every at, source in sources { is_generator_for(study, source, generators[at]) }
+}
+
+spec fn is_branch(element: Element) -> Bool { element.form is :line(_) | :transformer(_) }
+
+spec fn is_one_row(study: Study, rows: [Row], from: Size, to: Size) -> Bool {
+  rows.size == 1 and is_on(study, from, rows[0].from) and is_on(study, to, rows[0].to)
+}
+
+spec fn is_branch_for(study: Study, buses: [Bus], element: Element, branch: Branch) -> Bool {
+  branch.id == element.id and match element.form {
+    :line(line) => is_one_row(study, branch.rows, line.from, line.to)
+    :transformer(windings) => if windings.size == 2 {
+      is_one_row(study, branch.rows, windings[0].point, windings[1].point)
+    } else {
+      branch.rows.size == windings.size and every at, row in branch.rows {
+        is_on(study, windings[at].point, row.from)
+          and row.to == branch.rows[0].to
+          and row.to < buses.size
+          and buses[row.to].star_of == element.id
+      }
+    }
+    else => false
+  }
+}
+
+spec fn are_branches_of(
+  study: Study,
+  elements: [Element],
+  buses: [Bus],
+  branches: [Branch],
+) -> Bool {
+  wanted = elements.filter(element => is_branch(element))
+  branches.size == wanted.size
+    and every at, element in wanted { is_branch_for(study, buses, element, branches[at]) }
+}
+
+spec fn are_left_out_of(elements: [Element], ids: [Text]) -> Bool {
+  wanted = elements.filter(element => element.form is :left_out)
+  ids.size == wanted.size and every at, element in wanted { ids[at] == element.id }
+}
+
+spec fn is_in(buses: [Bus], bus: Size, island: Int) -> Bool {
+  bus < buses.size and buses[bus].island == island
+}
+
+spec fn has_islands(study: Study, buses: [Bus]) -> Bool {
+  every point, island in study.islands.of { is_in(buses, study.buses.of[point], island) }
+}
+
+spec fn has_reference(buses: [Bus], island: Int) -> Bool {
+  any bus in buses { bus.bus_type == :reference and bus.island == island }
+}
+
+spec fn has_no_second_reference(buses: [Bus]) -> Bool {
+  every a, first in buses {
+    every b, second in buses {
+      if first.bus_type == :reference
+          and second.bus_type == :reference
+          and first.island == second.island {
+        a == b
+      }
+    }
+  }
+}
+
+// Each island that has a generator has one reference bus, and there's a generator on it.
+spec fn has_references(buses: [Bus], generators: [Generator]) -> Bool {
+  has_no_second_reference(buses)
+    and (every generator in generators {
+      generator.bus < buses.size and has_reference(buses, buses[generator.bus].island)
+    })
+    and every at, bus in buses {
+      if bus.bus_type == :reference {
+        any generator in generators { generator.bus == at }
+      }
+    }
+}
+
+// The harm: a power flow is given a supplied island with no reference bus or with two, or is told
+// that an island which no source reaches has one.
+pub proof fn each_supplied_island_has_one_reference(files: Catalog) {
+  claim if resolve.resolve(files) returns model
+      and Inventory.of(files, model.grid) returns inventory
+      and Study.of(model) returns study
+      and Case.of(study, inventory) returns case
+      and case.is_clean() {
+    has_no_second_reference(case.buses)
+      and (every point, island in study.islands.of {
+        has_reference(case.buses, island) == topology.is_supplied(study.grid, point)
+      })
+      and every at, bus in case.buses {
+        if bus.bus_type == :reference { study.buses.of.has(at) }
+      }
+  }
+
+  if resolve.resolve(files) returns model
+      and Inventory.of(files, model.grid) returns inventory
+      and Study.of(model) returns study
+      and Case.of(study, inventory) returns case
+      and case.is_clean() {
+    sources_are_elements(files, model.grid, inventory.elements)
+    sources_are_generators(study, inventory.elements, case.generators)
+    references_follow_supply(study, case.buses, case.generators)
+  }
 }
