@@ -109,7 +109,6 @@ fn check_numbers(object: Object, edit faults: List<Fault>) {
   }
 
   for done, property in given {
-    invariant faults.size >= (old faults).size
     invariant every value in object.values {
       if faults.is_empty() and given[..done].has(value.property) { is_sound(object, value) }
     }
@@ -222,7 +221,6 @@ fn read_transformer(
   attached = item.terminals.filter(terminal => terminal.end is :at(_))
   var found = List<Winding>()
   for done, terminal in attached {
-    invariant found.size <= done and faults.size >= (old faults).size
     invariant if attached.size >= 2 and found.size < done { faults.size > (old faults).size }
     invariant if found.size == done {
       every at in 0..done { attached[at].end == :at(found[at].point) }

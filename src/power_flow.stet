@@ -111,11 +111,7 @@ fn add_loads(edit buses: List<Bus>, study: Study, elements: [Element]) {
   claim buses.size == (old buses).size
     and every at, bus in buses { bus == Bus { ..(old buses)[at], loads: bus.loads } }
 
-  for done, element in elements {
-    invariant has_loads(study, elements[..done], buses)
-    invariant buses.size == (old buses).size
-      and every at, bus in buses { bus == Bus { ..(old buses)[at], loads: bus.loads } }
-
+  for element in elements {
     if element.form is :load(point, power) { buses[study.buses.of[point]].loads.push(power) }
   }
 }
@@ -131,11 +127,7 @@ fn add_shunts(
   claim buses.size == (old buses).size
     and every at, bus in buses { bus == Bus { ..(old buses)[at], shunts: bus.shunts } }
 
-  for done, element in elements {
-    invariant has_shunts(study, elements[..done], buses)
-    invariant buses.size == (old buses).size
-      and every at, bus in buses { bus == Bus { ..(old buses)[at], shunts: bus.shunts } }
-
+  for element in elements {
     :shunt(shunt) = element.form else continue
     bus = study.buses.of[shunt.point]
     if not buses[bus].has_voltage() { problems.push(:no_voltage(element.id, bus)) }
@@ -183,8 +175,6 @@ fn mark_sources(edit buses: List<Bus>, generators: [Generator], island_count: Si
 
   var leaders = List<Size?>.filled(island_count, none)
   for at, generator in generators {
-    invariant differ_only_in_type(old buses, buses)
-      and every bus in buses { bus.bus_type != :reference }
     invariant every island, leader in leaders {
       if leader is some(past) { past < at and is_in(old buses, generators[past].bus, island) }
     }
@@ -205,7 +195,6 @@ fn mark_sources(edit buses: List<Bus>, generators: [Generator], island_count: Si
   }
 
   for done, leader in leaders {
-    invariant differ_only_in_type(old buses, buses)
     invariant every number, bus in buses {
       (bus.bus_type == :reference)
         == (bus.island < done and leaders[bus.island] is some(at) and generators[at].bus == number)
@@ -234,12 +223,7 @@ fn find_branches(
   claim if problems.is_empty() { are_branches_of(study, elements, buses, result) }
 
   var branches = List<Branch>()
-  for done, element in elements {
-    invariant are_bare(buses)
-      and starts_as(buses, old buses)
-      and problems.size >= (old problems).size
-    invariant if problems.is_empty() { are_branches_of(study, elements[..done], buses, branches) }
-
+  for element in elements {
     if find_branch(edit buses, study, element, edit problems) is some(branch) {
       branches.push(branch)
     }

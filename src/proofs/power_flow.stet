@@ -37,22 +37,6 @@ proof fn sources_are_elements(files: Catalog, grid: Grid, elements: [Element]) {
   require has_each_item(files.objects, grid.equipment)
   require are_elements_of(files.objects, grid.equipment, elements)
   claim every point: Size { has_source_at(elements, point) == feeds(grid, point) }
-
-  prove every item in grid.equipment {
-    every point: Size {
-      item.attached_points().has(point) == item.ends.has(:at(point))
-    }
-  }
-
-  prove every item in grid.equipment {
-    if item.role == :source {
-      any element in elements { is_element_for(files.objects, item, element) }
-    }
-  }
-
-  prove every element in elements {
-    any item in grid.equipment { is_element_for(files.objects, item, element) }
-  }
 }
 
 spec fn have_each_feed(study: Study, generators: [Generator]) -> Bool {
@@ -74,12 +58,6 @@ proof fn sources_are_generators(study: Study, elements: [Element], generators: [
   prove every generator in generators {
     any element in elements { is_generator_for(study, element, generator) }
   }
-
-  prove every element in elements {
-    if element.form is :source(_) {
-      any generator in generators { is_generator_for(study, element, generator) }
-    }
-  }
 }
 
 proof fn references_follow_supply(study: Study, buses: [Bus], generators: [Generator]) {
@@ -92,10 +70,5 @@ proof fn references_follow_supply(study: Study, buses: [Bus], generators: [Gener
 
   claim every at, bus in buses {
     if bus.bus_type == :reference { study.buses.of.has(at) }
-  }
-
-  prove every point, island in study.islands.of {
-    topology.is_supplied(study.grid, point)
-      == any feed, other in study.islands.of { other == island and feeds(study.grid, feed) }
   }
 }
