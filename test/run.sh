@@ -23,6 +23,13 @@ cp "$(dirname "$0")"/../example/* .
 expect_exit 0 "$PROGRAM" north.xml south.xml boundary.xml positions.xml
 diff expected.txt out
 
+expect_exit 0 "$PROGRAM" ./*.xml
+diff expected.txt out
+
+expect_exit 0 "$PROGRAM" --case ./*.xml
+diff expected.m out
+expect_text err 'Verdict: clean'
+
 expect_exit 1 "$PROGRAM" north.xml south.xml boundary.xml
 expect_text out 'switch dam_breaker has no known position'
 
