@@ -1,10 +1,9 @@
 # Notes
 
 ## Open questions
-- **Should `--case` print a transformer whose ratio rounds to 0?** Here that's a problem, since
-  MATPOWER takes a ratio of 0 to mean 1, which isn't the files' value.
-- **May two PowerTransformerEnds name a terminal that isn't attached?** Here they may, since neither
-  is used. It could be called a contradiction instead.
+- **Should naming a switch excuse a position that the files dispute, or give wrongly?** Here it
+  doesn't, by rule 5. The switch takes the named position in the tables, but the files' fault is
+  still reported, so the verdict isn't clean and no case is printed.
 
 ## Rules that must always hold
 1. Two points share a bus exactly when closed switches or declared boundary joins connect them.
@@ -21,6 +20,10 @@
    its own buses with the files' values, or as left out.
 10. In a case, each supplied island has exactly one reference bus, and no other island has any.
 11. Without `--case`, nothing that only it reads changes an answer.
+12. Only the switches that `--open` and `--close` name move, and only their positions change. Without
+    those options, every switch is where the files say.
+13. The order of the options doesn't change the tables, the case or the verdict.
+14. A trial never passes for the real network: its verdict and its case list each named switch.
 
 ## Other rules
 - A join is declared by a `BoundaryJoin`, in this program's own namespace, since CIM has no class for
@@ -29,7 +32,8 @@
   does: a broken reference, values that disagree or are misplaced, or equipment of an unknown class.
 - Ids are shared by all the files. An id that's defined twice is refused, apart from a BaseVoltage's.
 - A reference to `other.xml#x` or `urn:uuid:x` isn't followed, and prevents a clean verdict.
-- No file overrules another. If two give a switch different positions, it has none.
+- No file overrules another. If two give a switch different positions, it has none, unless `--open`
+  or `--close` gives it one.
 - `Switch.normalOpen` isn't a position. A switch with no position connects nothing.
 - A terminal with `connected` false, or on equipment with `inService` false, is attached to nothing.
   So a closed switch that's out of service, or has a disconnected terminal, connects nothing.
@@ -94,7 +98,7 @@
 - PowerTransformerEnd is a supported class, and isn't equipment. It's a problem if one names a
   terminal that isn't a transformer's. `PowerTransformerEnd.PowerTransformer` isn't read.
 - Each attached terminal of a transformer needs exactly one PowerTransformerEnd. If the transformer
-  is left out, it may have none.
+  is left out, it may have none. A terminal that isn't attached may have any number.
 - A load, machine, source or shunt that isn't attached is left out, and so is a line or a transformer
   with fewer than two attached ends. Those need no values, and nor does an end that isn't attached.
 - Buses keep their numbers, and the area is the island's. Pd and Qd sum the attached loads, motors and
@@ -114,6 +118,18 @@
 - Three or more get a star bus, and a row to it from each winding's bus, with that winding's z and t.
   Star buses are numbered after the others, by transformer id. Each is in its transformer's island,
   at its first attached winding's ratedU.
-- A row whose r and x both print as 0 is a problem, which names the equipment.
+- A row whose r and x both print as 0 is a problem, which names the equipment. So is a transformer's
+  row whose ratio prints as 0, since MATPOWER would take that for 1.
 - Arithmetic is exact. A number is rounded as it's printed, to eight decimals, and a tie goes away
   from 0.
+
+### With `--open` and `--close`
+- A named switch counts as open or closed in every rule above. So closing one that has a missing end
+  prevents a clean verdict, and opening it leaves it just listed as dangling.
+- The files' `Switch.open` is still checked on a named switch. One that's invalid, misspelled or
+  disputed prevents a clean verdict.
+- The definition's class decides whether an id is a switch's. An id that's only described isn't
+  defined.
+- The argument after the option is the id, even if it starts with a dash.
+- If several ids are refused, the message names the first in the order of their bytes. The `Set`
+  lines are in that order too, and are printed whether or not the verdict is clean.
