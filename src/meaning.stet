@@ -3,6 +3,7 @@
 import ./catalog { Object, Value }
 import ./cim { Kind, Property }
 import ./grid { Equipment, Join, Kilovolts, Point, Role, Terminal }
+import ./switching { Trial }
 
 pub spec fn is_given(object: Object, property: Property) -> Bool {
   any value in object.values { value.property == property }
@@ -33,11 +34,18 @@ spec fn runs_as(object: Object, mode: Str) -> Bool {
   }
 }
 
-pub spec fn has_role(object: Object, role: Role) -> Bool {
-  has_position = object.kind == :switch and is_given(object, :open)
+// A switch that the trial names has that position. Any other has one only if the files agree on it.
+spec fn has_position(trial: Trial, object: Object, is_open: Bool) -> Bool {
+  object.kind == :switch and match trial.positions.get(object.id) {
+    some(position) => (position == :open) == is_open
+    none => is_given(object, :open) and all_say(object, :open, is_open)
+  }
+}
+
+pub spec fn has_role(trial: Trial, object: Object, role: Role) -> Bool {
   (role is :switch(_)) == (object.kind == :switch)
-    and (role == :switch(:closed)) == (has_position and all_say(object, :open, false))
-    and (role == :switch(:open)) == (has_position and all_say(object, :open, true))
+    and (role == :switch(:closed)) == has_position(trial, object, false)
+    and (role == :switch(:open)) == has_position(trial, object, true)
     and (role == :line) == (object.kind == :line)
     and (role == :transformer) == (object.kind == :transformer)
     and (role == :source) == (object.kind == :source and runs_as(object, "generator"))
@@ -57,10 +65,10 @@ pub spec fn is_live(object: Object) -> Bool {
     and (object.kind == :switch or not is_given(object, :open))
 }
 
-pub spec fn is_item_for(object: Object, item: Equipment) -> Bool {
+pub spec fn is_item_for(trial: Trial, object: Object, item: Equipment) -> Bool {
   item.id == object.id
     and (is_equipment(object.kind) or object.kind == :unknown)
-    and has_role(object, item.role)
+    and has_role(trial, object, item.role)
 }
 
 pub spec fn are_distinct(items: [Equipment]) -> Bool {
@@ -70,10 +78,10 @@ pub spec fn are_distinct(items: [Equipment]) -> Bool {
 }
 
 // No equipment is made up, repeated or lost.
-pub spec fn has_each_item(objects: Map<Text, Object>, items: [Equipment]) -> Bool {
+pub spec fn has_each_item(trial: Trial, objects: Map<Text, Object>, items: [Equipment]) -> Bool {
   are_distinct(items)
     and (every item in items {
-      objects.get(item.id) is some(object) and is_item_for(object, item)
+      objects.get(item.id) is some(object) and is_item_for(trial, object, item)
     })
     and every id, object in objects {
       if is_equipment(object.kind) {

@@ -9,6 +9,7 @@ import ./grid { Grid }
 import ./meaning { has_each_item }
 import ./resolve
 import ./study { Study }
+import ./switching { Trial }
 import ./topology
 import ./verdict { Problem }
 
@@ -434,8 +435,8 @@ spec fn has_references(buses: [Bus], generators: [Generator]) -> Bool {
 
 // The harm: a power flow is given a supplied island with no reference bus or with two, or is told
 // that an island which no source reaches has one.
-pub proof fn each_supplied_island_has_one_reference(files: Catalog) {
-  claim if resolve.resolve(files) returns model
+pub proof fn each_supplied_island_has_one_reference(files: Catalog, trial: Trial) {
+  claim if resolve.resolve(files, trial) returns model
       and Inventory.of(files, model.grid) returns inventory
       and Study.of(model) returns study
       and Case.of(study, inventory) returns case
@@ -449,12 +450,12 @@ pub proof fn each_supplied_island_has_one_reference(files: Catalog) {
       }
   }
 
-  if resolve.resolve(files) returns model
+  if resolve.resolve(files, trial) returns model
       and Inventory.of(files, model.grid) returns inventory
       and Study.of(model) returns study
       and Case.of(study, inventory) returns case
       and case.is_clean() {
-    sources_are_elements(files, model.grid, inventory.elements)
+    sources_are_elements(files, trial, model.grid, inventory.elements)
     sources_are_generators(study, inventory.elements, case.generators)
     references_follow_supply(study, case.buses, case.generators)
   }

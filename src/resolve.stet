@@ -1,22 +1,24 @@
 // Follows the references between a catalog's objects, to make a Grid.
 import ./catalog { Catalog, Fault, Object, Value }
 import ./cim { Kind, Property, equipment_kinds }
-import ./grid { End, Equipment, Grid, Join, Kilovolts, Point, Role, Terminal }
+import ./grid { End, Equipment, Grid, Join, Kilovolts, Point, Position, Role, Terminal }
 import ./meaning {
   all_say, are_distinct, attaches, fits_its_class, has_both_ends, has_each_item, has_each_join,
   has_each_point, has_its_terminals, is_its_terminal, has_its_voltage, has_role, has_terminal,
   is_at, is_equipment, is_given, is_item_for, is_join_for, is_live, is_readable, is_rated,
   is_rated_at, is_terminal_of, is_tied, is_wired, names, names_a_point, refers_to, resolves, ties,
 }
+import ./switching { Trial, no_trial }
 
 part proofs/resolve
 
 // Where there's a fault, the grid leaves out the connection or the value that's in doubt.
-pub data Model { grid: Grid, faults: List<Fault> }
+pub data Model { grid: Grid, faults: List<Fault>, trial: Trial = no_trial }
 
 // It's filled in one kind of object at a time, each after the kinds that it refers to.
 type Resolver {
   files: read Catalog,
+  trial: read Trial,
   faults: List<Fault>,
   voltages: Map<Text, Kilovolts> = Map(),  // of base voltages, voltage levels and bays
   points: List<Point> = [],
@@ -35,12 +37,15 @@ type Resolver {
 
 const container_kinds: List<Kind> = [:voltage_level, :bay, :container]
 
-pub fn resolve(files: Catalog) -> Model {
-  // The grid is what the files say. Only a fault can leave out an end that they give.
+pub fn resolve(files: Catalog, trial: Trial = no_trial) -> Model {
+  claim result.trial == trial
+
+  // The grid is what the files say, apart from the trial's positions. Only a fault can leave out an
+  // end that they give.
   claim has_each_point(files.objects, result.grid.points)
   claim every point in result.grid.points { has_its_voltage(files.objects, point) }
   claim has_each_join(files.objects, result.grid.points, result.grid.joins)
-  claim has_each_item(files.objects, result.grid.equipment)
+  claim has_each_item(trial, files.objects, result.grid.equipment)
   claim every item in result.grid.equipment {
     is_wired(files.objects, result.grid.points, item, result.faults.is_empty())
   }
@@ -63,7 +68,7 @@ pub fn resolve(files: Catalog) -> Model {
     }
   }
 
-  var resolver = Resolver { files, faults: files.undefined() }
+  var resolver = Resolver { files, trial, faults: files.undefined() }
   resolver.add_voltages(:base_voltage)
   resolver.add_voltages(:voltage_level)
   resolver.add_voltages(:bay)
@@ -75,7 +80,7 @@ pub fn resolve(files: Catalog) -> Model {
   for _, object in files.objects { resolver.check_class(object) }
 
   faults = resolver.faults.sorted_by(fault => (fault.id[..], fault.message[..]))
-  Model { grid: Grid { points: resolver.points, equipment, joins }, faults }
+  Model { grid: Grid { points: resolver.points, equipment, joins }, faults, trial }
 }
 
 // They're sorted, so that no number in the output depends on the order of the input.
@@ -377,7 +382,7 @@ fn Resolver.all_equipment(edit self) -> List<Equipment> {
 
   proved require @has_voltages_of(:base_voltage)
   claim @has_checked_all(equipment_kinds)
-  claim has_each_item(@files.objects, result)
+  claim has_each_item(@trial, @files.objects, result)
   claim every item in result { is_wired(@files.objects, @points, item, @faults.is_empty()) }
   claim every item in result { @has_checked_ends(item) }
   claim every item in result { is_rated(@files.objects, @points, item) }
@@ -388,7 +393,7 @@ fn Resolver.all_equipment(edit self) -> List<Equipment> {
   var items = List<Equipment>()
   for done, id in ids {
     invariant every item in items {
-      files.objects.get(item.id) is some(object) and is_item_for(object, item)
+      files.objects.get(item.id) is some(object) and is_item_for(@trial, object, item)
     }
 
     invariant every past in ids[..done] {
@@ -417,7 +422,7 @@ fn Resolver.equipment(edit self, object: Object) -> Equipment? {
   proved require @has_voltages_of(:base_voltage)
   claim @has_checked(object)
   claim if is_equipment(object.kind) { result is not none }
-  claim if result is some(item) { is_item_for(object, item) }
+  claim if result is some(item) { is_item_for(@trial, object, item) }
   claim if result is some(item) { has_its_terminals(@files.objects, @points, item) }
   claim if result is some(item) {
     every at: Size {
@@ -515,21 +520,28 @@ table usual_terminal_count(role: Role) -> Size {
 }
 
 fn Resolver.role(edit self, object: Object) -> Role {
-  claim has_role(object, result)
+  claim has_role(@trial, object, result)
 
   match object.kind {
-    // Switch.normalOpen isn't read, since it says where a switch usually is, and not where it is.
-    :switch => match object.read(:open, edit @faults, value => value.to_bool()) {
-      some(true) => :switch(:open)
-      some(false) => :switch(:closed)
-      none => :switch(:unknown)
-    }
+    :switch => :switch(@position(object))
     :line => :line
     :transformer => :transformer
     :source => if @is_generating(object) { :source } else { :load }
     :load => :load
     else => :passive
   }
+}
+
+// Switch.normalOpen isn't read, since it says where a switch usually is, and not where it is.
+fn Resolver.position(edit self, switch: Object) -> Position {
+  // This is read even if the trial replaces it, so that a broken or disputed one is still a fault.
+  given: Position = match switch.read(:open, edit @faults, value => value.to_bool()) {
+    some(true) => :open
+    some(false) => :closed
+    none => :unknown
+  }
+
+  @trial.positions.get(switch.id) else given
 }
 
 type Mode = generator | motor | condenser

@@ -4,9 +4,10 @@ import ./cim_samples {
 }
 
 // Resolves these files after one that has the points a and b, at 110 kV.
-fn model_of(files: [Str]) -> Model {
+fn model_of(files: [Str], opened: [Text] = [], closed: [Text] = []) -> Model {
   base = level("hv", "110") + point("a", "hv") + point("b", "hv")
-  resolve(catalog_of([base[..]] + files))
+  objects = catalog_of([base[..]] + files)
+  resolve(objects, Trial.of(objects, opened, closed))
 }
 
 fn faults_of(files: [Str]) -> List<Text> {
@@ -404,4 +405,49 @@ test "a missing end is a fault on a closed switch, in service or not, and on not
   is_fault = is_open == "false" and not stubs.all(stub => stub is :attached | :unplugged)
   expect model_of([file]).faults.map(fault => fault.id)
     == if is_fault { ["e"] } else { List<Text>() }
+}
+
+// ## A trial
+
+// Resolves these files with the switch s in a trial's position.
+fn model_with_s(files: [Str], is_open: Bool) -> Model {
+  if is_open { model_of(files, opened: ["s"]) } else { model_of(files, closed: ["s"]) }
+}
+
+test "a named switch is read as if the files gave it that position, whatever else is so" {
+  other = equipment("Breaker", "other", ["a", "b"]) + position("other", "false")
+  breaker = equipment("Breaker", "s", ["a", "b"])
+  body = other + each(
+    breaker,
+    breaker + describe("s", value("Equipment.inService", "false")),
+    breaker + describe("s.1", value("ACDCTerminal.connected", "false")),
+    breaker + `<ACLineSegment rdf:about="#s"/>`,
+    equipment("Breaker", "s", ["a"]),
+    equipment("Breaker", "s", ["a", "b", "a"]),
+  )
+  is_open = each(true, false)
+  given: Text = each("", position("s", "true"), position("s", "false"))
+  tried = model_with_s([body, given], is_open)
+  edited = model_of([body, position("s", "{is_open}")])
+  expect tried.grid == edited.grid and tried.faults == edited.faults
+}
+
+test "closing a switch that has a missing end is a fault, and opening it isn't" {
+  stub = equipment("Breaker", "s", ["a"])
+  expect model_of([stub, position("s", "true")], closed: ["s"]).faults.map(fault => fault.message)
+    == ["is a closed switch with an end that has no point"]
+  expect model_of([stub, position("s", "false")], opened: ["s"]).faults == []
+}
+
+test "a named switch moves, but its disputed, invalid or misspelled position is still a fault" {
+  breaker = equipment("Breaker", "s", ["a", "b"])
+  given = each(
+    position("s", "true") + position("s", "false"),
+    position("s", "ajar"),
+    describe("s", value("Switch.opne", "true")),
+  )
+  (is_open, role): (Bool, Role) = each((true, :switch(:open)), (false, :switch(:closed)))
+  tried = model_with_s([breaker, given], is_open)
+  expect tried.grid.equipment[0].role == role
+  expect tried.faults.size == 1 and tried.faults == model_of([breaker, given]).faults
 }

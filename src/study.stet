@@ -5,6 +5,7 @@ import ./grid { Equipment, Grid, Kilovolts }
 import ./groups { Groups }
 import ./meaning { has_both_ends, is_given_at }
 import ./resolve { Model }
+import ./switching { Trial }
 import ./topology { are_connected }
 import ./verdict { Problem, has_every_position, have_one_voltage }
 import ./voltages { Voltages, counts_at }
@@ -92,13 +93,19 @@ pub proof fn an_isolated_point_is_alone(study: Study, point: Size, other: Size) 
 }
 
 // The harm: one file says that a switch is open, or that equipment is out of service, and the study
-// has it conducting anyway, because of what another file says or where the value was put.
-pub proof fn what_any_file_opens_never_conducts(files: Catalog, id: Text, value: Value) {
+// has it conducting anyway, because of what another file says or where the value was put. Only
+// `--close` may overrule a position, and nothing may overrule an outage.
+pub proof fn what_any_file_opens_never_conducts(
+  files: Catalog,
+  trial: Trial,
+  id: Text,
+  value: Value,
+) {
   require files.holds(id, value)
-  require (value.property == :open and value.text == "true")
+  require (value.property == :open and value.text == "true" and trial.positions.get(id) != :closed)
     or (value.property is :in_service | :connected and value.text == "false")
 
-  claim if resolve.resolve(files) returns model {
+  claim if resolve.resolve(files, trial) returns model {
     every item in model.grid.equipment {
       if item.id == id and topology.may_cross(:island, item.role) {
         every at: Size { not item.ends.has(:at(at)) }
@@ -107,13 +114,13 @@ pub proof fn what_any_file_opens_never_conducts(files: Catalog, id: Text, value:
   }
 }
 
-// The harm: planners trust a clean verdict, though no file has said where some switch is.
-pub proof fn a_clean_study_was_told_every_position(files: Catalog) {
-  claim if resolve.resolve(files) returns model
+// The harm: planners trust a clean verdict, though nobody has said where some switch is.
+pub proof fn a_clean_study_was_told_every_position(files: Catalog, trial: Trial) {
+  claim if resolve.resolve(files, trial) returns model
       and Study.of(model) returns study
       and study.is_clean() {
-    every _, object in files.objects {
-      if object.kind == :switch {
+    every id, object in files.objects {
+      if object.kind == :switch and not trial.positions.has(id) {
         any value in object.values { value.property == :open and value.form == :literal }
       }
     }
@@ -123,13 +130,18 @@ pub proof fn a_clean_study_was_told_every_position(files: Catalog) {
 // The harm: planners trust a clean verdict, though a closed switch has lost an end and split a bus.
 pub proof fn a_clean_study_has_both_ends_of_each_closed_switch(
   files: Catalog,
+  trial: Trial,
   id: Text,
   value: Value,
 ) {
-  require files.objects.get(id) is some(object) and object.values.has(value)
-  require value.property == :open and (value.text == "false" or value.text == "0")
+  require files.objects.get(id) is some(object) and match trial.positions.get(id) {
+    some(position) => object.kind == :switch and position == :closed
+    none => object.values.has(value)
+      and value.property == :open
+      and (value.text == "false" or value.text == "0")
+  }
 
-  claim if resolve.resolve(files) returns model
+  claim if resolve.resolve(files, trial) returns model
       and Study.of(model) returns study
       and study.is_clean() {
     has_both_ends(files.objects, id)
@@ -137,8 +149,8 @@ pub proof fn a_clean_study_has_both_ends_of_each_closed_switch(
 }
 
 // Every voltage that the files give at a point counts there.
-proof fn given_voltages_count(files: Catalog) {
-  claim if resolve.resolve(files) returns model {
+proof fn given_voltages_count(files: Catalog, trial: Trial) {
+  claim if resolve.resolve(files, trial) returns model {
     every at, point in model.grid.points {
       every voltage: Kilovolts {
         if is_given_at(files.objects, point.id, voltage) { counts_at(model.grid, at, voltage) }
@@ -151,10 +163,11 @@ proof fn given_voltages_count(files: Catalog) {
 // or open connection between them.
 pub proof fn a_clean_study_has_one_voltage_per_circuit(
   files: Catalog,
+  trial: Trial,
   first: Kilovolts,
   second: Kilovolts,
 ) {
-  claim if resolve.resolve(files) returns model
+  claim if resolve.resolve(files, trial) returns model
       and Study.of(model) returns study
       and study.is_clean() {
     every a, here in study.grid.points {
@@ -168,5 +181,5 @@ pub proof fn a_clean_study_has_one_voltage_per_circuit(
     }
   }
 
-  given_voltages_count(files)
+  given_voltages_count(files, trial)
 }

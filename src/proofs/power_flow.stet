@@ -33,8 +33,8 @@ spec fn has_source_at(elements: [Element], point: Size) -> Bool {
   any element in elements { element.form is :source(source) and source.point == point }
 }
 
-proof fn sources_are_elements(files: Catalog, grid: Grid, elements: [Element]) {
-  require has_each_item(files.objects, grid.equipment)
+proof fn sources_are_elements(files: Catalog, trial: Trial, grid: Grid, elements: [Element]) {
+  require has_each_item(trial, files.objects, grid.equipment)
   require are_elements_of(files.objects, grid.equipment, elements)
   claim every point: Size { has_source_at(elements, point) == feeds(grid, point) }
 }
