@@ -1,4 +1,4 @@
-// stitch [--csv TABLE | --case] FILE...
+// stitch [--csv TABLE | --case] [--open ID]... [--close ID]... FILE...
 //
 // Exits with 0 if the verdict is clean, 1 if it isn't, 2 if the input is refused, and 3 if the
 // output was lost.
@@ -14,17 +14,22 @@ import ./rdf { Description, Rdf }
 import ./report
 import ./resolve { Model }
 import ./study { Study }
+import ./switching { Trial }
 
 // Joins CIM network models at their boundaries, and reduces them to buses and lines.
 data Options {
-  files: Files,        // equipment, switch positions and boundary joins, in any order
-  csv: report.Table?,  // print just this table, as CSV, with the verdict on standard error
-  case: Bool,          // print a MATPOWER case if the verdict, on standard error, is clean
+  files: Files,              // equipment, switch positions and boundary joins, in any order
+  csv: report.Table?,        // print just this table, as CSV, with the verdict on standard error
+  case: Bool,                // print a MATPOWER case if the verdict, on standard error, is clean
+  open: List<cli.AnyText>,   // take this switch as open, in place of the files' position
+  close: List<cli.AnyText>,  // take this switch as closed, in place of the files' position
 } where not (case and csv is not none), "--case and --csv can't be used together"
 
 type Files = List<cli.File> where it.size > 0
 
-Options is cli.Cli { files as "FILE", csv as "--csv TABLE" }
+Options is cli.Cli {
+  files as "FILE", csv as "--csv TABLE", open as "--open ID", close as "--close ID"
+}
 
 fn read_file(file: cli.File) -> List<Description> {
   document = io.read(file.path()) catch e { fail Refusal { message: e.unquoted() } }
@@ -42,12 +47,17 @@ fn read_files(files: [cli.File], scope: Scope) -> Catalog {
 // The verdict is for standard error, if the output doesn't have it.
 data Answer { output: Text, verdict: Text?, is_clean: Bool }
 
-fn read_model(files: [cli.File]) -> Model { resolve.resolve(read_files(files, :tables)) }
+fn to_model(objects: Catalog, options: Options) -> Model {
+  trial = Trial.of(objects, options.open.map(id => id.text()), options.close.map(id => id.text()))
+  resolve.resolve(objects, trial)
+}
 
-fn make_tables(files: [cli.File], csv: report.Table?) -> Answer {
-  findings = Study.of(read_model(files))
+fn read_model(options: Options) -> Model { to_model(read_files(options.files, :tables), options) }
+
+fn make_tables(options: Options) -> Answer {
+  findings = Study.of(read_model(options))
   is_clean = findings.is_clean()
-  wanted = csv else return Answer { output: report.text(findings), verdict: none, is_clean }
+  wanted = options.csv else return Answer { output: report.text(findings), verdict: none, is_clean }
   Answer {
     output: report.csv_text(findings, wanted),
     verdict: report.verdict_text(findings),
@@ -55,15 +65,15 @@ fn make_tables(files: [cli.File], csv: report.Table?) -> Answer {
   }
 }
 
-fn read_model_with_values(files: [cli.File]) -> (Model, Inventory) {
-  objects = read_files(files, :power_flow)
-  model = resolve.resolve(objects)
+fn read_model_with_values(options: Options) -> (Model, Inventory) {
+  objects = read_files(options.files, :power_flow)
+  model = to_model(objects, options)
   inventory = Inventory.of(objects, model.grid)
   (model, inventory)
 }
 
-fn make_case(files: [cli.File]) -> Answer {
-  (model, inventory) = read_model_with_values(files)
+fn make_case(options: Options) -> Answer {
+  (model, inventory) = read_model_with_values(options)
   findings = Study.of(model)
   case = Case.of(findings, inventory)
   output: Text = if case.is_clean() { matpower.text(case) } else { "" }
@@ -72,11 +82,7 @@ fn make_case(files: [cli.File]) -> Answer {
 
 fn main() -> u8 {
   options = cli.read<Options>("stitch") catch e { return cli.report(e) }
-  answer = (if options.case {
-    make_case(options.files)
-  } else {
-    make_tables(options.files, options.csv)
-  }) catch e {
+  answer = (if options.case { make_case(options) } else { make_tables(options) }) catch e {
     return io.report(2, "stitch: {system.unquoted_line(e.message)}")
   }
 

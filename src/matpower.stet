@@ -20,6 +20,7 @@ pub fn text(case: Case) -> Text {
 
   output.add("];\n")
   for id in case.left_out { output.add(comment("left out: {id}")) }
+  for phrase in case.trial.phrases() { output.add(comment("set {phrase}")) }
 
   output
 }

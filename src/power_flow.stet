@@ -49,10 +49,12 @@ pub data Case {
   branches: List<Branch>,
   left_out: List<Text>,
   problems: List<Problem>,  // including the study's
+  trial: Trial,
 }
 
 pub fn Case.of(study: Study, inventory: Inventory) -> Case {
   claim if result.is_clean() { study.is_clean() and inventory.faults.is_empty() }
+  claim result.trial == study.trial
 
   // Each element is in just the one place that its form calls for, and nothing else is there.
   claim has_loads(study, inventory.elements, result.buses)
@@ -76,7 +78,7 @@ pub fn Case.of(study: Study, inventory: Inventory) -> Case {
   mark_sources(edit buses, generators, study.islands.count)
   left_out =
     inventory.elements.filter(element => element.form is :left_out).map(element => element.id)
-  Case { buses, generators, branches, left_out, problems }
+  Case { buses, generators, branches, left_out, problems, trial: study.trial }
 }
 
 pub fn Case.is_clean(self) -> Bool { @problems.is_empty() }

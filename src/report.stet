@@ -134,9 +134,11 @@ pub fn verdict_text(study: Study) -> Text { verdict_on(study, study.problems) }
 
 // A case has problems of its own, as well as its study's.
 pub fn verdict_on(study: Study, problems: [Problem]) -> Text {
-  if problems.is_empty() { return "Verdict: clean\n" }
+  var output = ""
+  for phrase in study.trial.phrases() { output.add("Set {printf.replace_control_chars(phrase)}\n") }
+  if problems.is_empty() { return output + "Verdict: clean\n" }
 
-  var output = "Verdict: not clean, with {problems.size.with_noun("problem", "problems")}\n"
+  output.add("Verdict: not clean, with {problems.size.with_noun("problem", "problems")}\n")
   members = study.buses.members()
   for problem in problems {
     // A value may hold a line break, which mustn't be able to forge a line of the report.

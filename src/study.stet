@@ -19,6 +19,7 @@ pub type Study {
   pub readonly is_supplied: List<Bool>,  // for each island
   pub readonly dangling: List<Dangling>,
   pub readonly problems: List<Problem>,
+  pub readonly trial: Trial,
 }
   // Two points share a bus exactly when closed switches or boundary joins connect them.
   claim topology.is_grouped_by(@grid, :bus, @buses)
@@ -33,7 +34,7 @@ pub type Study {
   }
 
 pub fn Study.of(take model: Model) -> Study {
-  claim result.grid == old model.grid
+  claim result.grid == old model.grid and result.trial == old model.trial
 
   // The verdict is clean in just this case, so a sound model is never refused either.
   claim result.is_clean()
@@ -60,6 +61,7 @@ pub fn Study.of(take model: Model) -> Study {
     is_supplied,
     dangling: loose_ends,
     problems,
+    trial: model.trial,
   }
 }
 
