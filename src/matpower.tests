@@ -7,6 +7,7 @@ import ./elements { Inventory }
 import ./flow_samples { injection, line, load, machine, out_of_service, shunt, transformer }
 import ./resolve
 import ./study { Study }
+import ./switching { Trial }
 
 // The spot 3 has no voltage. Only a transformer leads from the first four to the last two.
 const kilovolts: List<Int> = [110, 110, 110, 0, 20, 20]
@@ -60,7 +61,7 @@ fn to_xml(piece: Piece) -> Text {
   if piece.is_on { text } else { text + out_of_service(id) }
 }
 
-fn printed_case(pieces: [Piece], edit rng: random.Rng) -> Text? {
+fn printed_case(pieces: [Piece], edit rng: random.Rng, opened: [Text] = []) -> Text? {
   var bodies = pieces.map(piece => to_xml(piece))
   for spot, voltage in kilovolts {
     bodies.push(
@@ -74,7 +75,7 @@ fn printed_case(pieces: [Piece], edit rng: random.Rng) -> Text? {
 
   rng.shuffle(edit bodies)
   files = catalog_of(bodies.map(body => body[..]), :power_flow)
-  model = resolve.resolve(files)
+  model = resolve.resolve(files, Trial.of(files, opened, []))
   inventory = Inventory.of(files, model.grid)
   case = Case.of(Study.of(model), inventory)
   if case.is_clean() { text(case) } else { none }
@@ -215,4 +216,20 @@ test "a case agrees with a plain model, in any order of files" {
 
   // Most of them have a case to compare, and some don't.
   expect 120 < clean_count < 190
+}
+
+test "a trial's case is the plain model's without the opened switches, and ends with them" {
+  var changed_count = 0
+  for seed in 0..100 {
+    var rng = random.new(u64(seed))
+    pieces = List.filled_by(10 + seed % 10, at => draw_piece(edit rng, "e{at}"))
+    opened =
+      pieces.filter(piece => piece.class is :switch and piece.ends[0].a <= 1).map(piece => piece.id)
+    expected = expected_case(pieces.filter(piece => not opened.has(piece.id)))
+    listed = opened.sorted().map(id => "% set open: {id}\n").join("")
+    expect printed_case(pieces, edit rng, opened) == expected.map(case => case + listed)
+    if expected != expected_case(pieces) { changed_count += 1 }
+  }
+
+  expect changed_count > 20
 }

@@ -59,10 +59,10 @@ fn study_of(parts: [Part], order: [Size] = [0, 1, 2, 3]) -> Study {
   study_of_files(to_files(parts, usual_containers), order)
 }
 
-fn study_of_files(files: [Text], order: [Size]) -> Study {
+fn study_of_files(files: [Text], order: [Size], opened: [Text] = [], closed: [Text] = []) -> Study {
   var objects = Catalog.new()
   for at in order { objects.add("f{at}", Rdf.parse(document(files[at]))) }
-  Study.of(resolve.resolve(objects))
+  Study.of(resolve.resolve(objects, Trial.of(objects, opened, closed)))
 }
 
 fn reached(parts: [Part], links: [Link], start: Spot) -> Set<Spot> {
@@ -351,4 +351,50 @@ test "each set of buses that lines connect at different voltages is reported onc
   }
 
   expect reported.size == count
+}
+
+// ## A switching step
+
+// A piece, and whether the options open it or close it. That's ignored unless it's a switch.
+type Tried = (Planned, Bool?)
+
+test "a trial agrees with a plain model of the moved switches, in any order of options" (
+  others: List<Tried>,
+  switches: [(Spot, Spot, Bool?, Bool?); 3],
+  seed: u64,
+) {
+  // A drawn piece is seldom a working switch, so each network has three more.
+  var pieces = copy others
+  for (a, b, given, wanted) in switches {
+    link: Link = if given is none { :no_position } else if given == true { :open } else { :closed }
+    pieces.push(((:link(link, a, b), none), wanted))
+  }
+
+  plan = pieces.map(tried => tried.0)
+  var moved = copy plan, opened = List<Text>(), closed = List<Text>(), lines = Map<Text, Text>()
+  for at, ((piece, _), wanted) in pieces {
+    :link(:open | :closed | :no_position, a, b) = piece else continue
+    is_open = wanted else continue
+    moved[at].0 = :link(if is_open { :open } else { :closed }, a, b)
+    if is_open { opened.push("e{at}") } else { closed.push("e{at}") }
+    lines["e{at}"] = if is_open { "Set open: e{at}\n" } else { "Set closed: e{at}\n" }
+  }
+
+  var rng = random.new(seed)
+  rng.shuffle(edit opened)
+  rng.shuffle(edit closed)
+  files = files_with_outages(plan, usual_containers)
+  study = study_of_files(files, List.filled_by(files.size, at => at), opened, closed)
+  parts = working_parts(moved)
+  expect report.csv_text(study, :buses)
+    == expected_buses(parts, given_by_containers(usual_containers))
+  expect report.csv_text(study, :lines) == expected_lines(moved)
+
+  mixes_voltages = reached(parts, circuit_links, point_count - 1).size > 1
+  expect study.is_clean() == not (has_fault(moved) or mixes_voltages)
+
+  // The rest of the report is what editing the files would give.
+  edited = report.text(study_shuffled(files_with_outages(moved, usual_containers), seed))
+  listed = lines.keys().sorted().map(id => lines[id]).join("")
+  expect report.text(study) == edited.replace("\nVerdict: ", "\n{listed}Verdict: ")
 }
