@@ -116,6 +116,38 @@ pub proof fn what_any_file_opens_never_conducts(
   }
 }
 
+// The harm: a trial answers another question than the planner's, because a switch that they named
+// has stayed where it was, or one that they didn't name has moved.
+pub proof fn only_the_named_switches_move(files: Catalog, opened: [Text], closed: [Text]) {
+  claim if Trial.of(files, opened, closed) returns trial
+      and resolve.resolve(files, trial) returns tried
+      and resolve.resolve(files) returns real {
+    every item in tried.grid.equipment {
+      if opened.has(item.id) {
+        item.role == :switch(:open)
+      } else if closed.has(item.id) {
+        item.role == :switch(:closed)
+      } else {
+        every original in real.grid.equipment {
+          if original.id == item.id and (original.role is :switch(_) or item.role is :switch(_)) {
+            item.role == original.role
+          }
+        }
+      }
+    }
+  }
+}
+
+// The harm: naming a switch hides that the files contradict each other about it.
+pub proof fn a_disputed_position_is_never_clean(files: Catalog, trial: Trial, a: Value, b: Value) {
+  require any _, object in files.objects { object.values.has(a) and object.values.has(b) }
+  require a.property == :open and a.text == "true", b.property == :open and b.text == "false"
+
+  claim if resolve.resolve(files, trial) returns model and Study.of(model) returns study {
+    not study.is_clean()
+  }
+}
+
 // The harm: planners trust a clean verdict, though nobody has said where some switch is.
 pub proof fn a_clean_study_was_told_every_position(files: Catalog, trial: Trial) {
   claim if resolve.resolve(files, trial) returns model

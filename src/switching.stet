@@ -9,12 +9,31 @@ pub type Trial { pub readonly positions: Map<Text, Position> = Map() }  // by th
 pub const no_trial = Trial {}
 
 pub fn Trial.of(files: Catalog, opened: [Text], closed: [Text]) -> Trial {
+  claim succeeds == every id in opened + closed { can_set(files, opened, closed, id) }
+
+  // It has just the named switches, so neither the options' order nor a repeat can matter.
+  claim if succeeds {
+    every id: Text {
+      (result.positions.get(id) == :open) == opened.has(id)
+        and (result.positions.get(id) == :closed) == closed.has(id)
+    }
+  }
+
   to_open = Set.of(opened)
   to_close = Set.of(closed)
   var positions = Map<Text, Position>()
 
   // They're sorted, so that the order of the options can't decide which id is refused.
-  for id in (opened + closed).sorted() {
+  ids = (opened + closed).sorted()
+  for done, id in ids {
+    invariant every past in ids[..done] {
+      can_set(files, opened, closed, past) and positions.has(past)
+    }
+
+    invariant every past, position in positions {
+      if position == :open { opened.has(past) } else { position == :closed and closed.has(past) }
+    }
+
     check_switch(files, id)
     if to_open.has(id) and to_close.has(id) {
       fail Refusal { message: "can't set {id}, which is given to both --open and --close" }
@@ -24,6 +43,10 @@ pub fn Trial.of(files: Catalog, opened: [Text], closed: [Text]) -> Trial {
   }
 
   Trial { positions }
+}
+
+spec fn can_set(files: Catalog, opened: [Text], closed: [Text], id: Text) -> Bool {
+  files.objects.get(id)?.kind == :switch and not (opened.has(id) and closed.has(id))
 }
 
 fn check_switch(files: Catalog, id: Str) {
