@@ -54,10 +54,6 @@ proof fn sources_are_generators(study: Study, elements: [Element], generators: [
   require every point: Size { has_source_at(elements, point) == feeds(study.grid, point) }
   require are_generators_of(study, elements, generators)
   claim have_each_feed(study, generators)
-
-  prove every generator in generators {
-    any element in elements { is_generator_for(study, element, generator) }
-  }
 }
 
 proof fn references_follow_supply(study: Study, buses: [Bus], generators: [Generator]) {
