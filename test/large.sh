@@ -47,6 +47,16 @@ grep -qx 'Dangling equipment: 2' out
 grep -qx 'Unsupplied islands: 1' out
 grep -qx 'Verdict: clean' out
 
+# A trial opens each breaker among the north's first links, and each of those adds a bus.
+tried=$((links < 20000 ? links : 20000))
+opened=$((tried - tried / 10))
+"$PROGRAM" $(seq "$tried" | sed '/0$/d; s/^/--open=north_link/') north.xml south.xml > out
+
+grep -qx "Buses: $((links / 5 + 1 + opened))" out
+test "$(grep -c '^Set open: north_link' out)" = "$opened"
+grep '^Set ' out | LC_ALL=C sort -c
+grep -qx 'Verdict: clean' out
+
 # A third file gives each of the north's links a voltage of its own, and no two are the same.
 awk -v links="$links" 'BEGIN {
   print "<rdf:RDF xmlns:rdf=\"http://www.w3.org/1999/02/22-rdf-syntax-ns#\""
