@@ -30,6 +30,9 @@ expect_exit 0 "$PROGRAM" --case ./*.xml
 diff expected.m out
 expect_text err 'Verdict: clean'
 
+expect_exit 0 "$PROGRAM" --close feeder_breaker ./*.xml
+diff expected_trial.txt out
+
 expect_exit 1 "$PROGRAM" north.xml south.xml boundary.xml
 expect_text out 'switch dam_breaker has no known position'
 
