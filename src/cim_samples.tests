@@ -57,6 +57,11 @@ pub fn own_voltage(id: Str, level_id: Str) -> Text {
   describe(id, reference("ConductingEquipment.BaseVoltage", "{level_id}-base"))
 }
 
+// Makes a machine part of a generating unit.
+pub fn in_unit(id: Str, unit: Str) -> Text {
+  describe(id, reference("RotatingMachine.GeneratingUnit", unit))
+}
+
 pub fn point(id: Str, container: Str) -> Text {
   define("ConnectivityNode", id, reference("ConnectivityNode.ConnectivityNodeContainer", container))
 }

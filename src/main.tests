@@ -2,7 +2,7 @@
 import server/scenarios { CommandResult, run_command, start_command }
 import ./cim_samples {
   define, document, equipment, join, level, own_voltage, point, position, reference, value,
-  describe, values, winding,
+  describe, values, winding, in_unit,
 }
 import ./flow_samples { injection, line, load, machine, out_of_service, shunt, transformer }
 
@@ -840,4 +840,92 @@ test "a named switch's id may start with a dash, and can't end its line" with sc
   option = "--open '-x\u{85}\u{2028}quit'"
   expect try_step(option, odd).stdout.ends_with("\nSet open: -x\u{FFFD}\u{FFFD}quit\n{clean}")
   expect try_step("--case {option}", odd).stdout.ends_with("\n% set open: -x\u{FFFD}\u{FFFD}quit\n")
+}
+
+// ## A machine's unit
+
+// A line from a to a town at b, with no source yet.
+fn valley() -> Text {
+  level("hv", "110")
+    + point("a", "hv")
+    + point("b", "hv")
+    + line("tie", ["a", "b"])
+    + load("town", "b", "p=40 q=10")
+}
+
+// What `--case` gives for a model that has one problem.
+fn no_case(problem: Str) -> CommandResult {
+  CommandResult { exit_code: 1, stderr: "Verdict: not clean, with 1 problem\n- {problem}\n" }
+}
+
+test "a machine is left out of a case while its unit is out of service" with scenarios {
+  machines = machine("hydro", "a", "-152", "0")
+    + in_unit("hydro", "dam")
+    + describe("hydro", value("Equipment.inService", "true"))
+    + machine("gas", "b", "-40", "0")
+    + in_unit("gas", "plant")
+    + define("HydroGeneratingUnit", "dam")
+    + define("ThermalGeneratingUnit", "plant")
+    + define("WindGeneratingUnit", "spare", value("Equipment.inService", "false"))
+  outage = `<HydroGeneratingUnit rdf:about="#dam">`
+    + value("Equipment.inService", "false")
+    + "</HydroGeneratingUnit>"
+    + describe("plant", value("Equipment.inService", "true"))
+  stdout = """
+    function mpc = stitched
+    mpc.version = '2';
+    mpc.baseMVA = 100;
+    mpc.bus = [
+    1 1 0 0 0 0 1 1 0 110 1 1.1 0.9;
+    2 3 40 10 0 0 1 1 0 110 1 1.1 0.9;
+    ];
+    mpc.gen = [
+    2 40 0 9999 -9999 1 100 1 9999 -9999; % gas
+    ];
+    mpc.branch = [
+    1 2 0.01 0.1 0 0 0 0 0 0 1 -360 360; % tie
+    ];
+    % left out: hydro
+
+    """
+  expect stitch([valley(), machines, outage], "--case") == CommandResult { stdout, stderr: clean }
+}
+
+test "machines that share a unit go out of service with it, and that's clean" with scenarios {
+  machines = equipment("SynchronousMachine", "g1", ["a"])
+    + in_unit("g1", "dam")
+    + equipment("SynchronousMachine", "g2", ["a"])
+    + in_unit("g2", "dam")
+    + define("HydroGeneratingUnit", "dam", value("Equipment.inService", "0"))
+  stdout = """
+    Buses: 2
+    Bus  kV   Island  Name  Points
+    B1   110  I1            a
+    B2   110  I1            b
+
+    Lines and transformers: 1
+    Id   Class          From  To  Name
+    tie  ACLineSegment  B1    B2
+
+    Dangling equipment: 3
+    Id   Class               Reason                          Name
+    g1   SynchronousMachine  disconnected or out of service
+    g2   SynchronousMachine  disconnected or out of service
+    tie  ACLineSegment       nothing else is at a
+
+    Unsupplied islands: 1
+    Island  Buses
+    I1      B1 B2
+
+    Verdict: clean
+
+    """
+  expect stitch([valley(), machines]) == CommandResult { stdout }
+}
+
+test "a machine whose unit isn't defined gets no case" with scenarios {
+  hydro = machine("hydro", "a", "-40", "0") + in_unit("hydro", "nowhere")
+  expect stitch([valley(), hydro], "--case") == no_case(
+    "hydro has nowhere as its RotatingMachine.GeneratingUnit, which no file defines (f1:2)"
+  )
 }
