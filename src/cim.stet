@@ -59,6 +59,7 @@ pub table Property | tag: Str                                     | is_electrica
   own_voltage      | "ConductingEquipment.BaseVoltage"            | false
   open             | "Switch.open"                                | false
   operating_mode   | "SynchronousMachine.operatingMode"           | false
+  unit             | "RotatingMachine.GeneratingUnit"             | false
   joined_point     | "BoundaryJoin.ConnectivityNode"              | false
   load_p           | "EnergyConsumer.p"                           | true
   load_q           | "EnergyConsumer.q"                           | true
@@ -92,7 +93,7 @@ pub fn Property.belongs_to(self, kind: Kind) -> Bool {
     :equipment | :point | :sequence_number | :connected => kind is :terminal
     :in_service | :own_voltage => equipment_kinds.has(kind)
     :open => kind is :switch
-    :operating_mode => kind is :source
+    :operating_mode | :unit => kind is :source
     :joined_point => kind is :join
     :load_p | :load_q => kind is :load
     :machine_p | :machine_q | :injection_p | :injection_q | :source_p | :source_q => kind is :source
@@ -104,14 +105,17 @@ pub fn Property.belongs_to(self, kind: Kind) -> Bool {
 
 // These are read from just one class of their kind.
 pub table only_class(property: Property) -> Str? {
-  :machine_p or :machine_q      => "SynchronousMachine"
-  :injection_p or :injection_q  => "ExternalNetworkInjection"
-  :source_p or :source_q        => "EnergySource"
-  :section_b or :sections       => "LinearShuntCompensator"
-  :line_r or :line_x or :line_b => "ACLineSegment"
-  :series_r or :series_x        => "SeriesCompensator"
-  else                          => none
+  :unit or :machine_p or :machine_q => "SynchronousMachine"
+  :injection_p or :injection_q      => "ExternalNetworkInjection"
+  :source_p or :source_q            => "EnergySource"
+  :section_b or :sections           => "LinearShuntCompensator"
+  :line_r or :line_x or :line_b     => "ACLineSegment"
+  :series_r or :series_x            => "SeriesCompensator"
+  else                              => none
 }
+
+// CIM also gives it to classes that aren't supported, and there it isn't a mistake.
+pub fn Property.is_skipped_on(self, kind: Kind) -> Bool { self is :unit and kind is :unknown }
 
 // How much is read. Only a power flow needs windings and electrical values, so for the tables
 // they're like any other class or property that isn't supported.

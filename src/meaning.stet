@@ -325,10 +325,17 @@ pub spec fn has_both_ends(objects: Map<Text, Object>, equipment: Text) -> Bool {
     }
 }
 
-// No file gives it another kind, or a value that wouldn't be read.
+// Whatever the files give for it is neither read nor a mistake.
+spec fn is_skipped(object: Object, property: Property) -> Bool {
+  object.kind == :unknown and property == :unit
+}
+
+// No file gives it another kind, or a value that would be lost.
 pub spec fn fits_its_class(object: Object) -> Bool {
   object.rival_classes.is_empty() and every value in object.values {
-    value.property.belongs_to(object.kind)
-      and if cim.only_class(value.property) is some(class) { object.class == class }
+    if not is_skipped(object, value.property) {
+      value.property.belongs_to(object.kind)
+        and if cim.only_class(value.property) is some(class) { object.class == class }
+    }
   }
 }

@@ -34,6 +34,7 @@ test "every property is noticed under each class that may have it, even with a s
     ("connected", terminals, :connected),
     ("open", switches, :open),
     ("operatingMode", sources, :operating_mode),
+    ("GeneratingUnit", sources, :unit),
     ("inService", switches + sources + others, :in_service),
     ("BaseVoltage", switches + sources + others, :own_voltage),
   )
@@ -76,6 +77,9 @@ test "CIM's own properties aren't taken for misspellings" {
     "CsConverter.operatingMode",
     "BaseVoltage.VoltageLevel",
     "GovCT1.ropen",
+    "GeneratingUnit.RotatingMachine",
+    "ControlAreaGeneratingUnit.GeneratingUnit",
+    "GrossToNetActivePowerCurve.GeneratingUnit",
     "IdentifiedObject.mRID",
     "ACLineSegment.r0",
     "ACLineSegment.gch",

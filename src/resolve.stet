@@ -149,7 +149,7 @@ fn Resolver.check_class(edit self, object: Object) {
 
   // A value is only read from the kind of object that it belongs to. If its id or the object's
   // class is wrong, it would be lost without a word.
-  misplaced = object.values.filter(value => not is_read_from(object, value.property))
+  misplaced = object.values.filter(value => is_misplaced(object, value.property))
   if misplaced.is_empty() { return }
   for property in Property.all {
     value = misplaced.first_where(given => given.property == property) else continue
@@ -157,9 +157,10 @@ fn Resolver.check_class(edit self, object: Object) {
   }
 }
 
-fn is_read_from(object: Object, property: Property) -> Bool {
-  if cim.only_class(property) is some(class) and class != object.class { return false }
-  property.belongs_to(object.kind)
+fn is_misplaced(object: Object, property: Property) -> Bool {
+  if property.is_skipped_on(object.kind) { return false }
+  if cim.only_class(property) is some(class) and class != object.class { return true }
+  not property.belongs_to(object.kind)
 }
 
 // Such an object connects nothing. It may not be what its definition says, or it has a misplaced

@@ -1,6 +1,6 @@
 import ./cim_samples {
   base_voltage, catalog_of, define, describe, equipment, join, level, own_voltage, point, position,
-  reference, value,
+  reference, value, in_unit,
 }
 
 // Resolves these files after one that has the points a and b, at 110 kV.
@@ -256,6 +256,7 @@ test "a join with a flag is a fault, and joins nothing" {
 test "each property is a fault on every class that it isn't read from" {
   equipment_classes: List<Str> = [
     "Breaker", "ACLineSegment", "PowerTransformer", "EnergySource", "ConformLoad", "Junction",
+    "SynchronousMachine", "ExternalNetworkInjection",
   ]
   (tag, owners): (Str, List<Str>) = each(
     ("BaseVoltage.nominalVoltage", ["BaseVoltage"]),
@@ -269,7 +270,11 @@ test "each property is a fault on every class that it isn't read from" {
     ("Equipment.inService", equipment_classes + ["GeneratingUnit"]),
     ("ConductingEquipment.BaseVoltage", equipment_classes + ["GeneratingUnit"]),
     ("Switch.open", ["Breaker"]),
-    ("SynchronousMachine.operatingMode", ["EnergySource"]),
+    (
+      "SynchronousMachine.operatingMode",
+      ["SynchronousMachine", "ExternalNetworkInjection", "EnergySource"],
+    ),
+    ("RotatingMachine.GeneratingUnit", ["SynchronousMachine", "GeneratingUnit"]),
     ("BoundaryJoin.ConnectivityNode", ["BoundaryJoin"]),
   )
   others: List<Str> = ["BaseVoltage", "VoltageLevel", "Bay", "Line", "ConnectivityNode", "Terminal"]
@@ -405,6 +410,39 @@ test "a missing end is a fault on a closed switch, in service or not, and on not
   is_fault = is_open == "false" and not stubs.all(stub => stub is :attached | :unplugged)
   expect model_of([file]).faults.map(fault => fault.id)
     == if is_fault { ["e"] } else { List<Text>() }
+}
+
+// ## A machine's unit
+
+const unit_tag = "RotatingMachine.GeneratingUnit"
+
+fn stopped_unit(id: Str) -> Text {
+  define("HydroGeneratingUnit", id, value("Equipment.inService", "false"))
+}
+
+test "a unit on another supported class is a fault, and changes nothing" {
+  class = each("ExternalNetworkInjection", "EnergySource", "ConformLoad", "Breaker")
+  item = equipment(class, "e", ["a"]) + stopped_unit("u")
+  link = in_unit("e", each("u", "gone"))
+  expect faults_of([item, link]) == ["e has {unit_tag}, but is of class {class}"]
+  expect only_item([item, link]) == only_item([item])
+}
+
+test "a unit on an unsupported class is skipped, however it's given" {
+  item = stopped_unit("u")
+    + each(define("AsynchronousMachine", "e"), equipment("AsynchronousMachine", "e", ["a"]))
+  link = each(
+    reference(unit_tag, "u"),
+    reference(unit_tag, "gone") + reference(unit_tag, "a"),
+    value(unit_tag, "u"),
+    reference("RotatingMachine.GeneratingUnt", "u"),
+  )
+  expect model_of([item, describe("e", link)]) == model_of([item])
+}
+
+test "a unit that's given to an id which no file defines is a fault" {
+  expect faults_of([stopped_unit("u"), in_unit("g", "u")])
+    == ["#g is described, but no file defines it"]
 }
 
 // ## A trial
