@@ -2,7 +2,9 @@
 // rules. The model has its own arithmetic.
 import decimal
 import random
-import ./cim_samples { catalog_of, define, describe, equipment, level, point, position, reference }
+import ./cim_samples {
+  catalog_of, define, describe, equipment, in_unit, level, point, position, reference,
+}
 import ./elements { Inventory }
 import ./flow_samples { injection, line, load, machine, out_of_service, shunt, transformer }
 import ./resolve
@@ -44,7 +46,7 @@ fn draw_piece(edit rng: random.Rng, id: Text) -> Piece {
 fn to_xml(piece: Piece) -> Text {
   (id, end, at) = (piece.id, piece.ends[0], piece.ends.map(one => "p{one.spot}"))
   motor = describe(id, reference("SynchronousMachine.operatingMode", "Mode.motor"))
-  text = match piece.class {
+  var text = match piece.class {
     :switch => equipment("Breaker", id, [at[0], at[1]]) + position(id, "false")
     :line => line(id, [at[0], at[1]], "r={end.a} x={end.b} bch={end.c}e-6")
     :transformer => {
@@ -58,7 +60,17 @@ fn to_xml(piece: Piece) -> Text {
     :shunt => shunt(id, at[0], "{end.b}e-6", "{end.c}")
   }
 
-  if piece.is_on { text } else { text + out_of_service(id) }
+  // About half of the machines have a unit, and then that's what is taken out of service.
+  has_unit = piece.class is :machine | :motor and end.c % 2 == 0
+  if has_unit {
+    text.add(define("GeneratingUnit", "{id}.unit") + in_unit(id, "{id}.unit"))
+  }
+
+  if not piece.is_on {
+    text.add(out_of_service(if has_unit { "{id}.unit" } else { id }))
+  }
+
+  text
 }
 
 fn printed_case(pieces: [Piece], edit rng: random.Rng, opened: [Text] = []) -> Text? {

@@ -149,6 +149,19 @@ pub spec fn has_terminal(objects: Map<Text, Object>, equipment: Text, point: Tex
   any _, terminal in objects { attaches(terminal, equipment, point) }
 }
 
+pub spec fn is_machine(object: Object) -> Bool {
+  object.kind == :source and object.class == "SynchronousMachine"
+}
+
+spec fn needs_unit(object: Object) -> Bool { is_machine(object) and is_given(object, :unit) }
+
+// If it's a machine that names a unit, that's an object of an unsupported class, and is in service.
+pub spec fn can_run(objects: Map<Text, Object>, object: Object) -> Bool {
+  not needs_unit(object) or any id, unit in objects {
+    refers_to(object, :unit, id) and unit.kind == :unknown and all_say(unit, :in_service, true)
+  }
+}
+
 // It's only attached where the files say. If `is_complete`, it's attached at every such point.
 pub spec fn is_wired(
   objects: Map<Text, Object>,
@@ -157,7 +170,8 @@ pub spec fn is_wired(
   is_complete: Bool,
 ) -> Bool {
   objects.get(item.id) is some(object) and every at, point in points {
-    is_declared = is_live(object) and has_terminal(objects, item.id, point.id)
+    is_declared =
+      is_live(object) and can_run(objects, object) and has_terminal(objects, item.id, point.id)
     if item.ends.has(:at(at)) { is_declared } else { not (is_declared and is_complete) }
   }
 }
@@ -281,6 +295,13 @@ spec fn has_one_voltage(object: Object) -> Bool {
   }
 }
 
+// If it's a machine that names a unit, it's clear which that is, and whether it's in service.
+pub spec fn has_sound_unit(objects: Map<Text, Object>, object: Object) -> Bool {
+  not needs_unit(object) or any id, unit in objects {
+    refers_to(object, :unit, id) and unit.kind == :unknown and is_settled(unit, :in_service)
+  }
+}
+
 spec fn is_readable_item(objects: Map<Text, Object>, object: Object) -> Bool {
   is_settled(object, :in_service) and resolves(objects, object, :own_voltage)
 }
@@ -303,6 +324,7 @@ pub spec fn is_readable(objects: Map<Text, Object>, object: Object) -> Bool {
     }
     :switch => is_readable_item(objects, object) and is_settled(object, :open)
     :source => is_readable_item(objects, object)
+      and has_sound_unit(objects, object)
       and (runs_as(object, "generator") or runs_as(object, "motor") or runs_as(object, "condenser"))
     :line | :transformer | :load | :passive => is_readable_item(objects, object)
     :container | :winding | :unknown => true

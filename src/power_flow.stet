@@ -8,7 +8,7 @@ import ./fraction { Fraction }
 import ./grid { Grid }
 import ./meaning { has_each_item }
 import ./resolve
-import ./study { Study }
+import ./study { Study, a_stopped_machine_is_attached_to_nothing, is_stopped_machine }
 import ./switching { Trial }
 import ./topology
 import ./verdict { Problem }
@@ -461,4 +461,19 @@ pub proof fn each_supplied_island_has_one_reference(files: Catalog, trial: Trial
     sources_are_generators(study, inventory.elements, case.generators)
     references_follow_supply(study, case.buses, case.generators)
   }
+}
+
+// The harm: a power flow counts on what a machine produces or consumes, though it can't run.
+pub proof fn a_stopped_machine_is_left_out(files: Catalog, trial: Trial, id: Text) {
+  require is_stopped_machine(files, id)
+
+  claim if resolve.resolve(files, trial) returns model
+      and Inventory.of(files, model.grid) returns inventory
+      and inventory.faults.is_empty() {
+    every element in inventory.elements {
+      if element.id == id { element.form is :left_out }
+    }
+  }
+
+  a_stopped_machine_is_attached_to_nothing(files, trial, id)
 }

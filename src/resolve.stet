@@ -3,10 +3,11 @@ import ./catalog { Catalog, Fault, Object, Value }
 import ./cim { Kind, Property, equipment_kinds }
 import ./grid { End, Equipment, Grid, Join, Kilovolts, Point, Position, Role, Terminal }
 import ./meaning {
-  all_say, are_distinct, attaches, fits_its_class, has_both_ends, has_each_item, has_each_join,
-  has_each_point, has_its_terminals, is_its_terminal, has_its_voltage, has_role, has_terminal,
-  is_at, is_equipment, is_given, is_item_for, is_join_for, is_live, is_readable, is_rated,
-  is_rated_at, is_terminal_of, is_tied, is_wired, names, names_a_point, refers_to, resolves, ties,
+  all_say, are_distinct, attaches, can_run, fits_its_class, has_both_ends, has_each_item,
+  has_each_join, has_each_point, has_its_terminals, is_its_terminal, has_its_voltage, has_role,
+  has_terminal, is_at, is_equipment, is_given, is_item_for, is_join_for, is_live, is_readable,
+  is_rated, is_rated_at, is_terminal_of, is_tied, is_wired, names, names_a_point, refers_to,
+  resolves, ties,
 }
 import ./switching { Trial, no_trial }
 
@@ -427,7 +428,8 @@ fn Resolver.equipment(edit self, object: Object) -> Equipment? {
   claim if result is some(item) { has_its_terminals(@files.objects, @points, item) }
   claim if result is some(item) {
     every at: Size {
-      is_declared = is_live(object) and (old self).has_end(object.id, at)
+      is_declared =
+        is_live(object) and can_run(@files.objects, object) and (old self).has_end(object.id, at)
       if item.ends.has(:at(at)) { is_declared } else { not (is_declared and @faults.is_empty()) }
     }
   }

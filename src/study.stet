@@ -3,7 +3,7 @@ import ./catalog { Catalog, Value }
 import ./dangling { Dangling }
 import ./grid { Equipment, Grid, Kilovolts }
 import ./groups { Groups }
-import ./meaning { has_both_ends, is_given_at }
+import ./meaning { has_both_ends, is_given_at, is_machine }
 import ./resolve { Model }
 import ./switching { Trial }
 import ./topology { are_connected }
@@ -110,6 +110,33 @@ pub proof fn what_any_file_opens_never_conducts(
   claim if resolve.resolve(files, trial) returns model {
     every item in model.grid.equipment {
       if item.id == id and topology.may_cross(:island, item.role) {
+        every at: Size { not item.ends.has(:at(at)) }
+      }
+    }
+  }
+}
+
+// Some file says that the machine is out of service, or that a unit which any file gives it is.
+pub spec fn is_stopped_machine(files: Catalog, id: Text) -> Bool {
+  files.objects.get(id) is some(machine)
+    and is_machine(machine)
+    and any other, object in files.objects {
+      (other == id
+          or any link in machine.values { link.property == :unit and link.text == "#{other}" })
+        and any flag in object.values {
+          flag.property == :in_service and (flag.text == "false" or flag.text == "0")
+        }
+    }
+}
+
+// The harm: an island counts as supplied because of a machine that can't run. Only a source that's
+// attached to a point supplies it.
+pub proof fn a_stopped_machine_is_attached_to_nothing(files: Catalog, trial: Trial, id: Text) {
+  require is_stopped_machine(files, id)
+
+  claim if resolve.resolve(files, trial) returns model {
+    every item in model.grid.equipment {
+      if item.id == id {
         every at: Size { not item.ends.has(:at(at)) }
       }
     }

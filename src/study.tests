@@ -1,7 +1,8 @@
 // Writes generated networks as XML, and compares their studies with a slow model of the spec.
 import random
 import ./cim_samples {
-  define, describe, document, equipment, join, level, own_voltage, point, position, value,
+  define, describe, document, equipment, join, level, own_voltage, point, position, value, in_unit,
+  reference,
 }
 import ./report
 import ./catalog { Catalog }
@@ -249,6 +250,87 @@ test "the printed tables leave out what's off or in doubt, in any order of files
 
   mixes_voltages = reached(parts, circuit_links, point_count - 1).size > 1
   expect study.is_clean() == not (has_fault(plan) or mixes_voltages)
+}
+
+// ## Machines and their units
+
+// What the files say of a machine's or a unit's service. It's none if that's in doubt.
+table Service | tag: Str              | texts: [Str]      | is_on: Bool? {
+  unsaid      | "Equipment.inService" | []                | true
+  running     | "Equipment.inService" | ["true", "1"]     | true
+  stopped     | "Equipment.inService" | ["0", "false"]    | false
+  disputed    | "Equipment.inService" | ["true", "false"] | none
+  invalid     | "Equipment.inService" | ["true", "no"]    | none
+  misspelled  | "Equipment.inServace" | ["true"]          | none
+}
+
+type UnitNumber = Int where 0 <= it < 2
+type BadReference = broken | disputed | misspelled | to_a_point
+type Membership = no_unit | unit(UnitNumber) | in_doubt(BadReference)
+type Machine { spot: Spot, service: Service, membership: Membership }
+
+fn service_files(id: Str, service: Service) -> List<Text> {
+  service.texts.map(text => describe(id, value(service.tag, text)))
+}
+
+fn machine_files(id: Str, machine: Machine) -> List<Text> {
+  links: List<Text> = match machine.membership {
+    :no_unit => []
+    :unit(number) => [in_unit(id, "u{number}"), in_unit(id, "u{number}")]
+    :in_doubt(:broken) => [in_unit(id, "gone")]
+    :in_doubt(:disputed) => [in_unit(id, "u0"), in_unit(id, "u1")]
+    :in_doubt(:misspelled) => [describe(id, reference("RotatingMachine.GeneratingUnt", "u0"))]
+    :in_doubt(:to_a_point) => [in_unit(id, "p0")]
+  }
+
+  links
+    + service_files(id, machine.service)
+    + [equipment("SynchronousMachine", id, ["p{machine.spot}"])]
+}
+
+test "a machine supplies its island only while it and its unit are clearly in service" (
+  parts: List<Part>,
+  machines: [Machine; 3],
+  units: [Service; 2],
+  seed: u64,
+) {
+  var files = to_files(parts, usual_containers)
+  for number, service in units {
+    files.append(service_files("u{number}", service) + [define("GeneratingUnit", "u{number}")])
+  }
+
+  var working = copy parts, blamed = List<Text>()
+  for at, machine in machines {
+    files.append(machine_files("m{at}", machine))
+    if machine.service.is_on is none { blamed.push("m{at}") }
+    var is_on = machine.service.is_on == true
+    match machine.membership {
+      :no_unit => {}
+      :unit(number) => {
+        if units[number].is_on is none { blamed.push_unique("u{number}") }
+        is_on = is_on and units[number].is_on == true
+      }
+      :in_doubt(_) => {
+        blamed.push("m{at}")
+        is_on = false
+      }
+    }
+
+    if is_on { working.push(:source(machine.spot)) }
+  }
+
+  study = study_shuffled(files, seed)
+  for spot in spots {
+    expect study.is_supplied[study.islands.of[spot]]
+      == reached(working, island_links, spot).any(other => working.has(:source(other)))
+  }
+
+  // Each mistake is one more problem, and an outage is none.
+  others = study_of(parts).problems
+  added = study.problems.filter(problem => not others.has(problem))
+  expect added.size == blamed.size
+  expect added.filter_map(problem => if problem is :input(fault) { copy fault.id } else { none })
+    == blamed.sorted()
 }
 
 // ## Voltages from containers and from equipment
