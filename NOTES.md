@@ -1,9 +1,9 @@
 # Notes
 
 ## Open questions
-- **Should naming a switch excuse a position that the files dispute, or give wrongly?** Here it
-  doesn't, by rule 5. The switch takes the named position in the tables, but the files' fault is
-  still reported, so the verdict isn't clean and no case is printed.
+- **Should a unit's other mistakes detach its machines?** A unit may have a misplaced flag, such as
+  `Switch.open`, or be described as a supported class. That prevents a clean verdict, but here its
+  machines stay attached in the tables, since only its `Equipment.inService` decides.
 
 ## Rules that must always hold
 1. Two points share a bus exactly when closed switches or declared boundary joins connect them.
@@ -24,6 +24,8 @@
     those options, every switch is where the files say.
 13. The order of the options doesn't change the tables, the case or the verdict.
 14. A trial never passes for the real network: its verdict and its case list each named switch.
+15. A machine never supplies an island, or counts at a bus of a case, while the files put it or its
+    unit out of service.
 
 ## Other rules
 - A join is declared by a `BoundaryJoin`, in this program's own namespace, since CIM has no class for
@@ -37,6 +39,13 @@
 - `Switch.normalOpen` isn't a position. A switch with no position connects nothing.
 - A terminal with `connected` false, or on equipment with `inService` false, is attached to nothing.
   So a closed switch that's out of service, or has a disconnected terminal, connects nothing.
+- A SynchronousMachine is out of service if it or its unit is. Machines may share a unit, and needn't
+  have one. A unit is any defined object of a class that isn't supported, and one that no machine
+  names changes nothing.
+- If a machine's `RotatingMachine.GeneratingUnit` is broken, disputed or misspelled, or leads to a
+  supported class, the verdict isn't clean and the machine is attached to nothing. The same goes if
+  its unit's `Equipment.inService` is invalid, disputed or misspelled, which is one problem for the
+  unit. The reference is misplaced on any other supported class, and skipped on an unsupported one.
 - A property on a class that can't have it, such as `Switch.open` on a line, prevents a clean
   verdict. If it's `open`, `connected` or `inService`, that equipment, terminal or join connects
   nothing.
@@ -127,7 +136,7 @@
 - A named switch counts as open or closed in every rule above. So closing one that has a missing end
   prevents a clean verdict, and opening it leaves it just listed as dangling.
 - The files' `Switch.open` is still checked on a named switch. One that's invalid, misspelled or
-  disputed prevents a clean verdict.
+  disputed prevents a clean verdict, though the switch takes the named position in the tables.
 - The definition's class decides whether an id is a switch's. An id that's only described isn't
   defined.
 - The argument after the option is the id, even if it starts with a dash.

@@ -280,7 +280,7 @@ pub spec fn is_given_at(objects: Map<Text, Object>, point: Text, voltage: Kilovo
 
 // ## Input that isn't broken or contradictory
 
-spec fn is_settled(object: Object, flag: Property) -> Bool {
+pub spec fn is_settled(object: Object, flag: Property) -> Bool {
   all_say(object, flag, true) or all_say(object, flag, false)
 }
 

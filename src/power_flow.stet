@@ -476,4 +476,9 @@ pub proof fn a_stopped_machine_is_left_out(files: Catalog, trial: Trial, id: Tex
   }
 
   a_stopped_machine_is_attached_to_nothing(files, trial, id)
+  if resolve.resolve(files, trial) returns model
+      and Inventory.of(files, model.grid) returns inventory
+      and inventory.faults.is_empty() {
+    an_unattached_source_is_left_out(files, model.grid, inventory.elements, id)
+  }
 }

@@ -5,9 +5,9 @@ import ./grid { End, Equipment, Grid, Join, Kilovolts, Point, Position, Role, Te
 import ./meaning {
   all_say, are_distinct, attaches, can_run, fits_its_class, has_both_ends, has_each_item,
   has_each_join, has_each_point, has_its_terminals, is_its_terminal, has_its_voltage, has_role,
-  has_terminal, is_at, is_equipment, is_given, is_item_for, is_join_for, is_live, is_readable,
-  is_rated, is_rated_at, is_terminal_of, is_tied, is_wired, names, names_a_point, refers_to,
-  resolves, ties,
+  has_sound_unit, is_settled, has_terminal, is_at, is_equipment, is_given, is_item_for, is_join_for,
+  is_live, is_readable, is_rated, is_rated_at, is_terminal_of, is_tied, is_wired, names,
+  names_a_point, refers_to, resolves, ties,
 }
 import ./switching { Trial, no_trial }
 
@@ -23,8 +23,9 @@ type Resolver {
   faults: List<Fault>,
   voltages: Map<Text, Kilovolts> = Map(),  // of base voltages, voltage levels and bays
   points: List<Point> = [],
-  point_numbers: Map<Text, Size> = Map(),        // each point's index, by its id
+  point_numbers: Map<Text, Size> = Map(),  // each point's index, by its id
   terminals: Map<Text, List<Terminal>> = Map(),  // by their equipment
+  services: Map<Text, Bool> = Map(),  // whether each unit that has been read is in service
 }
   claim every id, at in @point_numbers { at < @points.size and @points[at].id == id }
   claim every at, point in @points { @point_numbers.get(point.id) == at }
@@ -32,6 +33,12 @@ type Resolver {
   claim every point in @points { has_its_voltage(@files.objects, point) }
   claim every owner, terminals in @terminals {
     every terminal in terminals { is_its_terminal(@files.objects, @points, owner, terminal) }
+  }
+
+  claim every id, is_on in @services {
+    @files.objects.get(id) is some(unit)
+      and is_on == all_say(unit, :in_service, true)
+      and (not @faults.is_empty() or is_settled(unit, :in_service))
   }
 
   claim every method { @faults.size >= old @faults.size }
@@ -158,10 +165,13 @@ fn Resolver.check_class(edit self, object: Object) {
   }
 }
 
+fn is_read_from(object: Object, property: Property) -> Bool {
+  if cim.only_class(property) is some(class) and class != object.class { return false }
+  property.belongs_to(object.kind)
+}
+
 fn is_misplaced(object: Object, property: Property) -> Bool {
-  if property.is_skipped_on(object.kind) { return false }
-  if cim.only_class(property) is some(class) and class != object.class { return true }
-  not property.belongs_to(object.kind)
+  not is_read_from(object, property) and not property.is_skipped_on(object.kind)
 }
 
 // Such an object connects nothing. It may not be what its definition says, or it has a misplaced
@@ -420,7 +430,7 @@ fn Resolver.all_equipment(edit self) -> List<Equipment> {
 
 // An object of an unknown class is only equipment if it has a terminal.
 fn Resolver.equipment(edit self, object: Object) -> Equipment? {
-  proved require is_equipment(object.kind) or object.kind == :unknown
+  proved require @is_defined(object) and (is_equipment(object.kind) or object.kind == :unknown)
   proved require @has_voltages_of(:base_voltage)
   claim @has_checked(object)
   claim if is_equipment(object.kind) { result is not none }
@@ -468,7 +478,9 @@ fn Resolver.equipment(edit self, object: Object) -> Equipment? {
     @report(object, "is a closed switch with an end that has no point")
   }
 
-  is_attached = @is_on(object, :in_service) and not has_extra_ends and not is_in_doubt(object)
+  // Both are read, since an outage of one doesn't excuse a mistake in the other.
+  (is_on, is_unit_on) = (@is_in_service(object), @is_unit_in_service(object))
+  is_attached = is_on and is_unit_on and not has_extra_ends and not is_in_doubt(object)
   var all = terminals.map(terminal => {
     if is_attached { return terminal }
     Terminal { ..terminal, end: :disconnected(terminal.end.named_point()) }
@@ -485,6 +497,29 @@ fn Resolver.equipment(edit self, object: Object) -> Equipment? {
     voltage: @own_voltage(object),
     terminals: if role is :transformer { ordered } else { [] },
   }
+}
+
+// Any object of an unknown class may be a unit. It's read once, however many machines share it.
+fn Resolver.is_in_service(edit self, object: Object) -> Bool {
+  proved require @is_defined(object)
+  claim result == all_say(object, :in_service, true)
+  claim if @faults.is_empty() { is_settled(object, :in_service) }
+
+  if @services.get(object.id) is some(known) { return known }
+  is_on = @is_on(object, :in_service)
+  if object.kind == :unknown { @services[object.id] = is_on }
+  is_on
+}
+
+// It's true of anything that has no unit.
+fn Resolver.is_unit_in_service(edit self, object: Object) -> Bool {
+  claim result == can_run(@files.objects, object)
+  claim if @faults.is_empty() { has_sound_unit(@files.objects, object) }
+
+  if not is_read_from(object, :unit) or not object.has(:unit) { return true }
+  unit = @follow(object, :unit, [:unknown]) else return false
+  files = @files
+  @is_in_service(files.objects[unit])
 }
 
 // A transformer's ends differ, so its voltage is checked like any other, and then left out.

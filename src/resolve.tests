@@ -420,6 +420,46 @@ fn stopped_unit(id: Str) -> Text {
   define("HydroGeneratingUnit", id, value("Equipment.inService", "false"))
 }
 
+test "a reference to a unit that's in doubt is a fault, and the machine is attached to nothing" {
+  slip = each("RotatingMachine.GeneratingUnt", "SynchronousMachine.GeneratingUnit")
+  (doubt, message): (Text, Text) = each(
+    (reference(unit_tag, "gone"), "has gone as its {unit_tag}, which no file defines"),
+    (reference(unit_tag, "hv"), "has hv as its {unit_tag}, which is of class VoltageLevel"),
+    (reference(unit_tag, "g"), "has g as its {unit_tag}, which is of class SynchronousMachine"),
+    (value(unit_tag, "u"), "has an invalid {unit_tag}, \"u\""),
+    (reference(unit_tag, "u") + reference(unit_tag, "v"), "has values of {unit_tag} that disagree"),
+    (reference(slip, "u"), "has {slip}, which may be a misspelling of {unit_tag}"),
+  )
+  item = equipment("SynchronousMachine", "g", ["a"])
+    + describe("g", value("Equipment.inService", each("true", "false")))
+    + define("GeneratingUnit", "u")
+    + define("GeneratingUnit", "v")
+  expect faults_of([item, describe("g", doubt)]) == ["g {message}"]
+  expect only_item([item, describe("g", doubt)]).ends == [:disconnected(0)]
+}
+
+test "a unit whose service is in doubt is one fault, and none if no machine names it" {
+  flag = "Equipment.inService"
+  (doubt, message): (Text, Text) = each(
+    (value(flag, "no"), "has an invalid {flag}, \"no\""),
+    (value(flag, "true") + value(flag, "false"), "has values of {flag} that disagree"),
+    (value("Unit.inService", "true"), "has Unit.inService, which may be a misspelling of {flag}"),
+  )
+  machines =
+    equipment("SynchronousMachine", "g", ["a"]) + equipment("SynchronousMachine", "h", ["b"])
+  unit = define("GeneratingUnit", "u", doubt)
+  expect model_of([machines, unit]) == model_of([machines])
+
+  links = in_unit("g", "u") + in_unit("h", "u")
+  expect faults_of([machines, unit, links]) == ["u {message}"]
+  expect model_of([machines, unit, links]).grid.equipment.map(item => item.ends[0])
+    == [:disconnected(0), :disconnected(1)]
+
+  wired = equipment("GeneratingUnit", "u", ["a"]) + describe("u", doubt)
+  expect faults_of([machines, wired, links])
+    == ["u {message}", "u is of class GeneratingUnit, which isn't supported"]
+}
+
 test "a unit on another supported class is a fault, and changes nothing" {
   class = each("ExternalNetworkInjection", "EnergySource", "ConformLoad", "Breaker")
   item = equipment(class, "e", ["a"]) + stopped_unit("u")

@@ -68,3 +68,26 @@ proof fn references_follow_supply(study: Study, buses: [Bus], generators: [Gener
     if bus.bus_type == :reference { study.buses.of.has(at) }
   }
 }
+
+proof fn an_unattached_source_is_left_out(
+  files: Catalog,
+  grid: Grid,
+  elements: [Element],
+  id: Text,
+) {
+  require are_elements_of(files.objects, grid.equipment, elements)
+  require files.objects.get(id)?.kind == :source
+  require every item in grid.equipment {
+    if item.id == id {
+      every at: Size { not item.ends.has(:at(at)) }
+    }
+  }
+
+  claim every element in elements {
+    if element.id == id { element.form is :left_out }
+  }
+
+  prove every item in grid.equipment {
+    if item.id == id { item.attached_points().is_empty() }
+  }
+}
