@@ -929,3 +929,37 @@ test "a machine whose unit isn't defined gets no case" with scenarios {
     "hydro has nowhere as its RotatingMachine.GeneratingUnit, which no file defines (f1:2)"
   )
 }
+
+// ## Slips in a property's name
+
+test "an outage whose name has a letter outside ASCII isn't lost" with scenarios {
+  (id, slip, tag, line) = each(
+    ("coupler", "Equipment.inServíce", "Equipment.inService", 6),
+    ("coupler.1", "ACDCTerminal.\u{441}onnected", "ACDCTerminal.connected", 7),
+  )
+  grid = level("hv", "110")
+    + point("a", "hv")
+    + point("b", "hv")
+    + equipment("Breaker", "coupler", ["a", "b"])
+    + position("coupler", "false")
+  expect stitch([grid, describe(id, value(slip, "false"))], "--csv buses") == not_clean(
+    ["B1,110,I1,,a", "B2,110,I2,,b"],
+    ["{id} has {slip}, which may be a misspelling of {tag} (f0:{line})"],
+  )
+}
+
+test "a property whose prefix has lost its colon isn't skipped" with scenarios {
+  spur = equipment("ACLineSegment", "spur", ["a"])
+    + define("Terminal", "spur.2", reference("Terminal.ConductingEquipment", "spur"))
+  more = describe("tie", value("cim.Equipment.inService", "false"))
+    + describe("spur.2", `<cimTerminal.ConnectivityNode xmlns="" rdf:resource="#b"/>`)
+  expect stitch([valley(), spur, more], "--csv lines") == CommandResult {
+    exit_code: 1,
+    stdout: "Id,Class,From,To,Name\nspur,ACLineSegment,B1,-,\ntie,ACLineSegment,-,-,\n",
+    stderr: "Verdict: not clean, with 2 problems\n"
+      + "- spur.2 has cimTerminal.ConnectivityNode,"
+      + " which may be a misspelling of Terminal.ConnectivityNode (f1:4)\n"
+      + "- tie has cim.Equipment.inService,"
+      + " which may be a misspelling of Equipment.inService (f0:6)\n",
+  }
+}
