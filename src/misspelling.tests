@@ -1,21 +1,80 @@
+import ./cim_samples { catalog_of }
+
 fn intended(tag: Str, space: Str = "http://iec.ch/TC57/CIM100#") -> Property? {
   intended_property(Name { space, local: tag })
 }
 
-fn slips_in(word: Str) -> List<Text> {
+// These have one, two, three and four bytes.
+const odd_letters: List<Str> = ["z", "í", "\u{1e9b}", "\u{1d41e}"]
+
+// The word is in ASCII.
+fn slips_in(word: Str, strays: [Str] = odd_letters) -> List<Text> {
   var slips: List<Text> = [word.lower_ascii(), word.upper_ascii(), "{word}s"]
+  for stray in strays { slips.push(word + stray) }
   for at in 0..word.size {
     (head, letter, tail) = (word[..at], word[at..at + 1], word[at + 1..])
-    slips.extend(["{head}{tail}", "{head}z{tail}", "{head}z{letter}{tail}"])
+    slips.push("{head}{tail}")
+    for stray in strays {
+      slips.extend(["{head}{stray}{tail}", "{head}{stray}{letter}{tail}"])
+    }
+
     if not tail.is_empty() { slips.push("{head}{tail[..1]}{letter}{tail[1..]}") }
   }
 
   slips
 }
 
+fn each_checked_property() -> Property {
+  each(Property.all.filter(other => other != :label and not other.is_electrical))
+}
+
 test "every slip in every property is noticed" {
-  property = each(Property.all.filter(other => other != :label and not other.is_electrical))
+  property = each_checked_property()
   for slip in slips_in(property.tag) { expect intended(slip) == property }
+}
+
+test "any character at all makes a slip" (letter: Char) {
+  for property in checked_properties {
+    for slip in slips_in(property.tag, ["{letter}"]) { expect intended(slip) == property }
+  }
+}
+
+test "two letters that are added, or that replace two, aren't a slip" {
+  tag = each_checked_property().tag
+  pair = each(odd_letters) + each(odd_letters)
+  for at in 0..=tag.size {
+    for end in at..=min(at + 2, tag.size) {
+      // Any name that starts like a join's is suspected.
+      name = "{tag[..at]}{pair}{tag[end..]}"
+      expect (intended(name, "urn:vendor") is none) == not name.starts_with("BoundaryJoin.")
+    }
+  }
+}
+
+test "a full name is noticed behind anything that ends in a dot, or with no namespace" (
+  front: Text,
+) {
+  for property in checked_properties {
+    expect intended("{front}_{property.tag}", "") == property
+    for space in ["", "http://iec.ch/TC57/CIM100#", "urn:vendor"] {
+      expect intended("{front}.{property.tag}", space) == property
+    }
+  }
+}
+
+// This takes in the prefix and its colon, which only XML's reader sees.
+test "no slip in a property as it's written lets the property go unread" {
+  property = each_checked_property()
+  for slip in slips_in("cim:{property.tag}", ["z", "í", ".", ":", "-"]) {
+    prefix = `xmlns="" xmlns:cim="http://iec.ch/TC57/CIM100#"`
+    for body in [
+      "<cim:Breaker {prefix} rdf:ID=\"x\"><{slip}>0</{slip}></cim:Breaker>",
+      "<cim:Breaker {prefix} rdf:ID=\"x\" {slip}=\"0\"/>",
+    ] {
+      files = catalog_of([body]) catch _ { continue }  // A file that's refused loses nothing.
+      expect files.objects["x"].has(property)
+    }
+  }
 }
 
 test "every property is noticed under each class that may have it, even with a slip" {
@@ -54,6 +113,11 @@ test intended {
   "Border.Point", "urn:grid-stitcher#" => :joined_point
   "Switch.opne", "urn:typo"            => :open
   "Door.open", "urn:vendor"            => none
+  "cimTerminal.ConnectivityNode"       => none
+  "SvSwitch.open", ""                  => :open
+  "cim.Equipment.inServace"            => none
+  "cim.IdentifiedObject.name"          => none
+  "cim.ACLineSegment.r"                => none
   "IdentifiedObject.Names"             => none
   ""                                   => none
 }
