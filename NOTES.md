@@ -59,6 +59,9 @@
   `Terminal.sequenceNumber` does. So is any unknown property of BoundaryJoin or in this program's
   namespace. `IdentifiedObject.name` isn't checked this way. A `BaseVoltage` with no class is taken
   for a VoltageLevel's, so on equipment it's reported as misplaced.
+- In a slip, a letter is any one character, ASCII or not. Only ASCII letters differ just by case.
+- A property's exact full name with something in front of it is misspelled too, if that something
+  ends in a dot, as in `cim.Switch.open`, or if the name has no namespace, as `cimSwitch.open` may.
 - Voltages are compared by their value, to the nearest volt, and not by their ids. So 380 kV and
   400 kV are different levels.
 - A point gets a voltage from its VoltageLevel or Bay, and from all equipment that has a terminal

@@ -7,6 +7,8 @@ import ./rdf { Name }
 const checked_properties: List<Property> =
   Property.all.filter(property => property != :label and not property.is_electrical)
 
+const max_letter_bytes = 4  // in UTF-8
+
 // Returns the property that an unsupported name was probably meant to be.
 pub fn intended_property(name: Name) -> Property? {
   similar = checked_properties.first_where(property => resembles(name, property))
@@ -22,6 +24,13 @@ pub fn intended_property(name: Name) -> Property? {
 
 fn resembles(name: Name, property: Property) -> Bool {
   if are_one_slip_apart(name.local, property.tag) { return true }
+
+  // A slip at a prefix's colon leaves the prefix in the name, as in cim.Switch.open or
+  // cimSwitch.open.
+  if name.local.strip_suffix(property.tag) is some(front)
+      and (front.ends_with(".") or name.space.is_empty()) {
+    return true
+  }
 
   (class, field) = split_tag(name.local)
   wanted = split_tag(property.tag).1
@@ -57,20 +66,29 @@ fn may_have(class: Str, property: Property) -> Bool {
 }
 
 // Apart from case, at most one letter is added, dropped or changed, or two neighbors are swapped.
-// Two slips would take in real names, such as BoundaryPoint.ConnectivityNode.
-fn are_one_slip_apart(a: [u8], b: [u8]) -> Bool {
-  if (a.size - b.size).abs() > 1 { return false }
+// Two slips would take in real names, such as BoundaryPoint.ConnectivityNode. The written name may
+// have any characters, but the wanted one is in ASCII.
+fn are_one_slip_apart(written: [u8], wanted: [u8]) -> Bool {
+  if not (-1 <= written.size - wanted.size <= max_letter_bytes) { return false }
 
   var at = 0
-  while at < a.size and at < b.size and a[at].lower_ascii() == b[at].lower_ascii() { at += 1 }
-  (left, right) = (a[at..], b[at..])
-  if left.is_empty() or right.is_empty() { return true }
+  while at < min(written.size, wanted.size)
+      and written[at].lower_ascii() == wanted[at].lower_ascii() {
+    at += 1
+  }
 
-  left[1..].equals_no_case_ascii(right)
-    or left.equals_no_case_ascii(right[1..])
-    or left[1..].equals_no_case_ascii(right[1..])
+  (left, right) = (written[at..], wanted[at..])
+  (left_rest, right_rest) = (after_first_letter(left), after_first_letter(right))
+  left_rest.equals_no_case_ascii(right)
+    or left.equals_no_case_ascii(right_rest)
+    or left_rest.equals_no_case_ascii(right_rest)
     or (left.size >= 2
       and right.size >= 2
       and left[..2].equals_no_case_ascii([right[1], right[0]])
       and left[2..].equals_no_case_ascii(right[2..]))
+}
+
+fn after_first_letter(text: [u8]) -> [u8] {
+  (_, size) = text.decode_char(0) else return text
+  text[size..]
 }
