@@ -963,3 +963,22 @@ test "a property whose prefix has lost its colon isn't skipped" with scenarios {
       + " which may be a misspelling of Equipment.inService (f0:6)\n",
   }
 }
+
+// ## Values that a class can or can't have
+
+test "a machine's mode on another source is reported, and the source still supplies"
+    with scenarios {
+  infeed = injection("infeed", "a", "-40")
+  as_motor = `<SynchronousMachine rdf:about="#infeed">`
+    + reference("SynchronousMachine.operatingMode", "SynchronousMachineOperatingMode.motor")
+    + "</SynchronousMachine>"
+  problem =
+    "infeed has SynchronousMachine.operatingMode, but is of class ExternalNetworkInjection (f1:2)"
+  expect stitch([valley(), infeed, as_motor], "--case") == no_case(problem)
+
+  tables = stitch([valley(), infeed, as_motor])
+  expect tables.exit_code == 1
+    and tables.stdout.ends_with(
+      "Unsupplied islands: none\n\nVerdict: not clean, with 1 problem\n- {problem}\n"
+    )
+}
