@@ -25,6 +25,10 @@ pub spec fn all_say(object: Object, flag: Property, truth: Bool) -> Bool {
   }
 }
 
+pub spec fn is_machine(object: Object) -> Bool {
+  object.kind == :source and object.class == "SynchronousMachine"
+}
+
 // No file gives it any other mode.
 spec fn runs_as(object: Object, mode: Str) -> Bool {
   every value in object.values {
@@ -48,7 +52,8 @@ pub spec fn has_role(trial: Trial, object: Object, role: Role) -> Bool {
     and (role == :switch(:open)) == has_position(trial, object, true)
     and (role == :line) == (object.kind == :line)
     and (role == :transformer) == (object.kind == :transformer)
-    and (role == :source) == (object.kind == :source and runs_as(object, "generator"))
+    and (role == :source)
+      == (object.kind == :source and (not is_machine(object) or runs_as(object, "generator")))
 }
 
 pub spec fn is_equipment(kind: Kind) -> Bool {
@@ -147,10 +152,6 @@ pub spec fn attaches(terminal: Object, equipment: Text, point: Text) -> Bool {
 
 pub spec fn has_terminal(objects: Map<Text, Object>, equipment: Text, point: Text) -> Bool {
   any _, terminal in objects { attaches(terminal, equipment, point) }
-}
-
-pub spec fn is_machine(object: Object) -> Bool {
-  object.kind == :source and object.class == "SynchronousMachine"
 }
 
 spec fn needs_unit(object: Object) -> Bool { is_machine(object) and is_given(object, :unit) }
@@ -302,6 +303,13 @@ pub spec fn has_sound_unit(objects: Map<Text, Object>, object: Object) -> Bool {
   }
 }
 
+spec fn has_sound_mode(object: Object) -> Bool {
+  not is_machine(object)
+    or runs_as(object, "generator")
+    or runs_as(object, "motor")
+    or runs_as(object, "condenser")
+}
+
 spec fn is_readable_item(objects: Map<Text, Object>, object: Object) -> Bool {
   is_settled(object, :in_service) and resolves(objects, object, :own_voltage)
 }
@@ -325,7 +333,7 @@ pub spec fn is_readable(objects: Map<Text, Object>, object: Object) -> Bool {
     :switch => is_readable_item(objects, object) and is_settled(object, :open)
     :source => is_readable_item(objects, object)
       and has_sound_unit(objects, object)
-      and (runs_as(object, "generator") or runs_as(object, "motor") or runs_as(object, "condenser"))
+      and has_sound_mode(object)
     :line | :transformer | :load | :passive => is_readable_item(objects, object)
     :container | :winding | :unknown => true
   }

@@ -150,6 +150,21 @@ test "a machine whose mode is invalid or disputed is a fault, and isn't a source
   expect model.grid.equipment[0].role == :load and model.faults.map(fault => fault.id) == ["g"]
 }
 
+test "any mode on another source is one fault, and changes nothing" {
+  class = each("ExternalNetworkInjection", "EnergySource")
+  tag = each("SynchronousMachine.operatingMode", "EnergySource.operatingMode")
+  modes = each(
+    reference(tag, "Mode.generator"),
+    reference(tag, "Mode.motor"),
+    reference(tag, "Mode.condenser"),
+    reference(tag, "Mode.idle"),
+    reference(tag, "Mode.generator") + reference(tag, "Mode.motor"),
+  )
+  source = equipment(class, "g", ["a"])
+  expect faults_of([source, describe("g", modes)]) == ["g has {tag}, but is of class {class}"]
+  expect only_item([source, describe("g", modes)]) == only_item([source])
+}
+
 test "a broken reference is a fault" {
   expect faults_of([equipment("EnergySource", "g", ["z"])])
     == ["g.1 has z as its Terminal.ConnectivityNode, which no file defines"]
@@ -270,10 +285,7 @@ test "each property is a fault on every class that it isn't read from" {
     ("Equipment.inService", equipment_classes + ["GeneratingUnit"]),
     ("ConductingEquipment.BaseVoltage", equipment_classes + ["GeneratingUnit"]),
     ("Switch.open", ["Breaker"]),
-    (
-      "SynchronousMachine.operatingMode",
-      ["SynchronousMachine", "ExternalNetworkInjection", "EnergySource"],
-    ),
+    ("SynchronousMachine.operatingMode", ["SynchronousMachine"]),
     ("RotatingMachine.GeneratingUnit", ["SynchronousMachine", "GeneratingUnit"]),
     ("BoundaryJoin.ConnectivityNode", ["BoundaryJoin"]),
   )
@@ -330,7 +342,8 @@ test "a switch that only rdf:type calls one is a fault" {
 }
 
 test "a property that's given its object's own class, or its parent's, is a fault" {
-  network = equipment("ACLineSegment", "l", ["a", "b"]) + equipment("EnergySource", "g", ["a"])
+  network =
+    equipment("ACLineSegment", "l", ["a", "b"]) + equipment("SynchronousMachine", "g", ["a"])
   (id, tag, intended) = each(
     ("l.1", "Terminal.sequenceNumber", "ACDCTerminal.sequenceNumber"),
     ("l.1", "ACDCTerminal.ConnectivityNode", "Terminal.ConnectivityNode"),

@@ -3,7 +3,7 @@ import ./catalog { Catalog, Value }
 import ./dangling { Dangling }
 import ./grid { Equipment, Grid, Kilovolts }
 import ./groups { Groups }
-import ./meaning { has_both_ends, is_given_at, is_machine }
+import ./meaning { has_both_ends, is_given, is_given_at, is_machine }
 import ./resolve { Model }
 import ./switching { Trial }
 import ./topology { are_connected }
@@ -140,6 +140,18 @@ pub proof fn a_stopped_machine_is_attached_to_nothing(files: Catalog, trial: Tri
         every at: Size { not item.ends.has(:at(at)) }
       }
     }
+  }
+}
+
+// The harm: a source that can't be a motor or a condenser is taken for one, so its island looks
+// unsupplied, or else a mode that was meant for some machine is lost without a word.
+pub proof fn only_a_machine_has_a_mode(files: Catalog, trial: Trial, id: Text) {
+  require files.objects.get(id) is some(object) and object.class != "SynchronousMachine"
+
+  claim if resolve.resolve(files, trial) returns model {
+    (every item in model.grid.equipment {
+      if item.id == id and files.objects[id].kind == :source { item.role == :source }
+    }) and if is_given(files.objects[id], :operating_mode) { not model.faults.is_empty() }
   }
 }
 
