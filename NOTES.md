@@ -26,6 +26,7 @@
 14. A trial never passes for the real network: its verdict and its case list each named switch.
 15. A machine never supplies an island, or counts at a bus of a case, while the files put it or its
     unit out of service.
+16. Only a SynchronousMachine is ever taken for a motor or a condenser.
 
 ## Other rules
 - A join is declared by a `BoundaryJoin`, in this program's own namespace, since CIM has no class for
@@ -78,7 +79,8 @@
   `?`. One problem names two such buses for each connected set. A mixed bus has its own problem, so
   this one names it only if it lacks the one voltage that the set's unmixed buses have.
 - A SynchronousMachine that runs as a motor or a condenser isn't a source. A mode is read from the
-  word after its last dot, whatever comes before that.
+  word after its last dot, whatever comes before that. On any other source a mode is misplaced, and
+  the tables still count it as a source.
 - Equipment dangles if an end is missing or disconnected, or if no other equipment is at that end's
   point or a point that's joined to it. An open switch counts as other equipment. An end that's left
   out because it's in doubt is listed as disconnected, and the verdict gives the reason.

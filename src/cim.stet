@@ -105,13 +105,14 @@ pub fn Property.belongs_to(self, kind: Kind) -> Bool {
 
 // These are read from just one class of their kind.
 pub table only_class(property: Property) -> Str? {
-  :unit or :machine_p or :machine_q => "SynchronousMachine"
-  :injection_p or :injection_q      => "ExternalNetworkInjection"
-  :source_p or :source_q            => "EnergySource"
-  :section_b or :sections           => "LinearShuntCompensator"
-  :line_r or :line_x or :line_b     => "ACLineSegment"
-  :series_r or :series_x            => "SeriesCompensator"
-  else                              => none
+  :operating_mode or :unit      => "SynchronousMachine"
+  :machine_p or :machine_q      => "SynchronousMachine"
+  :injection_p or :injection_q  => "ExternalNetworkInjection"
+  :source_p or :source_q        => "EnergySource"
+  :section_b or :sections       => "LinearShuntCompensator"
+  :line_r or :line_x or :line_b => "ACLineSegment"
+  :series_r or :series_x        => "SeriesCompensator"
+  else                          => none
 }
 
 // CIM also gives it to classes that aren't supported, and there it isn't a mistake.

@@ -586,7 +586,8 @@ type Mode = generator | motor | condenser
 
 // A machine that runs as a motor or a condenser can't supply an island.
 fn Resolver.is_generating(edit self, source: Object) -> Bool {
-  not source.has(:operating_mode)
+  not is_read_from(source, :operating_mode)
+    or not source.has(:operating_mode)
     or source.read(:operating_mode, edit @faults, value => Mode.from_name(try value.case_name()))
       == :generator
 }
