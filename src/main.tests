@@ -982,3 +982,11 @@ test "a machine's mode on another source is reported, and the source still suppl
       "Unsupplied islands: none\n\nVerdict: not clean, with 1 problem\n- {problem}\n"
     )
 }
+
+test "a shunt with fewer than 0 sections gets no case, even if it's left out" with scenarios {
+  bank = shunt("bank", "b", "1e-3", "-2") + each("", out_of_service("bank"))
+  hydro = machine("hydro", "a", "-40", "0")
+  expect stitch([valley(), bank, hydro], "--case")
+    == no_case(`bank has an invalid ShuntCompensator.sections, "-2" (f1:2)`)
+  expect stitch([valley(), bank, hydro]).exit_code == 0
+}
