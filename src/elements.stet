@@ -44,7 +44,7 @@ pub fn Inventory.of(files: Catalog, grid: Grid) -> Inventory {
     have_their_values(files.objects, grid.equipment, result.elements)
   }
 
-  // A number that's invalid or disputed is always a fault.
+  // A number that's invalid, out of range or disputed is always a fault.
   claim if result.faults.is_empty() {
     every _, object in files.objects { has_sound_numbers(object) }
   }
@@ -274,8 +274,17 @@ fn need_both(
 
 // ## What the files say, for the claims
 
+// Fewer than 0 sections would turn a capacitor into a reactor, and a reactor into a capacitor.
+spec fn is_in_range(property: Property, number: Fraction) -> Bool {
+  match property {
+    :sections => not number.is_negative()
+    :rated_voltage => number.is_positive()
+    else => true
+  }
+}
+
 spec fn has_number(object: Object, property: Property, number: Fraction) -> Bool {
-  is_given(object, property) and every value in object.values {
+  is_given(object, property) and is_in_range(property, number) and every value in object.values {
     if value.property == property { value.to_number() == number }
   }
 }

@@ -103,6 +103,27 @@ test "an invalid or disputed value is one fault, even on what's left out" {
   }
 }
 
+test "a value may have any sign, apart from a shunt's sections, even on what's left out" {
+  (class, tags, _) = each_class()
+  service = describe("e", value("Equipment.inService", each("true", "false")))
+  (text, is_below_zero) = each(
+    ("-2", true),
+    ("-0.5", true),
+    ("-1e-400", true),
+    ("-0", false),
+    ("-0.0e5", false),
+    ("0", false),
+    ("1e-400", false),
+    ("1.5", false),
+  )
+  for tag in tags {
+    given = tags.map(other => value(other, if other == tag { text } else { "1" })).join("")
+    is_fault = tag == "ShuntCompensator.sections" and is_below_zero
+    expect faults_of([attached(class), service, describe("e", given)])
+      == if is_fault { ["e has an invalid {tag}, \"{text}\""] } else { List<Text>() }
+  }
+}
+
 test "a motor or a condenser is a load, with a machine's values" {
   mode = reference("SynchronousMachine.operatingMode", each("Mode.motor", "Mode.condenser"))
   given = values("e", "RotatingMachine", "p=5 q=-8") + describe("e", mode)

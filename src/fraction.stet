@@ -48,6 +48,8 @@ pub spec fn Fraction.is_zero(self) -> Bool { @numerator.magnitude.limbs.is_empty
 
 pub fn Fraction.is_positive(self) -> Bool { @numerator.sign() > 0 }
 
+pub fn Fraction.is_negative(self) -> Bool { @numerator.negative }
+
 pub fn Fraction.exceeds(self, other: Fraction) -> Bool {
   @numerator.mul(other.denominator).compare(other.numerator.mul(@denominator)) > 0
 }
