@@ -116,7 +116,9 @@
 - A load, machine, source or shunt that isn't attached is left out, and so is a line or a transformer
   with fewer than two attached ends. Those need no values, and nor does an end that isn't attached.
 - Buses keep their numbers, and the area is the island's. Pd and Qd sum the attached loads, motors and
-  condensers. Bs sums bPerSection × sections × kV², and sections needn't be whole.
+  condensers. Bs sums bPerSection × sections × kV².
+- Sections below 0 are invalid, even on a shunt that's left out. They may be 0 or a fraction, and
+  bPerSection may be negative.
 - A bus's type is 4 in an unsupplied island, 2 with a source, and otherwise 1. A supplied island's
   reference bus, of type 3, is that of its first ExternalNetworkInjection by id, or else of its source
   with the greatest Pg before rounding, the first by id in a tie.

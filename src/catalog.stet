@@ -356,5 +356,9 @@ pub fn Value.to_kilovolts(self) -> Kilovolts? {
 
 pub fn Value.to_number(self) -> Fraction? {
   number = try Fraction.read(try @literal())
-  if @property is :rated_voltage and not number.is_positive() { none } else { number }
+  match @property {
+    :rated_voltage if not number.is_positive() => none
+    :sections if number.is_negative() => none
+    else => number
+  }
 }
