@@ -990,3 +990,33 @@ test "a shunt with fewer than 0 sections gets no case, even if it's left out" wi
     == no_case(`bank has an invalid ShuntCompensator.sections, "-2" (f1:2)`)
   expect stitch([valley(), bank, hydro]).exit_code == 0
 }
+
+fn terminal_values(is_connected: Str, number: Str) -> Text {
+  value("ACDCTerminal.connected", is_connected) + value("ACDCTerminal.sequenceNumber", number)
+}
+
+test "DC terminals are skipped, and a reactor or an idle shunt is valid" with scenarios {
+  grid = machine("hydro", "a", "-40", "0")
+    + shunt("reactor", "b", "-1e-3", "1.5")
+    + shunt("bank", "b", "1e-3", "-0")
+  dc = define("DCLineSegment", "cable")
+    + define("DCTerminal", "cable.1", terminal_values("true", "1"))
+    + define("ACDCConverterDCTerminal", "pole.1", terminal_values("false", "2"))
+  stdout = """
+    function mpc = stitched
+    mpc.version = '2';
+    mpc.baseMVA = 100;
+    mpc.bus = [
+    1 3 0 0 0 0 1 1 0 110 1 1.1 0.9;
+    2 1 40 10 0 -18.15 1 1 0 110 1 1.1 0.9;
+    ];
+    mpc.gen = [
+    1 40 0 9999 -9999 1 100 1 9999 -9999; % hydro
+    ];
+    mpc.branch = [
+    1 2 0.01 0.1 0 0 0 0 0 0 1 -360 360; % tie
+    ];
+
+    """
+  expect stitch([valley(), grid, dc], "--case") == CommandResult { stdout, stderr: clean }
+}
