@@ -60,12 +60,22 @@ pub spec fn is_equipment(kind: Kind) -> Bool {
   kind is :switch | :line | :transformer | :source | :load | :passive
 }
 
+// Whatever the files give for it is neither read nor a mistake.
+spec fn is_skipped(object: Object, property: Property) -> Bool {
+  is_dc_terminal = object.class == "DCTerminal" or object.class == "ACDCConverterDCTerminal"
+  object.kind == :unknown
+    and (property == :unit
+      or (is_dc_terminal and (property == :connected or property == :sequence_number)))
+}
+
 // Nothing switches it off, or might have been meant to.
 pub spec fn is_live(object: Object) -> Bool {
   object.rival_classes.is_empty()
-    and all_say(object, :connected, true)
+    and (is_skipped(object, :connected) or all_say(object, :connected, true))
     and all_say(object, :in_service, true)
-    and (object.kind == :terminal or not is_given(object, :connected))
+    and (object.kind == :terminal
+      or is_skipped(object, :connected)
+      or not is_given(object, :connected))
     and (is_equipment(object.kind) or object.kind == :unknown or not is_given(object, :in_service))
     and (object.kind == :switch or not is_given(object, :open))
 }
@@ -353,11 +363,6 @@ pub spec fn has_both_ends(objects: Map<Text, Object>, equipment: Text) -> Bool {
     and every _, terminal in objects {
       if is_terminal_of(terminal, equipment) { names_a_point(objects, terminal) }
     }
-}
-
-// Whatever the files give for it is neither read nor a mistake.
-spec fn is_skipped(object: Object, property: Property) -> Bool {
-  object.kind == :unknown and property == :unit
 }
 
 // No file gives it another kind, or a value that would be lost.

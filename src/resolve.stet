@@ -151,6 +151,9 @@ fn Resolver.check_target(
 fn Resolver.check_class(edit self, object: Object) {
   claim if @faults.is_empty() { fits_its_class(object) }
 
+  // Nor is a valid class or property ever reported as misplaced.
+  claim if fits_its_class(object) { @faults == old @faults }
+
   for rival in object.rival_classes {
     @report(object, "is of class {object.class}, but is described as {rival}")
   }

@@ -268,7 +268,10 @@ test "a join with a flag is a fault, and joins nothing" {
   expect model_of([flagged]).grid.joins == [Join { points: [] }]
 }
 
+const dc_terminals: List<Str> = ["DCTerminal", "ACDCConverterDCTerminal"]
+
 test "each property is a fault on every class that it isn't read from" {
+  unsupported = dc_terminals + ["GeneratingUnit", "ACDCTerminal", "DCBaseTerminal", "DCNode"]
   equipment_classes: List<Str> = [
     "Breaker", "ACLineSegment", "PowerTransformer", "EnergySource", "ConformLoad", "Junction",
     "SynchronousMachine", "ExternalNetworkInjection",
@@ -280,17 +283,17 @@ test "each property is a fault on every class that it isn't read from" {
     ("ConnectivityNode.ConnectivityNodeContainer", ["ConnectivityNode"]),
     ("Terminal.ConductingEquipment", ["Terminal"]),
     ("Terminal.ConnectivityNode", ["Terminal"]),
-    ("ACDCTerminal.sequenceNumber", ["Terminal"]),
-    ("ACDCTerminal.connected", ["Terminal"]),
-    ("Equipment.inService", equipment_classes + ["GeneratingUnit"]),
-    ("ConductingEquipment.BaseVoltage", equipment_classes + ["GeneratingUnit"]),
+    ("ACDCTerminal.sequenceNumber", dc_terminals + ["Terminal"]),
+    ("ACDCTerminal.connected", dc_terminals + ["Terminal"]),
+    ("Equipment.inService", equipment_classes + unsupported),
+    ("ConductingEquipment.BaseVoltage", equipment_classes + unsupported),
     ("Switch.open", ["Breaker"]),
     ("SynchronousMachine.operatingMode", ["SynchronousMachine"]),
-    ("RotatingMachine.GeneratingUnit", ["SynchronousMachine", "GeneratingUnit"]),
+    ("RotatingMachine.GeneratingUnit", unsupported + ["SynchronousMachine"]),
     ("BoundaryJoin.ConnectivityNode", ["BoundaryJoin"]),
   )
   others: List<Str> = ["BaseVoltage", "VoltageLevel", "Bay", "Line", "ConnectivityNode", "Terminal"]
-  for class in equipment_classes + others + ["BoundaryJoin", "GeneratingUnit"] {
+  for class in equipment_classes + others + unsupported + ["BoundaryJoin"] {
     faults = faults_of([define(class, "x", value(tag, "1"))])
     expect faults.has("x has {tag}, but is of class {class}") == not owners.has(class)
   }
@@ -300,6 +303,39 @@ test "an unknown class is a fault only if it has a terminal" {
   expect model_of([define("Region", "r")]) == model_of([])
   expect faults_of([equipment("Recloser", "r", ["a", "b"])])
     == ["r is of class Recloser, which isn't supported"]
+}
+
+test "a DC terminal's flag and number change nothing, whatever they are" {
+  class = each(dc_terminals)
+  tag = each("ACDCTerminal.connected", "ACDCTerminal.sequenceNumber", "ACDCTerminal.conected")
+  given = each(
+    value(tag, "0"),
+    value(tag, "maybe"),
+    value(tag, "1") + value(tag, "0"),
+    reference(tag, "a"),
+  )
+  item = each(define(class, "d"), equipment(class, "d", ["a"]))
+  expect model_of([item, describe("d", given)]) == model_of([item])
+}
+
+test "a description that calls it a DC terminal doesn't hide a flag" {
+  class = each(dc_terminals)
+  line = equipment("ACLineSegment", "l", ["a", "b"])
+  id = each("l.1", "l", "gone")
+  flag = value("ACDCTerminal.connected", "false")
+  described = "<{class} rdf:about=\"#{id}\">{flag}</{class}>"
+  expect model_of([line, described]) == model_of([line, describe(id, flag)])
+}
+
+test "a converter with an ordinary terminal is still a fault" {
+  pole = define(
+    "ACDCConverterDCTerminal",
+    "c.dc",
+    reference("ACDCConverterDCTerminal.DCConductingEquipment", "c")
+      + value("ACDCTerminal.connected", "true"),
+  )
+  expect faults_of([equipment("VsConverter", "c", ["a"]), pole])
+    == ["c is of class VsConverter, which isn't supported"]
 }
 
 test "only a transformer can have extra terminals" {
