@@ -50,6 +50,10 @@
 - A property on a class that can't have it, such as `Switch.open` on a line, prevents a clean
   verdict. If it's `open`, `connected` or `inService`, that equipment, terminal or join connects
   nothing.
+- `ACDCTerminal.connected` and `ACDCTerminal.sequenceNumber` are skipped on a DCTerminal or an
+  ACDCConverterDCTerminal, whatever their values. They're misplaced on any other class but Terminal.
+- The definition's class decides where a property is misplaced or skipped. So a supported property
+  on an id that no file defines prevents a clean verdict, whatever class its description has.
 - A description may use any class of the object's kind, such as Switch for a Breaker, or one that
   isn't supported. Another supported class prevents a clean verdict, and the equipment, terminal or
   join connects nothing. An `rdf:type` counts as a description, so it can't define an object.

@@ -116,7 +116,13 @@ pub table only_class(property: Property) -> Str? {
 }
 
 // CIM also gives it to classes that aren't supported, and there it isn't a mistake.
-pub fn Property.is_skipped_on(self, kind: Kind) -> Bool { self is :unit and kind is :unknown }
+pub fn Property.is_skipped_on(self, kind: Kind, class: Str) -> Bool {
+  kind is :unknown and match self {
+    :unit => true
+    :connected | :sequence_number => class is "DCTerminal" | "ACDCConverterDCTerminal"
+    else => false
+  }
+}
 
 // How much is read. Only a power flow needs windings and electrical values, so for the tables
 // they're like any other class or property that isn't supported.

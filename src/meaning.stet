@@ -365,12 +365,14 @@ pub spec fn has_both_ends(objects: Map<Text, Object>, equipment: Text) -> Bool {
     }
 }
 
+pub spec fn may_have(object: Object, property: Property) -> Bool {
+  is_skipped(object, property)
+    or (property.belongs_to(object.kind)
+      and if cim.only_class(property) is some(class) { object.class == class })
+}
+
 // No file gives it another kind, or a value that would be lost.
 pub spec fn fits_its_class(object: Object) -> Bool {
-  object.rival_classes.is_empty() and every value in object.values {
-    if not is_skipped(object, value.property) {
-      value.property.belongs_to(object.kind)
-        and if cim.only_class(value.property) is some(class) { object.class == class }
-    }
-  }
+  object.rival_classes.is_empty()
+    and every value in object.values { may_have(object, value.property) }
 }

@@ -6,7 +6,7 @@ import ./meaning {
   all_say, are_distinct, attaches, can_run, fits_its_class, has_both_ends, has_each_item,
   has_each_join, has_each_point, has_its_terminals, is_its_terminal, has_its_voltage, has_role,
   has_sound_unit, is_settled, has_terminal, is_at, is_equipment, is_given, is_item_for, is_join_for,
-  is_live, is_readable, is_rated, is_rated_at, is_terminal_of, is_tied, is_wired, names,
+  is_live, is_readable, is_rated, is_rated_at, is_terminal_of, is_tied, is_wired, may_have, names,
   names_a_point, refers_to, resolves, ties,
 }
 import ./switching { Trial, no_trial }
@@ -162,7 +162,9 @@ fn Resolver.check_class(edit self, object: Object) {
   // class is wrong, it would be lost without a word.
   misplaced = object.values.filter(value => is_misplaced(object, value.property))
   if misplaced.is_empty() { return }
-  for property in Property.all {
+  for done, property in Property.all {
+    invariant if Property.all[..done].has(misplaced[0].property) { not @faults.is_empty() }
+
     value = misplaced.first_where(given => given.property == property) else continue
     @report(object, "has {value.tag()}, but is of class {object.class}")
   }
@@ -174,14 +176,16 @@ fn is_read_from(object: Object, property: Property) -> Bool {
 }
 
 fn is_misplaced(object: Object, property: Property) -> Bool {
-  not is_read_from(object, property) and not property.is_skipped_on(object.kind)
+  claim result == not may_have(object, property)
+
+  not is_read_from(object, property) and not property.is_skipped_on(object.kind, object.class)
 }
 
 // Such an object connects nothing. It may not be what its definition says, or it has a misplaced
 // flag, such as Switch.open on a line, that may have been meant to disconnect it.
 fn is_in_doubt(object: Object) -> Bool {
   not object.rival_classes.is_empty() or object.values.any(value => {
-    value.property.can_disconnect() and not value.property.belongs_to(object.kind)
+    value.property.can_disconnect() and is_misplaced(object, value.property)
   })
 }
 
