@@ -1,6 +1,7 @@
 #!/bin/sh
 # Prints the case of a long chain of lines, with a machine and a transformer of three windings at
-# every tenth point. All the loads are on one bus. An argument sets the chain's length.
+# every tenth point. All the loads are on one bus, and all the machines share a unit, which is
+# described once for each. An argument sets the chain's length.
 set -eu
 links=${1:-20000}
 
@@ -17,6 +18,7 @@ awk -v links="$links" '
     print " xmlns=\"http://iec.ch/TC57/CIM100#\">"
     define("BaseVoltage", "kv", value("BaseVoltage.nominalVoltage", 110))
     define("VoltageLevel", "level", refer("VoltageLevel.BaseVoltage", "kv"))
+    define("HydroGeneratingUnit", "unit", "")
 
     # Only the first point has a voltage, which the lines pass on.
     define("ConnectivityNode", "p0", refer("ConnectivityNode.ConnectivityNodeContainer", "level"))
@@ -31,8 +33,9 @@ awk -v links="$links" '
       terminal("load" i, 1, 0)
       if (i % 10 != 0) continue
 
-      define("SynchronousMachine", "gen" i,
+      define("SynchronousMachine", "gen" i, refer("RotatingMachine.GeneratingUnit", "unit") \
         value("RotatingMachine.p", -i) value("RotatingMachine.q", 0))
+      print "<GeneratingUnit rdf:about=\"#unit\">" value("Equipment.inService", 1) "</GeneratingUnit>"
       terminal("gen" i, 1, i)
       define("PowerTransformer", "t" i, "")
       for (end = 1; end <= 3; end++) {
