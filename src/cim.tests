@@ -1,6 +1,6 @@
 // The vocabulary is written out again here, from README.md, and judged by what it does to a study.
 import ./cim_samples {
-  catalog_of, define, describe, document, equipment, level, point, position, value,
+  catalog_of, define, describe, document, equipment, fault_texts, level, point, position, value,
 }
 import ./catalog { Catalog, Refusal }
 import ./rdf { Rdf }
@@ -74,7 +74,7 @@ const classes: List<Str> = [
 ]
 
 fn faults_in(scope: Scope, body: Str) -> List<Text> {
-  resolve.resolve(catalog_of([body], scope)).faults.map(fault => "{fault.id} {fault.message}")
+  fault_texts(resolve.resolve(catalog_of([body], scope)).faults)
 }
 
 test "each electrical property is a fault on any class but its own, and the tables skip it" {

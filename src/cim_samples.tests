@@ -1,5 +1,5 @@
 // Writes CIM/XML for the tests.
-import ./catalog { Catalog }
+import ./catalog { Catalog, Fault }
 import ./cim { Scope }
 import ./rdf { Rdf }
 
@@ -16,6 +16,11 @@ pub fn catalog_of(bodies: [Str], scope: Scope = :tables) -> Catalog {
   var catalog = Catalog.new(scope)
   for at, body in bodies { catalog.add("f{at}", Rdf.parse(document(body))) }
   catalog
+}
+
+// Each fault's id and message, without its place.
+pub fn fault_texts(faults: [Fault]) -> List<Text> {
+  faults.map(fault => "{fault.id} {fault.message}")
 }
 
 pub fn define(class: Str, id: Str, properties: Str = "") -> Text {
@@ -41,6 +46,22 @@ pub fn values(id: Str, class: Str, pairs: Str) -> Text {
 }
 
 pub fn position(id: Str, is_open: Str) -> Text { describe(id, value("Switch.open", is_open)) }
+
+pub fn in_service(id: Str) -> Text { describe(id, value("Equipment.inService", "true")) }
+
+pub fn out_of_service(id: Str) -> Text { describe(id, value("Equipment.inService", "false")) }
+
+// Runs the test once with the equipment in service, and once with it out of service.
+pub fn each_service(id: Str) -> Text { each(in_service(id), out_of_service(id)) }
+
+pub fn unplug(terminal: Str) -> Text {
+  describe(terminal, value("ACDCTerminal.connected", "false"))
+}
+
+pub fn mode(machine: Str, name: Str) -> Text {
+  address = "http://iec.ch/TC57/CIM100#SynchronousMachineOperatingMode.{name}"
+  describe(machine, "<SynchronousMachine.operatingMode rdf:resource=\"{address}\"/>")
+}
 
 pub fn base_voltage(id: Str, kilovolts: Str) -> Text {
   define("BaseVoltage", id, value("BaseVoltage.nominalVoltage", kilovolts))

@@ -1,5 +1,6 @@
 import ./cim_samples {
-  catalog_of, describe, equipment, level, point, reference, value, values, define, winding,
+  catalog_of, define, describe, each_service, equipment, fault_texts, level, mode, out_of_service,
+  point, reference, unplug, value, values, winding,
 }
 import ./resolve
 
@@ -14,9 +15,7 @@ fn forms_of(bodies: [Str]) -> List<Form> {
   inventory_of(bodies).elements.map(element => element.form)
 }
 
-fn faults_of(bodies: [Str]) -> List<Text> {
-  inventory_of(bodies).faults.map(fault => "{fault.id} {fault.message}")
-}
+fn faults_of(bodies: [Str]) -> List<Text> { fault_texts(inventory_of(bodies).faults) }
 
 fn power(p: Int, q: Int) -> Power { Power { p: Fraction.of(p), q: Fraction.of(q) } }
 
@@ -80,8 +79,8 @@ test "what isn't attached is left out, and needs no values" {
   (class, _, _) = each_class()
   body = each(
     equipment(class, "e", []),
-    attached(class) + describe("e", value("Equipment.inService", "false")),
-    attached(class) + describe("e.1", value("ACDCTerminal.connected", "false")),
+    attached(class) + out_of_service("e"),
+    attached(class) + unplug("e.1"),
     equipment(class, "e", ["a", "b", "c"]),
   )
   expect forms_of([body]) == [:left_out] and faults_of([body]) == []
@@ -89,7 +88,7 @@ test "what isn't attached is left out, and needs no values" {
 
 test "an invalid or disputed value is one fault, even on what's left out" {
   (class, tags, _) = each_class()
-  service = describe("e", value("Equipment.inService", each("true", "false")))
+  service = each_service("e")
   for tag in tags {
     doubts: List<(Text, Text)> = [
       (value(tag, "1 MW"), "e has an invalid {tag}, \"1 MW\""),
@@ -105,7 +104,7 @@ test "an invalid or disputed value is one fault, even on what's left out" {
 
 test "a value may have any sign, apart from a shunt's sections, even on what's left out" {
   (class, tags, _) = each_class()
-  service = describe("e", value("Equipment.inService", each("true", "false")))
+  service = each_service("e")
   (text, is_below_zero) = each(
     ("-2", true),
     ("-0.5", true),
@@ -125,14 +124,13 @@ test "a value may have any sign, apart from a shunt's sections, even on what's l
 }
 
 test "a motor or a condenser is a load, with a machine's values" {
-  mode = reference("SynchronousMachine.operatingMode", each("Mode.motor", "Mode.condenser"))
-  given = values("e", "RotatingMachine", "p=5 q=-8") + describe("e", mode)
+  given = values("e", "RotatingMachine", "p=5 q=-8") + mode("e", each("motor", "condenser"))
   expect forms_of([attached("SynchronousMachine"), given]) == [:load(1, power(5, -8))]
 }
 
 test "a switch, a busbar or a junction isn't an element, attached or not" {
   item = equipment(each("Breaker", "BusbarSection", "Junction"), "e", ["a"])
-  service = describe("e", value("Equipment.inService", each("true", "false")))
+  service = each_service("e")
   expect inventory_of([item, service]) == Inventory { elements: [], faults: [] }
 }
 
@@ -144,8 +142,6 @@ fn transformer(points: [Str]) -> Text {
     + winding("w2", "t.1", "ratedU=400 r=1 x=2")
     + winding("w1", "t.2", "ratedU=115 r=3 x=4")
 }
-
-fn unplug(terminal: Str) -> Text { describe(terminal, value("ACDCTerminal.connected", "false")) }
 
 test "each winding is its terminal's, in the order of the ends, even on one point" {
   (far_id, far_point): (Str, Size) = each(("b", 1), ("a", 0))

@@ -1,5 +1,18 @@
-// Writes equipment with its electrical values, for the tests.
-import ./cim_samples { describe, equipment, value, values, winding }
+// Writes equipment with its electrical values, for the tests, and makes a case of it.
+import ./cim_samples { catalog_of, equipment, values, winding }
+import ./elements { Inventory }
+import ./power_flow { Case }
+import ./resolve
+import ./study { Study }
+import ./switching { Trial }
+
+// Reads each body as a file.
+pub fn case_from(bodies: [Str], opened: [Text] = []) -> Case {
+  files = catalog_of(bodies, :power_flow)
+  model = resolve.resolve(files, Trial.of(files, opened, []))
+  inventory = Inventory.of(files, model.grid)
+  Case.of(Study.of(model), inventory)
+}
 
 pub fn load(id: Str, at: Str, pairs: Str) -> Text {
   equipment("EnergyConsumer", id, [at]) + values(id, "EnergyConsumer", pairs)
@@ -23,8 +36,6 @@ pub fn injection(id: Str, at: Str, p: Str) -> Text {
 pub fn line(id: Str, ends: [Str], pairs: Str = "r=1.21 x=12.1 bch=0") -> Text {
   equipment("ACLineSegment", id, ends) + values(id, "ACLineSegment", pairs)
 }
-
-pub fn out_of_service(id: Str) -> Text { describe(id, value("Equipment.inService", "false")) }
 
 // Each end has a point and its winding's values.
 pub fn transformer(id: Str, ends: [(Str, Str)]) -> Text {

@@ -1,10 +1,10 @@
 // These tests run the real main, and the real Go code, on a simulated machine.
 import server/scenarios { CommandResult, run_command, start_command }
 import ./cim_samples {
-  define, document, equipment, join, level, own_voltage, point, position, reference, value,
-  describe, values, winding, in_unit,
+  define, describe, document, equipment, in_service, in_unit, join, level, mode, out_of_service,
+  own_voltage, point, position, reference, unplug, value, values, winding,
 }
-import ./flow_samples { injection, line, load, machine, out_of_service, shunt, transformer }
+import ./flow_samples { injection, line, load, machine, shunt, transformer }
 
 test "a file that can't be read is refused, with exit code 2" with scenarios {
   scenarios.run(main, autostart: false, files: [("page.xml", "\n<html/>")], () => {
@@ -100,7 +100,7 @@ test "every file is read, however many there are" with scenarios {
 }
 
 test "an unsupplied island is listed, and the verdict stays clean" with scenarios {
-  tie_opens = describe("tie.1", value("ACDCTerminal.connected", "false"))
+  tie_opens = unplug("tie.1")
   result = stitch([west(), east("110"), position("s", "false"), tie_opens])
   expect result.exit_code == 0
   expect result.stdout.contains("tie       ACLineSegment     -     B2\n")
@@ -186,7 +186,7 @@ fn with_long_cell(cell: LongCell) -> Text {
     :voltages => points + join("all", ids.map(id => id[..]))
     :line_id => equipment("ACLineSegment", long, ["a"])
     :line_ends => equipment("PowerTransformer", "t", List.filled(300, "a"))
-    :class => equipment(long, "e", ["b"]) + describe("e", value("Equipment.inService", "false"))
+    :class => equipment(long, "e", ["b"]) + out_of_service("e")
     :dead_end => point(long, "hv") + equipment("Junction", "e", [long])
   }
 }
@@ -286,7 +286,7 @@ test "joined points take their lines' voltage, even from one that's out of servi
     + equipment("EnergyConsumer", "load", ["b"])
     + equipment("ACLineSegment", "south_tie", ["xs", "b"])
     + own_voltage("south_tie", "top")
-    + describe("south_tie", value("Equipment.inService", "false"))
+    + out_of_service("south_tie")
   stdout = """
     Buses: 3
     Bus  kV   Island  Name  Points
@@ -404,8 +404,6 @@ test "a closed switch with one terminal isn't clean" with scenarios {
 
 const clean = "Verdict: clean\n"
 
-fn unplug(terminal: Str) -> Text { describe(terminal, value("ACDCTerminal.connected", "false")) }
-
 test "a case takes its values from any file, and skips those that it doesn't read" with scenarios {
   north = level("n400", "400")
     + point("n1", "n400")
@@ -506,13 +504,6 @@ test "three attached windings get a star bus, and two don't" with scenarios {
 
     """
   expect stitch([grid], "--case") == CommandResult { stdout, stderr: clean }
-}
-
-fn mode(id: Str, name: Str) -> Text {
-  describe(
-    id,
-    reference("SynchronousMachine.operatingMode", "SynchronousMachineOperatingMode.{name}"),
-  )
 }
 
 test "each supplied island has a reference bus, and what isn't attached is listed" with scenarios {
@@ -861,7 +852,7 @@ fn no_case(problem: Str) -> CommandResult {
 test "a machine is left out of a case while its unit is out of service" with scenarios {
   machines = machine("hydro", "a", "-152", "0")
     + in_unit("hydro", "dam")
-    + describe("hydro", value("Equipment.inService", "true"))
+    + in_service("hydro")
     + machine("gas", "b", "-40", "0")
     + in_unit("gas", "plant")
     + define("HydroGeneratingUnit", "dam")
@@ -870,7 +861,7 @@ test "a machine is left out of a case while its unit is out of service" with sce
   outage = `<HydroGeneratingUnit rdf:about="#dam">`
     + value("Equipment.inService", "false")
     + "</HydroGeneratingUnit>"
-    + describe("plant", value("Equipment.inService", "true"))
+    + in_service("plant")
   stdout = """
     function mpc = stitched
     mpc.version = '2';

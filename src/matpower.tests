@@ -1,15 +1,9 @@
-// Writes generated networks as XML, and compares their cases with a slow model of the ticket's
-// rules. The model has its own arithmetic.
+// Writes generated networks as XML, and compares their cases with a slow model of the rules
+// in NOTES.md. The model has its own arithmetic.
 import decimal
 import random
-import ./cim_samples {
-  catalog_of, define, describe, equipment, in_unit, level, point, position, reference,
-}
-import ./elements { Inventory }
-import ./flow_samples { injection, line, load, machine, out_of_service, shunt, transformer }
-import ./resolve
-import ./study { Study }
-import ./switching { Trial }
+import ./cim_samples { define, equipment, in_unit, level, mode, out_of_service, point, position }
+import ./flow_samples { case_from, injection, line, load, machine, shunt, transformer }
 
 // The spot 3 has no voltage. Only a transformer leads from the first four to the last two.
 const kilovolts: List<Int> = [110, 110, 110, 0, 20, 20]
@@ -45,7 +39,6 @@ fn draw_piece(edit rng: random.Rng, id: Text) -> Piece {
 
 fn to_xml(piece: Piece) -> Text {
   (id, end, at) = (piece.id, piece.ends[0], piece.ends.map(one => "p{one.spot}"))
-  motor = describe(id, reference("SynchronousMachine.operatingMode", "Mode.motor"))
   var text = match piece.class {
     :switch => equipment("Breaker", id, [at[0], at[1]]) + position(id, "false")
     :line => line(id, [at[0], at[1]], "r={end.a} x={end.b} bch={end.c}e-6")
@@ -54,7 +47,7 @@ fn to_xml(piece: Piece) -> Text {
       transformer(id, List.filled_by(at.size, i => (at[i][..], pairs[i][..])))
     }
     :load => load(id, at[0], "p={end.a} q={end.b}")
-    :motor => machine(id, at[0], "{end.a}", "{end.b}") + motor
+    :motor => machine(id, at[0], "{end.a}", "{end.b}") + mode(id, "motor")
     :machine => machine(id, at[0], "{end.a}", "{end.b}")
     :injection => injection(id, at[0], "{end.a}")
     :shunt => shunt(id, at[0], "{end.b}e-6", "{end.c}")
@@ -86,10 +79,7 @@ fn printed_case(pieces: [Piece], edit rng: random.Rng, opened: [Text] = []) -> T
   }
 
   rng.shuffle(edit bodies)
-  files = catalog_of(bodies.map(body => body[..]), :power_flow)
-  model = resolve.resolve(files, Trial.of(files, opened, []))
-  inventory = Inventory.of(files, model.grid)
-  case = Case.of(Study.of(model), inventory)
+  case = case_from(bodies.map(body => body[..]), opened)
   if case.is_clean() { text(case) } else { none }
 }
 

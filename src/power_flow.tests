@@ -1,6 +1,5 @@
-import ./cim_samples { catalog_of, define, describe, equipment, join, level, point, value }
-import ./flow_samples { injection, line, load, machine, out_of_service, shunt, transformer }
-import ./resolve
+import ./cim_samples { define, equipment, join, level, out_of_service, point, unplug }
+import ./flow_samples { case_from, injection, line, load, machine, shunt, transformer }
 
 // The points a, b and c are at 110 kV, and x and y have no voltage.
 fn case_of(bodies: [Str]) -> Case {
@@ -10,10 +9,7 @@ fn case_of(bodies: [Str]) -> Case {
     + point("c", "mv")
     + define("ConnectivityNode", "x")
     + define("ConnectivityNode", "y")
-  files = catalog_of([base[..]] + bodies, :power_flow)
-  model = resolve.resolve(files)
-  inventory = Inventory.of(files, model.grid)
-  Case.of(Study.of(model), inventory)
+  case_from([base[..]] + bodies)
 }
 
 test "a bus sums the loads and the shunts at all of its points" {
@@ -108,7 +104,7 @@ test "more windings get a star bus, in their island and at the first that's atta
   case = case_of([
     transformer("t2", [("a", high), ("a", low), ("a", low)]) + machine("g", "a", "0"),
     transformer("t1", [("a", high), ("c", low), ("b", high), ("b", low)]),
-    describe("t1.1", value("ACDCTerminal.connected", "false")),
+    unplug("t1.1"),
   ])
   expect case.is_clean()
     and rows_of(case) == [

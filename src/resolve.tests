@@ -1,6 +1,6 @@
 import ./cim_samples {
-  base_voltage, catalog_of, define, describe, equipment, join, level, own_voltage, point, position,
-  reference, value, in_unit,
+  base_voltage, catalog_of, define, describe, each_service, equipment, fault_texts, in_unit, join,
+  level, mode, out_of_service, own_voltage, point, position, reference, unplug, value,
 }
 
 // Resolves these files after one that has the points a and b, at 110 kV.
@@ -10,9 +10,7 @@ fn model_of(files: [Str], opened: [Text] = [], closed: [Text] = []) -> Model {
   resolve(objects, Trial.of(objects, opened, closed))
 }
 
-fn faults_of(files: [Str]) -> List<Text> {
-  model_of(files).faults.map(fault => "{fault.id} {fault.message}")
-}
+fn faults_of(files: [Str]) -> List<Text> { fault_texts(model_of(files).faults) }
 
 fn only_item(files: [Str]) -> Equipment { model_of(files).grid.equipment[0] }
 
@@ -98,10 +96,8 @@ test "each terminal is the end that its number says, whichever of the others hav
 test "an end can be missing, disconnected or out of service" {
   line = equipment("ACLineSegment", "l", ["a", "b"])
   expect only_item([equipment("ACLineSegment", "l", ["a"])]).ends == [:at(0), :loose]
-  expect only_item([line, describe("l.1", value("ACDCTerminal.connected", "false"))]).ends
-    == [:disconnected(0), :at(1)]
-  expect only_item([line, describe("l", value("Equipment.inService", "false"))]).ends
-    == [:disconnected(0), :disconnected(1)]
+  expect only_item([line, unplug("l.1")]).ends == [:disconnected(0), :at(1)]
+  expect only_item([line, out_of_service("l")]).ends == [:disconnected(0), :disconnected(1)]
 }
 
 test "a closed switch is attached only while it's in service and connected" {
@@ -132,10 +128,13 @@ test "a flag that's invalid or disputed is a fault, and its connection is left o
 }
 
 test "a machine is a source only while it's a generator" {
-  (mode, role): (Str, Role) = each(("generator", :source), ("motor", :load), ("condenser", :load))
-  setting = `<SynchronousMachine.operatingMode rdf:resource="http://iec.ch/TC57/CIM100#SynchronousMachineOperatingMode.`
+  (name, role): (Str, Role) = each(("generator", :source), ("motor", :load), ("condenser", :load))
   machine = equipment("SynchronousMachine", "g", ["a"])
-  expect only_item([machine, describe("g", "{setting}{mode}\"/>")]).role == role
+  expect only_item([machine, mode("g", name)]).role == role
+
+  // Only the word after the last dot counts.
+  short = describe("g", reference("SynchronousMachine.operatingMode", "Mode.{name}"))
+  expect model_of([machine, short]) == model_of([machine, mode("g", name)])
 }
 
 test "a machine whose mode is invalid or disputed is a fault, and isn't a source" {
@@ -224,8 +223,8 @@ test "a misspelled flag is a fault, and puts the connection in doubt" {
   expect faults_of([switch, old_name])
     == ["s.1 has Terminal.connected, which may be a misspelling of ACDCTerminal.connected"]
 
-  mode = describe("g", reference("SynchronousMachine.operatingmode", "Mode.motor"))
-  expect only_item([equipment("SynchronousMachine", "g", ["a"]), mode]).role == :load
+  motor = describe("g", reference("SynchronousMachine.operatingmode", "Mode.motor"))
+  expect only_item([equipment("SynchronousMachine", "g", ["a"]), motor]).role == :load
 }
 
 test "a switch that another file takes for a line is a fault, and connects nothing" {
@@ -480,7 +479,7 @@ test "a reference to a unit that's in doubt is a fault, and the machine is attac
     (reference(slip, "u"), "has {slip}, which may be a misspelling of {unit_tag}"),
   )
   item = equipment("SynchronousMachine", "g", ["a"])
-    + describe("g", value("Equipment.inService", each("true", "false")))
+    + each_service("g")
     + define("GeneratingUnit", "u")
     + define("GeneratingUnit", "v")
   expect faults_of([item, describe("g", doubt)]) == ["g {message}"]
@@ -546,8 +545,8 @@ test "a named switch is read as if the files gave it that position, whatever els
   breaker = equipment("Breaker", "s", ["a", "b"])
   body = other + each(
     breaker,
-    breaker + describe("s", value("Equipment.inService", "false")),
-    breaker + describe("s.1", value("ACDCTerminal.connected", "false")),
+    breaker + out_of_service("s"),
+    breaker + unplug("s.1"),
     breaker + `<ACLineSegment rdf:about="#s"/>`,
     equipment("Breaker", "s", ["a"]),
     equipment("Breaker", "s", ["a", "b", "a"]),
