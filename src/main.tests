@@ -41,6 +41,33 @@ fn stitch(bodies: [Str], options: Str = "") -> CommandResult {
   result
 }
 
+const clean = "Verdict: clean\n"
+
+fn not_clean(problems: [Str]) -> Text {
+  "Verdict: not clean, with {problems.size.with_noun("problem", "problems")}\n"
+    + problems.map(problem => "- {problem}\n").join("")
+}
+
+// What `--csv buses` gives for a model that isn't clean.
+fn buses_with_problems(buses: [Str], problems: [Str]) -> CommandResult {
+  stdout = "Bus,kV,Island,Name,Points\n{buses.join("\n")}\n"
+  CommandResult { exit_code: 1, stdout, stderr: not_clean(problems) }
+}
+
+// What `--case` gives for a model that has one problem.
+fn no_case(problem: Str) -> CommandResult {
+  CommandResult { exit_code: 1, stderr: not_clean([problem]) }
+}
+
+// A line from a to a town at b, with no source yet.
+fn town() -> Text {
+  level("hv", "110")
+    + point("a", "hv")
+    + point("b", "hv")
+    + line("tie", ["a", "b"])
+    + load("town", "b", "p=40 q=10")
+}
+
 fn west() -> Text {
   level("hv", "110")
     + point("a", "hv")
@@ -93,10 +120,8 @@ test "two regions are stitched, and a bypassed line keeps its row" with scenario
 test "every file is read, however many there are" with scenarios {
   files = List.filled_by(100, at => define("ConnectivityNode", "p{at.zero_pad(2)}"))
   rows = List.filled_by(100, at => "B{at + 1},?,I{at + 1},,p{at.zero_pad(2)}\n")
-  expect stitch(files.map(file => file[..]), "--csv buses") == CommandResult {
-    stdout: "Bus,kV,Island,Name,Points\n" + rows.join(""),
-    stderr: "Verdict: clean\n",
-  }
+  expect stitch(files.map(file => file[..]), "--csv buses")
+    == CommandResult { stdout: "Bus,kV,Island,Name,Points\n" + rows.join(""), stderr: clean }
 }
 
 test "an unsupplied island is listed, and the verdict stays clean" with scenarios {
@@ -111,13 +136,11 @@ test "an unsupplied island is listed, and the verdict stays clean" with scenario
 test "each problem is explained, and the exit code is 1" with scenarios {
   result = stitch([west(), east("132"), position("typo", "false")])
   expect result.exit_code == 1 and result.stdout.contains("B3   110/132  I1            c x\n")
-  expect result.stdout.ends_with("""
-    Verdict: not clean, with 3 problems
-    - #typo is described, but no file defines it (f2:2)
-    - switch s has no known position, so it isn't taken as closed
-    - B3 mixes voltage levels: c is at 110 kV, x is at 132 kV
-
-    """)
+  expect result.stdout.ends_with(not_clean([
+    "#typo is described, but no file defines it (f2:2)",
+    "switch s has no known position, so it isn't taken as closed",
+    "B3 mixes voltage levels: c is at 110 kV, x is at 132 kV",
+  ]))
 }
 
 test "an empty model, a missing end and an unknown voltage are explained" with scenarios {
@@ -139,18 +162,13 @@ test "one table is printed as CSV, and the verdict still counts" with scenarios 
       tie,ACLineSegment,B1,B2,"Mill, east"
 
       """,
-    stderr: "Verdict: clean\n",
+    stderr: clean,
   }
 
-  expect stitch([west()], "--csv buses") == CommandResult {
-    exit_code: 1,
-    stdout: "Bus,kV,Island,Name,Points\nB1,110,I1,,a\nB2,110,I1,Mill,b\nB3,110,I1,,c\n",
-    stderr: """
-      Verdict: not clean, with 1 problem
-      - switch s has no known position, so it isn't taken as closed
-
-      """,
-  }
+  expect stitch([west()], "--csv buses") == buses_with_problems(
+    ["B1,110,I1,,a", "B2,110,I1,Mill,b", "B3,110,I1,,c"],
+    ["switch s has no known position, so it isn't taken as closed"],
+  )
 }
 
 test "a model's text can't forge a verdict" with scenarios {
@@ -241,31 +259,22 @@ fn two_levels() -> Text {
     + equipment("EnergyConsumer", "load", ["b"])
 }
 
-// What `--csv buses` gives for a model that isn't clean.
-fn not_clean(buses: [Str], problems: [Str]) -> CommandResult {
-  CommandResult {
-    exit_code: 1,
-    stdout: "Bus,kV,Island,Name,Points\n{buses.join("\n")}\n",
-    stderr: "Verdict: not clean, with {problems.size.with_noun("problem", "problems")}\n"
-      + problems.map(problem => "- {problem}\n").join(""),
-  }
-}
-
 test "two lines of different voltages can't meet at a boundary point" with scenarios {
   north = equipment("ACLineSegment", "north_tie", ["a", "x"]) + own_voltage("north_tie", "hv")
   south = equipment("ACLineSegment", "south_tie", ["x", "b"]) + own_voltage("south_tie", "lv")
-  expect stitch([two_levels(), north, south, point("x", "route")], "--csv buses") == not_clean(
-    ["B1,400,I1,,a", "B2,110,I1,,b", "B3,110/400,I1,,x"],
-    [
-      "B3 mixes voltage levels: north_tie is at 400 kV, south_tie is at 110 kV",
-      "lines connect B1 at 400 kV to B2 at 110 kV, with no transformer",
-    ],
-  )
+  expect stitch([two_levels(), north, south, point("x", "route")], "--csv buses")
+    == buses_with_problems(
+      ["B1,400,I1,,a", "B2,110,I1,,b", "B3,110/400,I1,,x"],
+      [
+        "B3 mixes voltage levels: north_tie is at 400 kV, south_tie is at 110 kV",
+        "lines connect B1 at 400 kV to B2 at 110 kV, with no transformer",
+      ],
+    )
 }
 
 test "a busbar can't be on a point of another voltage" with scenarios {
   bar = equipment("BusbarSection", "bar", ["b"]) + own_voltage("bar", "hv")
-  expect stitch([two_levels(), bar], "--csv buses") == not_clean(
+  expect stitch([two_levels(), bar], "--csv buses") == buses_with_problems(
     ["B1,400,I1,,a", "B2,110/400,I2,,b"],
     ["B2 mixes voltage levels: b is at 110 kV, bar is at 400 kV"],
   )
@@ -317,7 +326,7 @@ test "joined points take their lines' voltage, even from one that's out of servi
 
 test "equipment whose base voltage isn't defined has no voltage, and isn't clean" with scenarios {
   bar = equipment("BusbarSection", "bar", ["a"]) + own_voltage("bar", "gone")
-  expect stitch([two_levels(), bar], "--csv buses") == not_clean(
+  expect stitch([two_levels(), bar], "--csv buses") == buses_with_problems(
     ["B1,400,I1,,a", "B2,110,I2,,b"],
     ["bar has gone-base as its ConductingEquipment.BaseVoltage, which no file defines (f1:2)"],
   )
@@ -364,7 +373,7 @@ test "a chain of lines can't change the voltage, even through a bus that has non
   chain = point("x", "route")
     + equipment("ACLineSegment", "l1", ["a", "x"])
     + equipment("SeriesCompensator", "l2", ["x", "b"])
-  expect stitch([two_levels(), chain], "--csv buses") == not_clean(
+  expect stitch([two_levels(), chain], "--csv buses") == buses_with_problems(
     ["B1,400,I1,,a", "B2,110,I1,,b", "B3,?,I1,,x"],
     ["lines connect B1 at 400 kV to B2 at 110 kV, with no transformer"],
   )
@@ -387,7 +396,7 @@ test "a closed breaker whose terminal names no point isn't clean, though a point
     + define("Terminal", "cb.2", reference("Terminal.ConductingEquipment", "cb"))
   near_side = one_level()
   files = [near_side[..], far_side[..], breaker[..]]
-  expect stitch(files, "--csv buses") == not_clean(
+  expect stitch(files, "--csv buses") == buses_with_problems(
     ["B1,400,I1,,a", "B2,400,I2,,b"],
     ["cb is a closed switch with an end that has no point (f2:2)"],
   )
@@ -397,12 +406,13 @@ test "a closed breaker whose terminal names no point isn't clean, though a point
 test "a closed switch with one terminal isn't clean" with scenarios {
   stub = equipment("Disconnector", "stub", ["a"]) + position("stub", "false")
   expect stitch([one_level(), equipment("EnergyConsumer", "load", ["a"]), stub], "--csv buses")
-    == not_clean(["B1,400,I1,,a"], ["stub is a closed switch with an end that has no point (f2:2)"])
+    == buses_with_problems(
+      ["B1,400,I1,,a"],
+      ["stub is a closed switch with an end that has no point (f2:2)"],
+    )
 }
 
 // ## A case for a power flow
-
-const clean = "Verdict: clean\n"
 
 test "a case takes its values from any file, and skips those that it doesn't read" with scenarios {
   north = level("n400", "400")
@@ -568,25 +578,15 @@ test "each supplied island has a reference bus, and what isn't attached is liste
   expect stitch([grid], "--case") == CommandResult { stdout, stderr: clean }
 }
 
-// A source and a load, with no line between them yet.
-fn town() -> Text {
-  level("mv", "110")
-    + point("a", "mv")
-    + point("b", "mv")
-    + injection("grid", "a", "0")
-    + load("town", "b", "p=50 q=10")
-}
-
 test "no case is printed unless the verdict is clean" with scenarios {
-  feeder = line("feeder", ["a", "b"])
   (body, problem): (Text, Str) = each(
     (line("feeder", ["a", "b"], "r=1.21 X=12.1 bch=0"), "feeder has no ACLineSegment.x (f1:2)"),
     (
-      feeder + values("town", "EnergyConsumer", "p=55"),
-      "town has values of EnergyConsumer.p that disagree (f0:9)",
+      values("town", "EnergyConsumer", "p=55"),
+      "town has values of EnergyConsumer.p that disagree (f0:10)",
     ),
     (
-      feeder + equipment("Breaker", "bypass", ["a", "b"]),
+      equipment("Breaker", "bypass", ["a", "b"]),
       "switch bypass has no known position, so it isn't taken as closed",
     ),
     (
@@ -602,8 +602,7 @@ test "no case is printed unless the verdict is clean" with scenarios {
       "t has a row from B1 whose ratio prints as 0",
     ),
   )
-  expect stitch([town(), body], "--case")
-    == CommandResult { exit_code: 1, stderr: "Verdict: not clean, with 1 problem\n- {problem}\n" }
+  expect stitch([town(), body, injection("grid", "a", "0")], "--case") == no_case(problem)
 }
 
 test "the tables don't read a case's values" with scenarios {
@@ -612,19 +611,19 @@ test "the tables don't read a case's values" with scenarios {
     Bus  kV   Island  Name  Points
     B1   110  I1            a
     B2   110  I1            b
-    
+
     Lines and transformers: 1
-    Id      Class          From  To  Name
-    feeder  ACLineSegment  B1    B2
-    
+    Id   Class          From  To  Name
+    tie  ACLineSegment  B1    B2
+
     Dangling equipment: none
-    
+
     Unsupplied islands: none
-    
+
     Verdict: clean
 
     """
-  expect stitch([town(), line("feeder", ["a", "b"]), values("town", "EnergyConsumer", "p=55")])
+  expect stitch([town(), injection("grid", "a", "0"), values("town", "EnergyConsumer", "p=55")])
     == CommandResult { stdout }
 }
 
@@ -637,7 +636,7 @@ test "a case and a CSV table can't both be asked for" with scenarios {
 
 test "an id can't end a case's comment" with scenarios {
   stdout = stitch([town(), equipment("ConformLoad", "x&#x85;&#x2028;quit", [])], "--case").stdout
-  expect stdout.ends_with("mpc.branch = [\n];\n% left out: x\u{FFFD}\u{FFFD}quit\n")
+  expect stdout.ends_with("; % tie\n];\n% left out: x\u{FFFD}\u{FFFD}quit\n")
 }
 
 // ## A switching step
@@ -820,7 +819,7 @@ test "a trial that isn't clean still lists its switches, and has no case" with s
       "B1 mixes voltage levels: bay is at 110 kV, x is at 20 kV",
     ),
   )
-  verdict = "Set closed: s\nVerdict: not clean, with 1 problem\n- {problem}\n"
+  verdict = "Set closed: s\n{not_clean([problem])}"
   tables = try_step("--close s", more)
   expect tables.exit_code == 1 and tables.stdout.ends_with("\n\n{verdict}")
   expect try_step("--case --close s", more) == CommandResult { exit_code: 1, stderr: verdict }
@@ -834,20 +833,6 @@ test "a named switch's id may start with a dash, and can't end its line" with sc
 }
 
 // ## A machine's unit
-
-// A line from a to a town at b, with no source yet.
-fn valley() -> Text {
-  level("hv", "110")
-    + point("a", "hv")
-    + point("b", "hv")
-    + line("tie", ["a", "b"])
-    + load("town", "b", "p=40 q=10")
-}
-
-// What `--case` gives for a model that has one problem.
-fn no_case(problem: Str) -> CommandResult {
-  CommandResult { exit_code: 1, stderr: "Verdict: not clean, with 1 problem\n- {problem}\n" }
-}
 
 test "a machine is left out of a case while its unit is out of service" with scenarios {
   machines = machine("hydro", "a", "-152", "0")
@@ -879,7 +864,7 @@ test "a machine is left out of a case while its unit is out of service" with sce
     % left out: hydro
 
     """
-  expect stitch([valley(), machines, outage], "--case") == CommandResult { stdout, stderr: clean }
+  expect stitch([town(), machines, outage], "--case") == CommandResult { stdout, stderr: clean }
 }
 
 test "machines that share a unit go out of service with it, and that's clean" with scenarios {
@@ -911,12 +896,12 @@ test "machines that share a unit go out of service with it, and that's clean" wi
     Verdict: clean
 
     """
-  expect stitch([valley(), machines]) == CommandResult { stdout }
+  expect stitch([town(), machines]) == CommandResult { stdout }
 }
 
 test "a machine whose unit isn't defined gets no case" with scenarios {
   hydro = machine("hydro", "a", "-40", "0") + in_unit("hydro", "nowhere")
-  expect stitch([valley(), hydro], "--case") == no_case(
+  expect stitch([town(), hydro], "--case") == no_case(
     "hydro has nowhere as its RotatingMachine.GeneratingUnit, which no file defines (f1:2)"
   )
 }
@@ -933,7 +918,7 @@ test "an outage whose name has a letter outside ASCII isn't lost" with scenarios
     + point("b", "hv")
     + equipment("Breaker", "coupler", ["a", "b"])
     + position("coupler", "false")
-  expect stitch([grid, describe(id, value(slip, "false"))], "--csv buses") == not_clean(
+  expect stitch([grid, describe(id, value(slip, "false"))], "--csv buses") == buses_with_problems(
     ["B1,110,I1,,a", "B2,110,I2,,b"],
     ["{id} has {slip}, which may be a misspelling of {tag} (f0:{line})"],
   )
@@ -944,14 +929,14 @@ test "a property whose prefix has lost its colon isn't skipped" with scenarios {
     + define("Terminal", "spur.2", reference("Terminal.ConductingEquipment", "spur"))
   more = describe("tie", value("cim.Equipment.inService", "false"))
     + describe("spur.2", `<cimTerminal.ConnectivityNode xmlns="" rdf:resource="#b"/>`)
-  expect stitch([valley(), spur, more], "--csv lines") == CommandResult {
+  slip = "which may be a misspelling of"
+  expect stitch([town(), spur, more], "--csv lines") == CommandResult {
     exit_code: 1,
     stdout: "Id,Class,From,To,Name\nspur,ACLineSegment,B1,-,\ntie,ACLineSegment,-,-,\n",
-    stderr: "Verdict: not clean, with 2 problems\n"
-      + "- spur.2 has cimTerminal.ConnectivityNode,"
-      + " which may be a misspelling of Terminal.ConnectivityNode (f1:4)\n"
-      + "- tie has cim.Equipment.inService,"
-      + " which may be a misspelling of Equipment.inService (f0:6)\n",
+    stderr: not_clean([
+      "spur.2 has cimTerminal.ConnectivityNode, {slip} Terminal.ConnectivityNode (f1:4)",
+      "tie has cim.Equipment.inService, {slip} Equipment.inService (f0:6)",
+    ]),
   }
 }
 
@@ -965,21 +950,19 @@ test "a machine's mode on another source is reported, and the source still suppl
     + "</SynchronousMachine>"
   problem =
     "infeed has SynchronousMachine.operatingMode, but is of class ExternalNetworkInjection (f1:2)"
-  expect stitch([valley(), infeed, as_motor], "--case") == no_case(problem)
+  expect stitch([town(), infeed, as_motor], "--case") == no_case(problem)
 
-  tables = stitch([valley(), infeed, as_motor])
+  tables = stitch([town(), infeed, as_motor])
   expect tables.exit_code == 1
-    and tables.stdout.ends_with(
-      "Unsupplied islands: none\n\nVerdict: not clean, with 1 problem\n- {problem}\n"
-    )
+    and tables.stdout.ends_with("Unsupplied islands: none\n\n{not_clean([problem])}")
 }
 
 test "a shunt with fewer than 0 sections gets no case, even if it's left out" with scenarios {
   bank = shunt("bank", "b", "1e-3", "-2") + each("", out_of_service("bank"))
   hydro = machine("hydro", "a", "-40", "0")
-  expect stitch([valley(), bank, hydro], "--case")
+  expect stitch([town(), bank, hydro], "--case")
     == no_case(`bank has an invalid ShuntCompensator.sections, "-2" (f1:2)`)
-  expect stitch([valley(), bank, hydro]).exit_code == 0
+  expect stitch([town(), bank, hydro]).exit_code == 0
 }
 
 fn terminal_values(is_connected: Str, number: Str) -> Text {
@@ -1009,5 +992,5 @@ test "DC terminals are skipped, and a reactor or an idle shunt is valid" with sc
     ];
 
     """
-  expect stitch([valley(), grid, dc], "--case") == CommandResult { stdout, stderr: clean }
+  expect stitch([town(), grid, dc], "--case") == CommandResult { stdout, stderr: clean }
 }
