@@ -58,6 +58,10 @@ pub fn unplug(terminal: Str) -> Text {
   describe(terminal, value("ACDCTerminal.connected", "false"))
 }
 
+pub fn sequence_number(terminal: Str, number: Int) -> Text {
+  describe(terminal, value("ACDCTerminal.sequenceNumber", "{number}"))
+}
+
 pub fn mode(machine: Str, name: Str) -> Text {
   address = "http://iec.ch/TC57/CIM100#SynchronousMachineOperatingMode.{name}"
   describe(machine, "<SynchronousMachine.operatingMode rdf:resource=\"{address}\"/>")

@@ -1,6 +1,6 @@
 import ./cim_samples {
   catalog_of, define, describe, each_service, equipment, fault_texts, level, mode, out_of_service,
-  point, reference, unplug, value, values, winding,
+  point, reference, sequence_number, unplug, value, values, winding,
 }
 import ./resolve
 
@@ -150,7 +150,7 @@ test "each winding is its terminal's, in the order of the ends, even on one poin
   item = transformer(["a", far_id])
   expect forms_of([item]) == [:transformer([high, low])] and faults_of([item]) == []
 
-  second = describe("t.1", value("ACDCTerminal.sequenceNumber", "2"))
+  second = sequence_number("t.1", 2)
   expect forms_of([item, second]) == [:transformer([low, high])]
 }
 

@@ -1,7 +1,9 @@
 // Runs the real main, and the real Go code, on a simulated machine. The tests here are about files,
 // options and exit codes, and those in end_to_end/ are about the answers.
 import server/scenarios { CommandResult, run_command, start_command }
-import ./cim_samples { define, describe, document, position, value }
+import ./cim_samples {
+  base_voltage, define, describe, document, equipment, point, position, reference, value,
+}
 import ./end_to_end/networks { town, west }
 
 // Runs the command on these files, which are named f0, f1 and so on.
@@ -41,6 +43,46 @@ test "every file is read, however many there are" with scenarios {
     == CommandResult { stdout: "Bus,kV,Island,Name,Points\n" + rows.join(""), stderr: clean }
 }
 
+test "files in CIM 16 and CIM 100 share a base voltage, to the nearest volt" with scenarios {
+  older = base_voltage("kv", "13.800000190734863")
+    + define("VoltageLevel", "west", reference("VoltageLevel.BaseVoltage", "kv"))
+    + define("Bay", "bay", reference("Bay.VoltageLevel", "west"))
+    + point("w1", "west")
+    + describe("w1", value("IdentifiedObject.name", "Works"))
+    + point("w2", "bay")
+    + equipment("EnergySource", "infeed", ["w1"])
+    + equipment("Fuse", "fuse", ["w1", "w2"])
+    + position("fuse", "0")
+  newer = base_voltage("kv", "13.8")
+    + define("VoltageLevel", "east", reference("VoltageLevel.BaseVoltage", "kv"))
+    + point("e1", "east")
+    + describe("w1", value("IdentifiedObject.name", "Foundry"))
+    + equipment("ACLineSegment", "cable", ["w2", "e1"])
+    + equipment("ConformLoad", "homes", ["e1"])
+  stdout = """
+    Buses: 2
+    Bus  kV    Island  Name     Points
+    B1   13.8  I1               e1
+    B2   13.8  I1      Foundry  w1 w2
+
+    Lines and transformers: 1
+    Id     Class          From  To  Name
+    cable  ACLineSegment  B2    B1
+
+    Dangling equipment: none
+
+    Unsupplied islands: none
+
+    Verdict: clean
+
+    """
+  scenarios.run(main, autostart: false, () => {
+    scenarios.write_file("west", document(older, "http://iec.ch/TC57/2013/CIM-schema-cim16#"))
+    scenarios.write_file("east", document(newer))
+    expect run_command("west east") == CommandResult { stdout }
+  })
+}
+
 test "a file that can't be read is refused, with exit code 2" with scenarios {
   scenarios.run(main, autostart: false, files: [("page.xml", "\n<html/>")], () => {
     expect run_command("gone.xml")
@@ -62,6 +104,12 @@ test "a file of positions in a mistyped namespace is refused" with scenarios {
       stderr: "stitch: positions:2: {tag} is in an unknown namespace, \"{space}\"\n",
     }
   })
+}
+
+test "two regions that define one point are refused" with scenarios {
+  border = define("ConnectivityNode", "border")
+  expect stitch([border, border])
+    == CommandResult { exit_code: 2, stderr: "stitch: f1:2: border is already defined at f0:2\n" }
 }
 
 test "a switch or a position inside another object is refused" with scenarios {

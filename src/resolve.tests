@@ -1,6 +1,7 @@
 import ./cim_samples {
   base_voltage, catalog_of, define, describe, each_service, equipment, fault_texts, in_unit, join,
-  level, mode, out_of_service, own_voltage, point, position, reference, unplug, value,
+  level, mode, out_of_service, own_voltage, point, position, reference, sequence_number, unplug,
+  value,
 }
 
 // Resolves these files after one that has the points a and b, at 110 kV.
@@ -62,13 +63,12 @@ test "a switch's normal position doesn't stand in for its present one" {
 }
 
 test "ends are in the order of their sequence numbers" {
-  numbers = describe("l.1", value("ACDCTerminal.sequenceNumber", "2"))
-    + describe("l.2", value("ACDCTerminal.sequenceNumber", "1"))
+  numbers = sequence_number("l.1", 2) + sequence_number("l.2", 1)
   expect only_item([equipment("ACLineSegment", "l", ["a", "b"]), numbers]).ends == [:at(1), :at(0)]
 }
 
 test "a line's second terminal is its second end, even if the first has no number or is missing" {
-  second = describe("l.1", value("ACDCTerminal.sequenceNumber", "2"))
+  second = sequence_number("l.1", 2)
   expect only_item([equipment("ACLineSegment", "l", ["a", "b"]), second]).ends == [:at(1), :at(0)]
   expect only_item([equipment("ACLineSegment", "l", ["a"]), second]).ends == [:loose, :at(0)]
 }
@@ -79,7 +79,7 @@ test "each terminal is the end that its number says, whichever of the others hav
   var file = point("c", "hv") + equipment("PowerTransformer", "t", ["a", "b", "c"])
   for at, number in numbers {
     if not is_given[at] { continue }
-    file.add(describe("t.{at + 1}", value("ACDCTerminal.sequenceNumber", "{number}")))
+    file.add(sequence_number("t.{at + 1}", number))
   }
 
   ends = only_item([file]).ends

@@ -2,7 +2,7 @@
 import server/scenarios { CommandResult }
 import ../cim_samples {
   define, describe, equipment, join, level, mode, out_of_service, point, position, reference,
-  unplug, values, winding,
+  sequence_number, unplug, values, winding,
 }
 import ../flow_samples { injection, line, load, machine, shunt, transformer }
 import ../main { clean, no_case, stitch }
@@ -170,6 +170,52 @@ test "each supplied island has a reference bus, and what isn't attached is liste
 
     """
   expect stitch([grid], "--case") == CommandResult { stdout, stderr: clean }
+}
+
+// A source at a, which feeds a load at b through the transformer t.
+fn step_down() -> Text {
+  level("hv", "110")
+    + level("lv", "20")
+    + point("a", "hv")
+    + point("b", "lv")
+    + equipment("ExternalNetworkInjection", "infeed", ["a"])
+    + values("infeed", "ExternalNetworkInjection", "p=-8 q=-2")
+    + load("town", "b", "p=8 q=2")
+    + transformer("t", [("a", "ratedU=110 r=1.21 x=12.1"), ("b", "ratedU=21 r=0 x=0")])
+}
+
+test "a row follows its ends' numbers, and what has a missing end is left out" with scenarios {
+  unfinished = equipment("PowerTransformer", "spare", ["a"])
+    + define("PowerTransformerEnd", "spare.low")
+    + define("EnergyConsumer", "mill")
+    + define("Terminal", "mill.1", reference("Terminal.ConductingEquipment", "mill"))
+  stdout = """
+    function mpc = stitched
+    mpc.version = '2';
+    mpc.baseMVA = 100;
+    mpc.bus = [
+    1 3 0 0 0 0 1 1 0 110 1 1.1 0.9;
+    2 1 8 2 0 0 1 1 0 20 1 1.1 0.9;
+    ];
+    mpc.gen = [
+    1 8 2 9999 -9999 1 100 1 9999 -9999; % infeed
+    ];
+    mpc.branch = [
+    2 1 0.01 0.1 0 0 0 0 1.05 0 1 -360 360; % t
+    ];
+    % left out: mill
+    % left out: spare
+
+    """
+  expect stitch([step_down(), sequence_number("t.1", 2), unfinished], "--case")
+    == CommandResult { stdout, stderr: clean }
+}
+
+test "a winding on a load's terminal gets no case" with scenarios {
+  expect stitch([step_down(), winding("t.extra", "town.1", "ratedU=20 r=0 x=1")], "--case")
+    == no_case(
+      "t.extra has town.1 as its TransformerEnd.Terminal, which isn't a transformer's terminal (f1:2)"
+    )
 }
 
 test "no case is printed unless the verdict is clean" with scenarios {

@@ -1,6 +1,6 @@
 // Machines, with their units and their modes.
 import server/scenarios { CommandResult }
-import ../cim_samples { define, equipment, in_service, in_unit, reference, value }
+import ../cim_samples { define, equipment, in_service, in_unit, level, point, reference, value }
 import ../flow_samples { injection, machine }
 import ../main { clean, no_case, not_clean, stitch }
 import ./networks { town }
@@ -75,6 +75,44 @@ test "a machine whose unit isn't defined gets no case" with scenarios {
   expect stitch([town(), hydro], "--case") == no_case(
     "hydro has nowhere as its RotatingMachine.GeneratingUnit, which no file defines (f1:2)"
   )
+}
+
+test "a unit's invalid service detaches its machines, and its other mistakes don't" with scenarios {
+  grid = level("hv", "110")
+    + point("a", "hv")
+    + point("b", "hv")
+    + define("HydroGeneratingUnit", "dam", value("Equipment.inService", "no"))
+    + define("ThermalGeneratingUnit", "plant", value("Switch.open", "true"))
+    + equipment("SynchronousMachine", "g1", ["a"])
+    + in_unit("g1", "dam")
+    + equipment("SynchronousMachine", "g2", ["a"])
+    + in_unit("g2", "dam")
+    + equipment("SynchronousMachine", "gas", ["b"])
+    + in_unit("gas", "plant")
+    + equipment("EnergyConsumer", "town", ["b"])
+  tables = """
+    Buses: 2
+    Bus  kV   Island  Name  Points
+    B1   110  I1            a
+    B2   110  I2            b
+
+    Lines and transformers: none
+
+    Dangling equipment: 2
+    Id  Class               Reason                          Name
+    g1  SynchronousMachine  disconnected or out of service
+    g2  SynchronousMachine  disconnected or out of service
+
+    Unsupplied islands: 1
+    Island  Buses
+    I1      B1
+
+    """
+  verdict = not_clean([
+    `dam has an invalid Equipment.inService, "no" (f0:6)`,
+    "plant has Switch.open, but is of class ThermalGeneratingUnit (f0:7)",
+  ])
+  expect stitch([grid]) == CommandResult { exit_code: 1, stdout: "{tables}\n{verdict}" }
 }
 
 test "a machine's mode on another source is reported, and the source still supplies"
