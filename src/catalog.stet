@@ -5,12 +5,13 @@ import ./grid { Kilovolts }
 import ./misspelling
 import ./rdf { Description, Name, Statement }
 
-pub type Form =
+// How a value is written.
+pub type Notation =
   | literal
   | reference
   | misspelled  // The property's name is, so `text` has that name. It's never a valid value.
 
-pub data Value { property: Property, text: Text, form: Form }
+pub data Value { property: Property, text: Text, notation: Notation }
 
 pub data Object {
   id: Text,
@@ -60,7 +61,7 @@ spec fn is_copy_of(scope: Scope, value: Value, statement: Statement) -> Bool {
   scope.reads(value.property)
     and value.property.tag == statement.property.local
     and value.text == statement.value
-    and value.form == if statement.is_reference { Form.reference } else { Form.literal }
+    and value.notation == if statement.is_reference { Notation.reference } else { Notation.literal }
 }
 
 spec fn gives(scope: Scope, description: Description, value: Value) -> Bool {
@@ -75,7 +76,8 @@ spec fn has_gained(earlier: Catalog, later: Catalog, descriptions: [Description]
         is_about(description, id) and gives(earlier.scope, description, value)
       }
 
-      value.form == :misspelled or later.holds(id, value) == (earlier.holds(id, value) or is_given)
+      value.notation == :misspelled
+        or later.holds(id, value) == (earlier.holds(id, value) or is_given)
     }
   }
 }
@@ -119,7 +121,7 @@ fn to_object(scope: Scope, file: Str, description: Description) -> Object {
   claim if succeeds { result.kind == scope.kind_of(description.class.local) }
   claim if succeeds {
     result.id == description.subject and every value: Value {
-      value.form == :misspelled or result.values.has(value) == gives(scope, description, value)
+      value.notation == :misspelled or result.values.has(value) == gives(scope, description, value)
     }
   }
 
@@ -140,18 +142,22 @@ fn to_object(scope: Scope, file: Str, description: Description) -> Object {
 fn to_value(scope: Scope, statement: Statement, place: Str) -> Value? {
   claim if succeeds {
     every value: Value {
-      value.form == :misspelled or (result == value) == is_copy_of(scope, value, statement)
+      value.notation == :misspelled or (result == value) == is_copy_of(scope, value, statement)
     }
   }
 
   name = statement.property
   if cim.find_property(name.local) is some(property) and scope.reads(property) {
     check_namespace(name, place)
-    form: Form = if statement.is_reference { :reference } else { :literal }
-    return Value { property, text: statement.value, form }
+    notation: Notation = if statement.is_reference { :reference } else { :literal }
+    return Value { property, text: statement.value, notation }
   }
 
-  Value { property: try misspelling.intended_property(name), text: name.local, form: :misspelled }
+  Value {
+    property: try misspelling.intended_property(name),
+    text: name.local,
+    notation: :misspelled,
+  }
 }
 
 // Skipping a supported name would let a mistyped namespace hide a whole file, or every join.
@@ -251,7 +257,7 @@ pub fn Catalog.undefined(self) -> List<Fault> {
 pub fn Object.fault(self, message: Str) -> Fault { Fault { place: @place, id: @id, message } }
 
 pub fn Object.invalid(self, value: Value) -> Fault {
-  if value.form is :misspelled {
+  if value.notation is :misspelled {
     return @fault("has {value.text}, which may be a misspelling of {value.property.tag}")
   }
 
@@ -324,20 +330,20 @@ pub fn Object.read<T: Equal + Copy + Owned>(
 
 // The property's name, as the file spells it.
 pub fn Value.tag(self) -> Str {
-  if @form is :misspelled { @text } else { @property.tag }
+  if @notation is :misspelled { @text } else { @property.tag }
 }
 
 pub fn Value.literal(self) -> Str? {
-  if @form is :literal { @text } else { none }
+  if @notation is :literal { @text } else { none }
 }
 
 pub fn Value.target(self) -> Text? {
-  if @form is :reference { Text(try cim.referenced_id(@text)) } else { none }
+  if @notation is :reference { Text(try cim.referenced_id(@text)) } else { none }
 }
 
 // The case of an enumeration, which is "motor" for "…#SynchronousMachineOperatingMode.motor".
 pub fn Value.case_name(self) -> Str? {
-  if @form is :misspelled { none } else { @text.cut_last('.').1 }
+  if @notation is :misspelled { none } else { @text.cut_last('.').1 }
 }
 
 pub fn Value.to_bool(self) -> Bool? {

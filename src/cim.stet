@@ -17,7 +17,8 @@ pub type Kind =
   | winding
   | unknown
 
-pub const equipment_kinds: List<Kind> = [
+// What a terminal may belong to. An object of an unknown class is only equipment if one does.
+pub const owner_kinds: List<Kind> = [
   :switch,
   :line,
   :transformer,
@@ -91,7 +92,7 @@ pub fn Property.belongs_to(self, kind: Kind) -> Bool {
     :voltage_level => kind is :bay
     :container => kind is :point
     :equipment | :point | :sequence_number | :connected => kind is :terminal
-    :in_service | :own_voltage => equipment_kinds.has(kind)
+    :in_service | :own_voltage => owner_kinds.has(kind)
     :open => kind is :switch
     :operating_mode | :unit => kind is :source
     :joined_point => kind is :join

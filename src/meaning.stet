@@ -10,7 +10,7 @@ pub spec fn is_given(object: Object, property: Property) -> Bool {
 }
 
 spec fn spells(value: Value, truth: Bool) -> Bool {
-  value.form == :literal
+  value.notation == :literal
     and if truth {
       value.text == "true" or value.text == "1"
     } else {
@@ -33,7 +33,7 @@ pub spec fn is_machine(object: Object) -> Bool {
 spec fn runs_as(object: Object, mode: Str) -> Bool {
   every value in object.values {
     if value.property == :operating_mode {
-      value.form != :misspelled and value.text.cut_last('.').1 == mode
+      value.notation != :misspelled and value.text.cut_last('.').1 == mode
     }
   }
 }
@@ -106,7 +106,7 @@ pub spec fn has_each_item(trial: Trial, objects: Map<Text, Object>, items: [Equi
 }
 
 pub spec fn names(value: Value, id: Text) -> Bool {
-  value.form == :reference and value.text == "#{id}"
+  value.notation == :reference and value.text == "#{id}"
 }
 
 // Each ConnectivityNode is one point, and there are no others.
@@ -256,7 +256,11 @@ pub spec fn has_its_voltage(objects: Map<Text, Object>, point: Point) -> Bool {
 }
 
 // It gives this voltage as its own, undisputed, and isn't a transformer.
-pub spec fn is_rated_at(objects: Map<Text, Object>, object: Object, voltage: Kilovolts) -> Bool {
+pub spec fn has_own_voltage(
+  objects: Map<Text, Object>,
+  object: Object,
+  voltage: Kilovolts,
+) -> Bool {
   object.kind != :transformer and any id, base in objects {
     refers_to(object, :own_voltage, id) and is_base_at(base, voltage)
   }
@@ -272,10 +276,14 @@ pub spec fn is_tied(objects: Map<Text, Object>, equipment: Text, point: Text) ->
 }
 
 // It has exactly the voltage that the files give it, and names exactly its terminals' points.
-pub spec fn is_rated(objects: Map<Text, Object>, points: [Point], item: Equipment) -> Bool {
+pub spec fn gives_its_voltage(
+  objects: Map<Text, Object>,
+  points: [Point],
+  item: Equipment,
+) -> Bool {
   objects.get(item.id) is some(object)
     and (every voltage: Kilovolts {
-      (item.voltage == voltage) == is_rated_at(objects, object, voltage)
+      (item.voltage == voltage) == has_own_voltage(objects, object, voltage)
     })
     and every at, point in points { item.names(at) == is_tied(objects, item.id, point.id) }
 }
@@ -284,7 +292,7 @@ pub spec fn is_rated(objects: Map<Text, Object>, points: [Point], item: Equipmen
 pub spec fn is_given_at(objects: Map<Text, Object>, point: Text, voltage: Kilovolts) -> Bool {
   is_contained_at(objects, point, voltage) or any id, object in objects {
     is_equipment(object.kind)
-      and is_rated_at(objects, object, voltage)
+      and has_own_voltage(objects, object, voltage)
       and is_tied(objects, id, point)
   }
 }
@@ -365,7 +373,7 @@ pub spec fn has_both_ends(objects: Map<Text, Object>, equipment: Text) -> Bool {
     }
 }
 
-pub spec fn may_have(object: Object, property: Property) -> Bool {
+pub spec fn is_allowed_on(object: Object, property: Property) -> Bool {
   is_skipped(object, property)
     or (property.belongs_to(object.kind)
       and if cim.only_class(property) is some(class) { object.class == class })
@@ -374,5 +382,5 @@ pub spec fn may_have(object: Object, property: Property) -> Bool {
 // No file gives it another kind, or a value that would be lost.
 pub spec fn fits_its_class(object: Object) -> Bool {
   object.rival_classes.is_empty()
-    and every value in object.values { may_have(object, value.property) }
+    and every value in object.values { is_allowed_on(object, value.property) }
 }

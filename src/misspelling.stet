@@ -34,7 +34,7 @@ fn resembles(name: Name, property: Property) -> Bool {
 
   (class, field) = split_tag(name.local)
   wanted = split_tag(property.tag).1
-  if are_one_slip_apart(field, wanted) and may_have(class, property) { return true }
+  if are_one_slip_apart(field, wanted) and is_related_class(class, property) { return true }
 
   // An attribute with no prefix has no namespace.
   may_be_cim = cim.is_known_namespace(name.space) or name.space.is_empty()
@@ -52,8 +52,8 @@ fn split_tag(tag: Str) -> (Str, Str) {
   (class, field)
 }
 
-// Whether objects of this class have the property, as a Terminal has ACDCTerminal.connected.
-fn may_have(class: Str, property: Property) -> Bool {
+// Whether some class of this one's kind has the property, as a Terminal has ACDCTerminal.connected.
+fn is_related_class(class: Str, property: Property) -> Bool {
   kind: Kind = match class {
     "ACDCTerminal" => :terminal
     "RotatingMachine" => :source

@@ -71,7 +71,7 @@ pub fn Case.of(study: Study, inventory: Inventory) -> Case {
 
   var buses = empty_buses(study)
   var problems = study.problems + inventory.faults.map(fault => Problem.input(fault))
-  branches = find_branches(edit buses, study, inventory.elements, edit problems)
+  branches = lay_out_branches(edit buses, study, inventory.elements, edit problems)
   add_loads(edit buses, study, inventory.elements)
   add_shunts(edit buses, study, inventory.elements, edit problems)
   generators = inventory.elements.filter_map(element => to_generator(study, element))
@@ -214,8 +214,8 @@ fn outranks(later: Generator, earlier: Generator) -> Bool {
 
 // ## Branches
 
-// It adds their star buses.
-fn find_branches(
+// Returns the branches, and adds the star buses that they need.
+fn lay_out_branches(
   edit buses: List<Bus>,
   study: Study,
   elements: [Element],
@@ -227,7 +227,7 @@ fn find_branches(
 
   var branches = List<Branch>()
   for element in elements {
-    if find_branch(edit buses, study, element, edit problems) is some(branch) {
+    if lay_out_branch(edit buses, study, element, edit problems) is some(branch) {
       branches.push(branch)
     }
   }
@@ -235,7 +235,7 @@ fn find_branches(
   branches
 }
 
-fn find_branch(
+fn lay_out_branch(
   edit buses: List<Bus>,
   study: Study,
   element: Element,
@@ -325,14 +325,14 @@ fn add_star(edit buses: List<Bus>, study: Study, id: Str, windings: [Winding]) -
 
 // ## The terms of the claims
 
-spec fn is_on(study: Study, point: Size, bus: Int) -> Bool {
+spec fn is_on_bus(study: Study, point: Size, bus: Int) -> Bool {
   point < study.buses.of.size and study.buses.of[point] == bus
 }
 
 spec fn has_loads(study: Study, elements: [Element], buses: [Bus]) -> Bool {
   every at, bus in buses {
     bus.loads == elements.filter_map(element => {
-      if element.form is :load(point, power) and is_on(study, point, at) { power } else { none }
+      if element.form is :load(point, power) and is_on_bus(study, point, at) { power } else { none }
     })
   }
 }
@@ -340,7 +340,7 @@ spec fn has_loads(study: Study, elements: [Element], buses: [Bus]) -> Bool {
 spec fn has_shunts(study: Study, elements: [Element], buses: [Bus]) -> Bool {
   every at, bus in buses {
     bus.shunts == elements.filter_map(element => {
-      if element.form is :shunt(shunt) and is_on(study, shunt.point, at) { shunt } else { none }
+      if element.form is :shunt(shunt) and is_on_bus(study, shunt.point, at) { shunt } else { none }
     })
   }
 }
@@ -348,7 +348,7 @@ spec fn has_shunts(study: Study, elements: [Element], buses: [Bus]) -> Bool {
 spec fn is_generator_for(study: Study, element: Element, generator: Generator) -> Bool {
   element.form is :source(source)
     and generator.id == element.id
-    and is_on(study, source.point, generator.bus)
+    and is_on_bus(study, source.point, generator.bus)
     and generator.output.p == source.power.p.negated()
     and generator.output.q == source.power.q.negated()
 }
@@ -362,7 +362,7 @@ spec fn are_generators_of(study: Study, elements: [Element], generators: [Genera
 spec fn is_branch(element: Element) -> Bool { element.form is :line(_) | :transformer(_) }
 
 spec fn is_one_row(study: Study, rows: [Row], from: Size, to: Size) -> Bool {
-  rows.size == 1 and is_on(study, from, rows[0].from) and is_on(study, to, rows[0].to)
+  rows.size == 1 and is_on_bus(study, from, rows[0].from) and is_on_bus(study, to, rows[0].to)
 }
 
 spec fn is_branch_for(study: Study, buses: [Bus], element: Element, branch: Branch) -> Bool {
@@ -372,7 +372,7 @@ spec fn is_branch_for(study: Study, buses: [Bus], element: Element, branch: Bran
       is_one_row(study, branch.rows, windings[0].point, windings[1].point)
     } else {
       branch.rows.size == windings.size and every at, row in branch.rows {
-        is_on(study, windings[at].point, row.from)
+        is_on_bus(study, windings[at].point, row.from)
           and row.to == branch.rows[0].to
           and row.to < buses.size
           and buses[row.to].star_of == element.id

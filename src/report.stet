@@ -171,13 +171,13 @@ fn explain(study: Study, members: [List<Size>], problem: Problem) -> Text {
 fn example_of_each_voltage(study: Study, members: [Size]) -> Text {
   var examples = Map<Text, Text>()
   for member in members {
-    ratings = study.voltages.at_point[member]
-    if ratings.is_empty() {
+    voltages = study.voltages.at_point[member]
+    if voltages.is_empty() {
       _ = examples.get_or_insert(unknown_kilovolts, study.grid.points[member].id)
     }
 
-    for rating in ratings {
-      _ = examples.get_or_insert(kilovolts_text(rating.voltage), rating.id)
+    for given in voltages {
+      _ = examples.get_or_insert(kilovolts_text(given.voltage), given.id)
     }
   }
 

@@ -1,13 +1,13 @@
 // Follows the references between a catalog's objects, to make a Grid.
 import ./catalog { Catalog, Fault, Object, Value }
-import ./cim { Kind, Property, equipment_kinds }
+import ./cim { Kind, Property, owner_kinds }
 import ./grid { End, Equipment, Grid, Join, Kilovolts, Point, Position, Role, Terminal }
 import ./meaning {
   all_say, are_distinct, attaches, can_run, fits_its_class, has_both_ends, has_each_item,
   has_each_join, has_each_point, has_its_terminals, is_its_terminal, has_its_voltage, has_role,
   has_sound_unit, is_settled, has_terminal, is_at, is_equipment, is_given, is_item_for, is_join_for,
-  is_live, is_readable, is_rated, is_rated_at, is_terminal_of, is_tied, is_wired, may_have, names,
-  names_a_point, refers_to, resolves, ties,
+  is_live, is_readable, gives_its_voltage, has_own_voltage, is_terminal_of, is_tied, is_wired,
+  is_allowed_on, names, names_a_point, refers_to, resolves, ties,
 }
 import ./switching { Trial, no_trial }
 
@@ -58,7 +58,10 @@ pub fn resolve(files: Catalog, trial: Trial = no_trial) -> Model {
     is_wired(files.objects, result.grid.points, item, result.faults.is_empty())
   }
 
-  claim every item in result.grid.equipment { is_rated(files.objects, result.grid.points, item) }
+  claim every item in result.grid.equipment {
+    gives_its_voltage(files.objects, result.grid.points, item)
+  }
+
   claim every item in result.grid.equipment {
     has_its_terminals(files.objects, result.grid.points, item)
   }
@@ -176,7 +179,7 @@ fn is_read_from(object: Object, property: Property) -> Bool {
 }
 
 fn is_misplaced(object: Object, property: Property) -> Bool {
-  claim result == not may_have(object, property)
+  claim result == not is_allowed_on(object, property)
 
   not is_read_from(object, property) and not property.is_skipped_on(object.kind, object.class)
 }
@@ -322,7 +325,7 @@ fn Resolver.add_terminals(edit self) {
   proved require @terminals.is_empty() and has_each_point(@files.objects, @points)
   claim @has_checked_all([:terminal])
   claim every id, object in @files.objects {
-    if equipment_kinds.has(object.kind) { @has_ends_of(id) }
+    if owner_kinds.has(object.kind) { @has_ends_of(id) }
   }
 
   files = @files
@@ -330,7 +333,7 @@ fn Resolver.add_terminals(edit self) {
   for done, id in ids {
     invariant every owner, object in files.objects {
       every at, point in @points {
-        if equipment_kinds.has(object.kind) {
+        if owner_kinds.has(object.kind) {
           @has_end(owner, at)
             == any past in ids[..done] { attaches(files.objects[past], owner, point.id) }
         }
@@ -339,7 +342,7 @@ fn Resolver.add_terminals(edit self) {
 
     invariant every owner, object in files.objects {
       every at, point in @points {
-        if equipment_kinds.has(object.kind) {
+        if owner_kinds.has(object.kind) {
           @names_point(owner, at)
             == any past in ids[..done] { ties(files.objects[past], owner, point.id) }
         }
@@ -347,7 +350,7 @@ fn Resolver.add_terminals(edit self) {
     }
 
     invariant every owner, object in files.objects {
-      if equipment_kinds.has(object.kind) { @has_counted(owner, ids[..done]) }
+      if owner_kinds.has(object.kind) { @has_counted(owner, ids[..done]) }
     }
 
     @add_terminal(files.objects[id])
@@ -361,7 +364,7 @@ fn Resolver.add_terminal(edit self, terminal: Object) {
   claim @has_checked(terminal)
   claim every id, object in @files.objects {
     every at, point in @points {
-      if equipment_kinds.has(object.kind) {
+      if owner_kinds.has(object.kind) {
         @has_end(id, at) == ((old self).has_end(id, at) or attaches(terminal, id, point.id))
           and @names_point(id, at)
             == ((old self).names_point(id, at) or ties(terminal, id, point.id))
@@ -370,7 +373,7 @@ fn Resolver.add_terminal(edit self, terminal: Object) {
   }
 
   claim every id, object in @files.objects {
-    if equipment_kinds.has(object.kind) {
+    if owner_kinds.has(object.kind) {
       is_added = is_terminal_of(terminal, id)
       @terminal_count(id) == (old self).terminal_count(id) + (if is_added { 1 } else { 0 })
         and @has_loose_end(id)
@@ -390,25 +393,25 @@ fn Resolver.add_terminal(edit self, terminal: Object) {
   sequence_number =
     terminal.read(:sequence_number, edit @faults, value => (try value.literal()).to_int())
   @require_value(terminal, :equipment)
-  owner = @follow(terminal, :equipment, equipment_kinds) else return
+  owner = @follow(terminal, :equipment, owner_kinds) else return
   @terminals.get_or_insert(owner, []).push(Terminal { id: terminal.id, sequence_number, end })
 }
 
 fn Resolver.all_equipment(edit self) -> List<Equipment> {
   proved require every id, object in @files.objects {
-    if equipment_kinds.has(object.kind) { @has_ends_of(id) }
+    if owner_kinds.has(object.kind) { @has_ends_of(id) }
   }
 
   proved require @has_voltages_of(:base_voltage)
-  claim @has_checked_all(equipment_kinds)
+  claim @has_checked_all(owner_kinds)
   claim has_each_item(@trial, @files.objects, result)
   claim every item in result { is_wired(@files.objects, @points, item, @faults.is_empty()) }
   claim every item in result { @has_checked_ends(item) }
-  claim every item in result { is_rated(@files.objects, @points, item) }
+  claim every item in result { gives_its_voltage(@files.objects, @points, item) }
   claim every item in result { has_its_terminals(@files.objects, @points, item) }
 
   files = @files
-  ids = ids_of(files, equipment_kinds)
+  ids = ids_of(files, owner_kinds)
   var items = List<Equipment>()
   for done, id in ids {
     invariant every item in items {
@@ -424,7 +427,7 @@ fn Resolver.all_equipment(edit self) -> List<Equipment> {
     invariant are_distinct(items) and every item in items { ids[..done].has(item.id) }
     invariant every item in items { is_wired(files.objects, @points, item, @faults.is_empty()) }
     invariant every item in items { @has_checked_ends(item) }
-    invariant every item in items { is_rated(files.objects, @points, item) }
+    invariant every item in items { gives_its_voltage(files.objects, @points, item) }
     invariant every item in items { has_its_terminals(files.objects, @points, item) }
     invariant every past in ids[..done] { @has_checked(files.objects[past]) }
     invariant every later in done..ids.size { @has_ends_of(ids[later]) }
@@ -454,7 +457,7 @@ fn Resolver.equipment(edit self, object: Object) -> Equipment? {
   claim if result is some(item) {
     (every at: Size { item.names(at) == (old self).names_point(object.id, at) })
       and every voltage: Kilovolts {
-        (item.voltage == voltage) == is_rated_at(@files.objects, object, voltage)
+        (item.voltage == voltage) == has_own_voltage(@files.objects, object, voltage)
       }
   }
 
@@ -534,7 +537,7 @@ fn Resolver.own_voltage(edit self, object: Object) -> Kilovolts? {
   proved require @has_voltages_of(:base_voltage)
   claim if @faults.is_empty() { resolves(@files.objects, object, :own_voltage) }
   claim every voltage: Kilovolts {
-    (result == voltage) == is_rated_at(@files.objects, object, voltage)
+    (result == voltage) == has_own_voltage(@files.objects, object, voltage)
   }
 
   base = try @follow(object, :own_voltage, [:base_voltage])

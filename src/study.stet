@@ -194,7 +194,7 @@ pub proof fn a_clean_study_was_told_every_position(files: Catalog, trial: Trial)
       and study.is_clean() {
     every id, object in files.objects {
       if object.kind == :switch and not trial.positions.has(id) {
-        any value in object.values { value.property == :open and value.form == :literal }
+        any value in object.values { value.property == :open and value.notation == :literal }
       }
     }
   }

@@ -1,8 +1,8 @@
 // Writes generated networks as XML, and compares their studies with a slow model of the spec.
 import random
 import ./cim_samples {
-  define, describe, document, equipment, join, level, own_voltage, point, position, value, in_unit,
-  reference,
+  define, describe, document, equipment, in_unit, join, level, own_voltage, point, position,
+  reference, value,
 }
 import ./report
 import ./catalog { Catalog }
@@ -336,9 +336,9 @@ test "a machine supplies its island only while it and its unit are clearly in se
 // ## Voltages from containers and from equipment
 
 // A piece, and the voltage that it gives as its own. A join has none.
-type Rated = (Planned, Level?)
+type WithVoltage = (Planned, Level?)
 
-fn rated_files(pieces: [Rated], containers: Containers) -> List<Text> {
+fn files_with_voltages(pieces: [WithVoltage], containers: Containers) -> List<Text> {
   var voltages = ""
   for at, ((piece, _), own) in pieces {
     if own is some(given) and piece is not :link(:boundary, _, _) {
@@ -346,11 +346,11 @@ fn rated_files(pieces: [Rated], containers: Containers) -> List<Text> {
     }
   }
 
-  files_with_outages(pieces.map(rated => rated.0), containers) + [voltages]
+  files_with_outages(pieces.map(piece => piece.0), containers) + [voltages]
 }
 
 // Neither an outage nor an open position makes any difference.
-fn given_by_equipment(pieces: [Rated]) -> List<Given> {
+fn given_by_equipment(pieces: [WithVoltage]) -> List<Given> {
   var given = List<Given>()
   for at, ((piece, _), own) in pieces {
     if piece is :link(:transformer, _, _) { continue }
@@ -362,11 +362,11 @@ fn given_by_equipment(pieces: [Rated]) -> List<Given> {
 
 test "a bus has every voltage that's given at its points, and is clean only with one" (
   containers: Containers,
-  pieces: List<Rated>,
+  pieces: List<WithVoltage>,
   seed: u64,
 ) {
-  study = study_shuffled(rated_files(pieces, containers), seed)
-  plan = pieces.map(rated => rated.0)
+  study = study_shuffled(files_with_voltages(pieces, containers), seed)
+  plan = pieces.map(piece => piece.0)
   parts = working_parts(plan)
   given = given_by_containers(containers) + given_by_equipment(pieces)
   expect report.csv_text(study, :buses) == expected_buses(parts, given)
@@ -398,7 +398,7 @@ test "a bus has every voltage that's given at its points, and is clean only with
 
 test "each set of buses that lines connect at different voltages is reported once" (
   containers: Containers,
-  others: List<Rated>,
+  others: List<WithVoltage>,
   lines: [(Spot, Spot); 3],
   seed: u64,
 ) {
@@ -406,12 +406,12 @@ test "each set of buses that lines connect at different voltages is reported onc
   var pieces = copy others
   for (a, b) in lines { pieces.push(((:link(:line, a, b), none), none)) }
 
-  files = rated_files(pieces, containers)
+  files = files_with_voltages(pieces, containers)
   verdict = report.verdict_text(study_shuffled(files, seed))
   reported = verdict.lines().filter(line => line.starts_with("- lines connect "))
   expect reported.all(line => report.verdict_text(study_shuffled(files, 0)).contains(line))
 
-  parts = working_parts(pieces.map(rated => rated.0))
+  parts = working_parts(pieces.map(piece => piece.0))
   given = given_by_containers(containers) + given_by_equipment(pieces)
   levels = spots.map(spot => levels_at(given, reached(parts, bus_links, spot)))
   buses = spots.map(spot => "{bus_of(parts, spot)} at {kilovolts_of(levels[spot])} kV")

@@ -2,9 +2,9 @@
 import ./grid { Equipment, Grid, Kilovolts }
 
 // A voltage, and the id of the point or the equipment that gives it.
-pub data Rating { id: Text, voltage: Kilovolts }
+pub data GivenVoltage { id: Text, voltage: Kilovolts }
 
-pub data Voltages { at_point: List<List<Rating>> }
+pub data Voltages { at_point: List<List<GivenVoltage>> }
 
 // Equipment's voltage counts even where it isn't attached.
 spec fn gives(item: Equipment, point: Size, voltage: Kilovolts) -> Bool {
@@ -17,7 +17,7 @@ pub spec fn counts_at(grid: Grid, point: Size, voltage: Kilovolts) -> Bool {
 }
 
 pub spec fn Voltages.has(self, point: Size, voltage: Kilovolts) -> Bool {
-  point < @at_point.size and any rating in @at_point[point] { rating.voltage == voltage }
+  point < @at_point.size and any given in @at_point[point] { given.voltage == voltage }
 }
 
 pub spec fn Voltages.are_those_of(self, grid: Grid) -> Bool {
@@ -49,7 +49,11 @@ pub fn Voltages.of(grid: Grid) -> Voltages {
   claim result.are_those_of(grid)
 
   at_point = grid.points.map(point => {
-    if point.voltage is some(voltage) { [Rating { id: point.id, voltage }] } else { List<Rating>() }
+    if point.voltage is some(voltage) {
+      [GivenVoltage { id: point.id, voltage }]
+    } else {
+      List<GivenVoltage>()
+    }
   })
 
   var found = Voltages { at_point }
@@ -76,7 +80,7 @@ fn Voltages.add(edit self, item: Equipment) {
     }
 
     point = end.named_point() else continue
-    @at_point[point].push(Rating { id: item.id, voltage: own })
+    @at_point[point].push(GivenVoltage { id: item.id, voltage: own })
   }
 }
 
@@ -90,7 +94,7 @@ pub fn Voltages.levels(self, points: [Size]) -> List<Kilovolts> {
   claim every at in 1..result.size { result[at - 1] < result[at] }
   claim (result.size <= 1) == @all_agree(points)
 
-  var found = points.flat_map(point => @at_point[point].map(rating => rating.voltage)).sorted()
+  var found = points.flat_map(point => @at_point[point].map(given => given.voltage)).sorted()
   found.dedup()
   found
 }
