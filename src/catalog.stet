@@ -1,5 +1,5 @@
 // Gathers what all the files say about each object, by its id.
-import ./cim { Kind, Property, Scope }
+import ./cim { Kind, Placement, Property, Scope }
 import ./fraction { Fraction }
 import ./grid { Kilovolts }
 import ./misspelling
@@ -262,6 +262,10 @@ pub fn Object.invalid(self, value: Value) -> Fault {
   }
 
   @fault("has an invalid {value.property.tag}, \"{value.text}\"")
+}
+
+pub fn Object.placement(self, property: Property) -> Placement {
+  cim.placement(property, @kind, @class)
 }
 
 pub fn Object.has(self, property: Property) -> Bool {

@@ -17,16 +17,9 @@ pub type Kind =
   | winding
   | unknown
 
-// What a terminal may belong to. An object of an unknown class is only equipment if one does.
-pub const owner_kinds: List<Kind> = [
-  :switch,
-  :line,
-  :transformer,
-  :source,
-  :load,
-  :passive,
-  :unknown,
-]
+pub fn Kind.is_equipment(self) -> Bool {
+  self is :switch | :line | :transformer | :source | :load | :passive
+}
 
 pub table kind_of(class: Str) -> Kind {
   "BaseVoltage"                          => :base_voltage
@@ -83,46 +76,42 @@ pub table Property | tag: Str                                     | is_electrica
   winding_x        | "PowerTransformerEnd.x"                      | true
 }
 
-// A value on any other kind of object would never be read.
-pub fn Property.belongs_to(self, kind: Kind) -> Bool {
-  match self {
+pub type Placement =
+  | read
+  | skipped    // CIM gives it to a class that isn't supported, so it's no mistake.
+  | misplaced  // It would never be read, so its id or the object's class is wrong.
+
+// What becomes of a property on an object of this kind and class.
+pub fn placement(property: Property, kind: Kind, class: Str) -> Placement {
+  is_read = match property {
     :label => true
     :nominal_voltage => kind is :base_voltage
     :base_voltage => kind is :voltage_level
     :voltage_level => kind is :bay
     :container => kind is :point
     :equipment | :point | :sequence_number | :connected => kind is :terminal
-    :in_service | :own_voltage => owner_kinds.has(kind)
+    :in_service | :own_voltage => kind.is_equipment() or kind is :unknown
     :open => kind is :switch
-    :operating_mode | :unit => kind is :source
+    :operating_mode | :unit => kind is :source and class == "SynchronousMachine"
     :joined_point => kind is :join
     :load_p | :load_q => kind is :load
-    :machine_p | :machine_q | :injection_p | :injection_q | :source_p | :source_q => kind is :source
-    :section_b | :sections => kind is :passive
-    :line_r | :line_x | :line_b | :series_r | :series_x => kind is :line
+    :machine_p | :machine_q => kind is :source and class == "SynchronousMachine"
+    :injection_p | :injection_q => kind is :source and class == "ExternalNetworkInjection"
+    :source_p | :source_q => kind is :source and class == "EnergySource"
+    :section_b | :sections => kind is :passive and class == "LinearShuntCompensator"
+    :line_r | :line_x | :line_b => kind is :line and class == "ACLineSegment"
+    :series_r | :series_x => kind is :line and class == "SeriesCompensator"
     :winding_terminal | :rated_voltage | :winding_r | :winding_x => kind is :winding
   }
-}
 
-// These are read from just one class of their kind.
-pub table only_class(property: Property) -> Str? {
-  :operating_mode or :unit      => "SynchronousMachine"
-  :machine_p or :machine_q      => "SynchronousMachine"
-  :injection_p or :injection_q  => "ExternalNetworkInjection"
-  :source_p or :source_q        => "EnergySource"
-  :section_b or :sections       => "LinearShuntCompensator"
-  :line_r or :line_x or :line_b => "ACLineSegment"
-  :series_r or :series_x        => "SeriesCompensator"
-  else                          => none
-}
-
-// CIM also gives it to classes that aren't supported, and there it isn't a mistake.
-pub fn Property.is_skipped_on(self, kind: Kind, class: Str) -> Bool {
-  kind is :unknown and match self {
+  if is_read { return :read }
+  is_skipped = kind is :unknown and match property {
     :unit => true
     :connected | :sequence_number => class is "DCTerminal" | "ACDCConverterDCTerminal"
     else => false
   }
+
+  if is_skipped { :skipped } else { :misplaced }
 }
 
 // How much is read. Only a power flow needs windings and electrical values, so for the tables

@@ -1,5 +1,5 @@
 // What a catalog's objects say about the network. The claims on `resolve` are written in these
-// terms, and they share only `to_kilovolts`, `belongs_to` and `only_class` with its code.
+// terms, and share only `to_kilovolts` and where `cim.placement` reads a property with its code.
 import ./catalog { Object, Value }
 import ./cim { Kind, Property }
 import ./grid { Equipment, Join, Kilovolts, Point, Role, Terminal }
@@ -373,10 +373,15 @@ pub spec fn has_both_ends(objects: Map<Text, Object>, equipment: Text) -> Bool {
     }
 }
 
-pub spec fn is_allowed_on(object: Object, property: Property) -> Bool {
-  is_skipped(object, property)
-    or (property.belongs_to(object.kind)
-      and if cim.only_class(property) is some(class) { object.class == class })
+spec fn is_allowed_on(object: Object, property: Property) -> Bool {
+  is_skipped(object, property) or object.placement(property) == :read
+}
+
+// `cim.placement` and these terms agree on what's skipped.
+claim every object: Object {
+  every property: Property {
+    (object.placement(property) == :misplaced) == not is_allowed_on(object, property)
+  }
 }
 
 // No file gives it another kind, or a value that would be lost.

@@ -1,5 +1,5 @@
 // Tells a misspelled property from the many real ones that this program skips.
-import ./cim { Kind, Property }
+import ./cim { Property }
 import ./rdf { Name }
 
 // A misspelled IdentifiedObject.name does no harm. An electrical one is missed where it's needed,
@@ -54,15 +54,16 @@ fn split_tag(tag: Str) -> (Str, Str) {
 
 // Whether some class of this one's kind has the property, as a Terminal has ACDCTerminal.connected.
 fn is_related_class(class: Str, property: Property) -> Bool {
-  kind: Kind = match class {
-    "ACDCTerminal" => :terminal
-    "RotatingMachine" => :source
-    "Conductor" => :line
-    "Equipment" => :passive  // It has just the properties that all equipment has.
-    else => cim.kind_of(class)
+  relative = match class {
+    "ACDCTerminal" => "Terminal"
+    "RotatingMachine" | "ExternalNetworkInjection" | "EnergySource" => "SynchronousMachine"
+    "Conductor" => "ACLineSegment"
+    "Equipment" => "Junction"  // It has just the properties that all equipment has.
+    else => class
   }
 
-  kind != :unknown and property.belongs_to(kind)
+  kind = cim.kind_of(relative)
+  kind != :unknown and cim.placement(property, kind, relative) is :read
 }
 
 // Apart from case, at most one letter is added, dropped or changed, or two neighbors are swapped.

@@ -1,13 +1,13 @@
 // Follows the references between a catalog's objects, to make a Grid.
 import ./catalog { Catalog, Fault, Object, Value }
-import ./cim { Kind, Property, owner_kinds }
+import ./cim { Kind, Property }
 import ./grid { End, Equipment, Grid, Join, Kilovolts, Point, Position, Role, Terminal }
 import ./meaning {
   all_say, are_distinct, attaches, can_run, fits_its_class, has_both_ends, has_each_item,
   has_each_join, has_each_point, has_its_terminals, is_its_terminal, has_its_voltage, has_role,
   has_sound_unit, is_settled, has_terminal, is_at, is_equipment, is_given, is_item_for, is_join_for,
   is_live, is_readable, gives_its_voltage, has_own_voltage, is_terminal_of, is_tied, is_wired,
-  is_allowed_on, names, names_a_point, refers_to, resolves, ties,
+  names, names_a_point, refers_to, resolves, ties,
 }
 import ./switching { Trial, no_trial }
 
@@ -44,6 +44,9 @@ type Resolver {
   claim every method { @faults.size >= old @faults.size }
 
 const container_kinds: List<Kind> = [:voltage_level, :bay, :container]
+
+// What a terminal may belong to. An object of an unknown class is only equipment if one does.
+const owner_kinds: List<Kind> = [:switch, :line, :transformer, :source, :load, :passive, :unknown]
 
 pub fn resolve(files: Catalog, trial: Trial = no_trial) -> Model {
   claim result.trial == trial
@@ -163,7 +166,7 @@ fn Resolver.check_class(edit self, object: Object) {
 
   // A value is only read from the kind of object that it belongs to. If its id or the object's
   // class is wrong, it would be lost without a word.
-  misplaced = object.values.filter(value => is_misplaced(object, value.property))
+  misplaced = object.values.filter(value => object.placement(value.property) is :misplaced)
   if misplaced.is_empty() { return }
   for done, property in Property.all {
     invariant if Property.all[..done].has(misplaced[0].property) { not @faults.is_empty() }
@@ -173,22 +176,11 @@ fn Resolver.check_class(edit self, object: Object) {
   }
 }
 
-fn is_read_from(object: Object, property: Property) -> Bool {
-  if cim.only_class(property) is some(class) and class != object.class { return false }
-  property.belongs_to(object.kind)
-}
-
-fn is_misplaced(object: Object, property: Property) -> Bool {
-  claim result == not is_allowed_on(object, property)
-
-  not is_read_from(object, property) and not property.is_skipped_on(object.kind, object.class)
-}
-
 // Such an object connects nothing. It may not be what its definition says, or it has a misplaced
 // flag, such as Switch.open on a line, that may have been meant to disconnect it.
 fn is_in_doubt(object: Object) -> Bool {
   not object.rival_classes.is_empty() or object.values.any(value => {
-    value.property.can_disconnect() and is_misplaced(object, value.property)
+    value.property.can_disconnect() and object.placement(value.property) is :misplaced
   })
 }
 
@@ -234,7 +226,7 @@ fn Resolver.add_base_voltage(edit self, base: Object) {
 }
 
 fn Resolver.inherit_voltage(edit self, object: Object, property: Property, parent_kind: Kind) {
-  proved require @is_defined(object) and property.belongs_to(object.kind)
+  proved require @is_defined(object) and object.placement(property) == :read
   proved require (property == :base_voltage and parent_kind == :base_voltage)
     or (property == :voltage_level and parent_kind == :voltage_level)
   proved require @has_voltages_of(parent_kind)
@@ -526,7 +518,7 @@ fn Resolver.is_unit_in_service(edit self, object: Object) -> Bool {
   claim result == can_run(@files.objects, object)
   claim if @faults.is_empty() { has_sound_unit(@files.objects, object) }
 
-  if not is_read_from(object, :unit) or not object.has(:unit) { return true }
+  if object.placement(:unit) is not :read or not object.has(:unit) { return true }
   unit = @follow(object, :unit, [:unknown]) else return false
   files = @files
   @is_in_service(files.objects[unit])
@@ -596,7 +588,7 @@ type Mode = generator | motor | condenser
 
 // A machine that runs as a motor or a condenser can't supply an island.
 fn Resolver.is_generating(edit self, source: Object) -> Bool {
-  not is_read_from(source, :operating_mode)
+  source.placement(:operating_mode) is not :read
     or not source.has(:operating_mode)
     or source.read(:operating_mode, edit @faults, value => Mode.from_name(try value.case_name()))
       == :generator
