@@ -25,6 +25,11 @@ pub data Object {
 // Something wrong in the input, which prevents a clean verdict.
 pub data Fault { place: Text, id: Text, message: Text }
 
+// By id, so that their order doesn't depend on that of the files.
+pub fn sort_faults(edit faults: List<Fault>) {
+  faults.sort_by(fault => (fault.id[..], fault.message[..]))
+}
+
 // Input that no table can be made from.
 pub data Refusal { message: Text }
 
@@ -254,6 +259,19 @@ pub fn Catalog.undefined(self) -> List<Fault> {
   @waiting.map((_, descriptions) => descriptions[0].fault("is described, but no file defines it"))
 }
 
+// Returns the object that a property refers to by this id. It's a fault if there's none.
+pub fn Catalog.find_target(
+  self,
+  object: Object,
+  property: Property,
+  id: Str,
+  edit faults: List<Fault>,
+) -> read Object? {
+  if @objects.get(id) is some(target) { return target }
+  faults.push(object.bad_target(property, id, "no file defines"))
+  none
+}
+
 pub fn Object.fault(self, message: Str) -> Fault { Fault { place: @place, id: @id, message } }
 
 pub fn Object.invalid(self, value: Value) -> Fault {
@@ -264,12 +282,20 @@ pub fn Object.invalid(self, value: Value) -> Fault {
   @fault("has an invalid {value.property.tag}, \"{value.text}\"")
 }
 
+pub fn Object.bad_target(self, property: Property, id: Str, reason: Str) -> Fault {
+  @fault("has {id} as its {property.tag}, which {reason}")
+}
+
 pub fn Object.placement(self, property: Property) -> Placement {
   cim.placement(property, @kind, @class)
 }
 
 pub fn Object.has(self, property: Property) -> Bool {
   @values.any(value => value.property == property)
+}
+
+pub fn Object.require_value(self, property: Property, edit faults: List<Fault>) {
+  if not @has(property) { faults.push(@fault("has no {property.tag}")) }
 }
 
 // Files may name an object differently, which is harmless. The choice ignores their order.

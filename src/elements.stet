@@ -85,7 +85,7 @@ pub fn Inventory.of(files: Catalog, grid: Grid) -> Inventory {
   }
 
   // A number that's needed has been read twice.
-  faults.sort_by(fault => (fault.id[..], fault.message[..]))
+  catalog.sort_faults(edit faults)
   faults.dedup()
   Inventory { elements, faults }
 }
@@ -191,14 +191,8 @@ fn find_windings(files: Catalog, grid: Grid, edit faults: List<Fault>) -> Windin
     terminal = object.read(:winding_terminal, edit faults, value => value.target()) else continue
     if edit windings.get(terminal) is some(ids) {
       ids.push(id)
-    } else {
-      reason = if files.objects.has(terminal) {
-        "isn't a transformer's terminal"
-      } else {
-        "no file defines"
-      }
-
-      faults.push(object.fault("has {terminal} as its TransformerEnd.Terminal, which {reason}"))
+    } else if files.find_target(object, :winding_terminal, terminal, edit faults) is not none {
+      faults.push(object.bad_target(:winding_terminal, terminal, "isn't a transformer's terminal"))
     }
   }
 
@@ -257,7 +251,7 @@ fn need(object: Object, property: Property, edit faults: List<Fault>) -> Fractio
   claim faults.size == (old faults).size + if result is none { 1 } else { 0 }
   claim if result is some(number) { has_number(object, property, number) }
 
-  if not object.has(property) { faults.push(object.fault("has no {property.tag}")) }
+  object.require_value(property, edit faults)
   object.read(property, edit faults, value => value.to_number())
 }
 

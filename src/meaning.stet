@@ -173,6 +173,10 @@ pub spec fn can_run(objects: Map<Text, Object>, object: Object) -> Bool {
   }
 }
 
+pub spec fn is_running(objects: Map<Text, Object>, object: Object) -> Bool {
+  all_say(object, :in_service, true) and can_run(objects, object)
+}
+
 // It's only attached where the files say. If `is_complete`, it's attached at every such point.
 pub spec fn is_wired(
   objects: Map<Text, Object>,
@@ -299,7 +303,7 @@ pub spec fn is_given_at(objects: Map<Text, Object>, point: Text, voltage: Kilovo
 
 // ## Input that isn't broken or contradictory
 
-pub spec fn is_settled(object: Object, flag: Property) -> Bool {
+spec fn is_settled(object: Object, flag: Property) -> Bool {
   all_say(object, flag, true) or all_say(object, flag, false)
 }
 
@@ -315,10 +319,14 @@ spec fn has_one_voltage(object: Object) -> Bool {
 }
 
 // If it's a machine that names a unit, it's clear which that is, and whether it's in service.
-pub spec fn has_sound_unit(objects: Map<Text, Object>, object: Object) -> Bool {
+spec fn has_sound_unit(objects: Map<Text, Object>, object: Object) -> Bool {
   not needs_unit(object) or any id, unit in objects {
     refers_to(object, :unit, id) and unit.kind == :unknown and is_settled(unit, :in_service)
   }
+}
+
+pub spec fn has_sound_service(objects: Map<Text, Object>, object: Object) -> Bool {
+  is_settled(object, :in_service) and has_sound_unit(objects, object)
 }
 
 spec fn has_sound_mode(object: Object) -> Bool {

@@ -5,13 +5,13 @@ import ./grid { End, Equipment, Grid, Join, Kilovolts, Point, Position, Role, Te
 import ./meaning {
   all_say, are_distinct, attaches, can_run, fits_its_class, has_both_ends, has_each_item,
   has_each_join, has_each_point, has_its_terminals, is_its_terminal, has_its_voltage, has_role,
-  has_sound_unit, is_settled, has_terminal, is_at, is_equipment, is_given, is_item_for, is_join_for,
-  is_live, is_readable, gives_its_voltage, has_own_voltage, is_terminal_of, is_tied, is_wired,
-  names, names_a_point, refers_to, resolves, ties,
+  has_sound_service, is_running, has_terminal, is_at, is_equipment, is_given, is_item_for,
+  is_join_for, is_live, is_readable, gives_its_voltage, has_own_voltage, is_terminal_of, is_tied,
+  is_wired, names, names_a_point, refers_to, resolves, ties,
 }
 import ./switching { Trial, no_trial }
 
-part proofs/resolve
+part service, proofs/resolve
 
 // Where there's a fault, the grid leaves out the connection or the value that's in doubt.
 pub data Model { grid: Grid, faults: List<Fault>, trial: Trial = no_trial }
@@ -23,9 +23,8 @@ type Resolver {
   faults: List<Fault>,
   voltages: Map<Text, Kilovolts> = Map(),  // of base voltages, voltage levels and bays
   points: List<Point> = [],
-  point_numbers: Map<Text, Size> = Map(),  // each point's index, by its id
+  point_numbers: Map<Text, Size> = Map(),        // each point's index, by its id
   terminals: Map<Text, List<Terminal>> = Map(),  // by their equipment
-  services: Map<Text, Bool> = Map(),  // whether each unit that has been read is in service
 }
   claim every id, at in @point_numbers { at < @points.size and @points[at].id == id }
   claim every at, point in @points { @point_numbers.get(point.id) == at }
@@ -35,17 +34,11 @@ type Resolver {
     every terminal in terminals { is_its_terminal(@files.objects, @points, owner, terminal) }
   }
 
-  claim every id, is_on in @services {
-    @files.objects.get(id) is some(unit)
-      and is_on == all_say(unit, :in_service, true)
-      and (not @faults.is_empty() or is_settled(unit, :in_service))
-  }
-
   claim every method { @faults.size >= old @faults.size }
 
 const container_kinds: List<Kind> = [:voltage_level, :bay, :container]
 
-// What a terminal may belong to. An object of an unknown class is only equipment if one does.
+// What a terminal may belong to.
 const owner_kinds: List<Kind> = [:switch, :line, :transformer, :source, :load, :passive, :unknown]
 
 pub fn resolve(files: Catalog, trial: Trial = no_trial) -> Model {
@@ -93,7 +86,8 @@ pub fn resolve(files: Catalog, trial: Trial = no_trial) -> Model {
 
   for _, object in files.objects { resolver.check_class(object) }
 
-  faults = resolver.faults.sorted_by(fault => (fault.id[..], fault.message[..]))
+  var faults = resolver.faults
+  catalog.sort_faults(edit faults)
   Model { grid: Grid { points: resolver.points, equipment, joins }, faults, trial }
 }
 
@@ -115,10 +109,6 @@ fn ids_of(files: Catalog, kinds: [Kind]) -> List<Str> {
 }
 
 fn Resolver.report(edit self, object: Object, message: Str) { @faults.push(object.fault(message)) }
-
-fn Resolver.require_value(edit self, object: Object, property: Property) {
-  if not object.has(property) { @report(object, "has no {property.tag}") }
-}
 
 // Returns the id that a property refers to, if that's an object of one of these kinds.
 fn Resolver.follow(edit self, object: Object, property: Property, kinds: [Kind]) -> Text? {
@@ -144,13 +134,10 @@ fn Resolver.check_target(
   id: Str,
   kinds: [Kind],
 ) -> Bool {
-  target = @files.objects.get(id) else {
-    @report(object, "has {id} as its {property.tag}, which no file defines")
-    return false
-  }
-
+  files = @files
+  target = files.find_target(object, property, id, edit @faults) else return false
   if kinds.has(target.kind) { return true }
-  @report(object, "has {id} as its {property.tag}, which is of class {target.class}")
+  @faults.push(object.bad_target(property, id, "is of class {target.class}"))
   false
 }
 
@@ -184,8 +171,8 @@ fn is_in_doubt(object: Object) -> Bool {
   })
 }
 
-// Such a flag is on unless a file gives it, and then only if that's clearly true.
-fn Resolver.is_on(edit self, object: Object, property: Property) -> Bool {
+// The flag is true if no file gives it, and otherwise only if they clearly say so.
+fn Resolver.read_flag(edit self, object: Object, property: Property) -> Bool {
   claim result == all_say(object, property, true)
 
   not object.has(property) or object.read(property, edit @faults, value => value.to_bool()) == true
@@ -220,7 +207,7 @@ fn Resolver.add_base_voltage(edit self, base: Object) {
   claim @has_checked(base)
   claim @has_voltage_of(base.id) and @keeps_voltages(old @voltages)
 
-  @require_value(base, :nominal_voltage)
+  base.require_value(:nominal_voltage, edit @faults)
   voltage = base.read(:nominal_voltage, edit @faults, value => value.to_kilovolts()) else return
   @voltages[base.id] = voltage
 }
@@ -375,7 +362,7 @@ fn Resolver.add_terminal(edit self, terminal: Object) {
   }
 
   point = @follow(terminal, :point, [:point])
-  is_connected = @is_on(terminal, :connected) and not is_in_doubt(terminal)
+  is_connected = @read_flag(terminal, :connected) and not is_in_doubt(terminal)
   end: End = match point {
     none => :loose
     some(id) if is_connected => :at(@point_numbers[id])
@@ -384,9 +371,14 @@ fn Resolver.add_terminal(edit self, terminal: Object) {
 
   sequence_number =
     terminal.read(:sequence_number, edit @faults, value => (try value.literal()).to_int())
-  @require_value(terminal, :equipment)
+  terminal.require_value(:equipment, edit @faults)
   owner = @follow(terminal, :equipment, owner_kinds) else return
   @terminals.get_or_insert(owner, []).push(Terminal { id: terminal.id, sequence_number, end })
+}
+
+// An object of an unknown class is only equipment if it has a terminal.
+fn Resolver.is_equipment(self, object: Object) -> Bool {
+  object.kind.is_equipment() or (object.kind is :unknown and @terminals.has(object.id))
 }
 
 fn Resolver.all_equipment(edit self) -> List<Equipment> {
@@ -403,6 +395,7 @@ fn Resolver.all_equipment(edit self) -> List<Equipment> {
   claim every item in result { has_its_terminals(@files.objects, @points, item) }
 
   files = @files
+  outages = @find_outages()
   ids = ids_of(files, owner_kinds)
   var items = List<Equipment>()
   for done, id in ids {
@@ -424,36 +417,33 @@ fn Resolver.all_equipment(edit self) -> List<Equipment> {
     invariant every past in ids[..done] { @has_checked(files.objects[past]) }
     invariant every later in done..ids.size { @has_ends_of(ids[later]) }
 
-    if @equipment(files.objects[id]) is some(item) { items.push(item) }
+    object = files.objects[id]
+    if @is_equipment(object) { items.push(@equipment(object, not outages.has(id))) }
   }
 
   items
 }
 
-// An object of an unknown class is only equipment if it has a terminal.
-fn Resolver.equipment(edit self, object: Object) -> Equipment? {
+fn Resolver.equipment(edit self, object: Object, is_in_service: Bool) -> Equipment {
   proved require @is_defined(object) and (is_equipment(object.kind) or object.kind == :unknown)
   proved require @has_voltages_of(:base_voltage)
+  proved require is_in_service == is_running(@files.objects, object)
+  proved require not @faults.is_empty() or has_sound_service(@files.objects, object)
   claim @has_checked(object)
-  claim if is_equipment(object.kind) { result is not none }
-  claim if result is some(item) { is_item_for(@trial, object, item) }
-  claim if result is some(item) { has_its_terminals(@files.objects, @points, item) }
-  claim if result is some(item) {
-    every at: Size {
-      is_declared =
-        is_live(object) and can_run(@files.objects, object) and (old self).has_end(object.id, at)
-      if item.ends.has(:at(at)) { is_declared } else { not (is_declared and @faults.is_empty()) }
-    }
+  claim is_item_for(@trial, object, result)
+  claim has_its_terminals(@files.objects, @points, result)
+  claim every at: Size {
+    is_declared =
+      is_live(object) and can_run(@files.objects, object) and (old self).has_end(object.id, at)
+    if result.ends.has(:at(at)) { is_declared } else { not (is_declared and @faults.is_empty()) }
   }
 
-  claim if result is some(item) {
-    (every at: Size { item.names(at) == (old self).names_point(object.id, at) })
-      and every voltage: Kilovolts {
-        (item.voltage == voltage) == has_own_voltage(@files.objects, object, voltage)
-      }
+  claim every at: Size { result.names(at) == (old self).names_point(object.id, at) }
+  claim every voltage: Kilovolts {
+    (result.voltage == voltage) == has_own_voltage(@files.objects, object, voltage)
   }
 
-  claim if result?.role == :switch(:closed) and @faults.is_empty() {
+  claim if result.role == :switch(:closed) and @faults.is_empty() {
     (old self).terminal_count(object.id) >= 2 and not (old self).has_loose_end(object.id)
   }
 
@@ -463,7 +453,6 @@ fn Resolver.equipment(edit self, object: Object) -> Equipment? {
 
   terminals = @terminals.swap_remove(object.id) else []
   if object.kind == :unknown {
-    if terminals.is_empty() { return none }
     @report(object, "is of class {object.class}, which isn't supported")
   }
 
@@ -480,9 +469,7 @@ fn Resolver.equipment(edit self, object: Object) -> Equipment? {
     @report(object, "is a closed switch with an end that has no point")
   }
 
-  // Both are read, since an outage of one doesn't excuse a mistake in the other.
-  (is_on, is_unit_on) = (@is_in_service(object), @is_unit_in_service(object))
-  is_attached = is_on and is_unit_on and not has_extra_ends and not is_in_doubt(object)
+  is_attached = is_in_service and not has_extra_ends and not is_in_doubt(object)
   var all = terminals.map(terminal => {
     if is_attached { return terminal }
     Terminal { ..terminal, end: :disconnected(terminal.end.named_point()) }
@@ -499,29 +486,6 @@ fn Resolver.equipment(edit self, object: Object) -> Equipment? {
     voltage: @own_voltage(object),
     terminals: if role is :transformer { ordered } else { [] },
   }
-}
-
-// Any object of an unknown class may be a unit. It's read once, however many machines share it.
-fn Resolver.is_in_service(edit self, object: Object) -> Bool {
-  proved require @is_defined(object)
-  claim result == all_say(object, :in_service, true)
-  claim if @faults.is_empty() { is_settled(object, :in_service) }
-
-  if @services.get(object.id) is some(known) { return known }
-  is_on = @is_on(object, :in_service)
-  if object.kind == :unknown { @services[object.id] = is_on }
-  is_on
-}
-
-// It's true of anything that has no unit.
-fn Resolver.is_unit_in_service(edit self, object: Object) -> Bool {
-  claim result == can_run(@files.objects, object)
-  claim if @faults.is_empty() { has_sound_unit(@files.objects, object) }
-
-  if object.placement(:unit) is not :read or not object.has(:unit) { return true }
-  unit = @follow(object, :unit, [:unknown]) else return false
-  files = @files
-  @is_in_service(files.objects[unit])
 }
 
 // A transformer's ends differ, so its voltage is checked like any other, and then left out.
