@@ -267,6 +267,8 @@ pub fn Catalog.find_target(
   id: Str,
   edit faults: List<Fault>,
 ) -> read Object? {
+  from self
+
   if @objects.get(id) is some(target) { return target }
   faults.push(object.bad_target(property, id, "no file defines"))
   none

@@ -1,5 +1,5 @@
 // Finds equipment with an end that leads nowhere.
-import ./grid { End, Equipment, Grid }
+import ./grid { Equipment, Grid }
 import ./topology
 
 pub type Reason =
@@ -18,7 +18,7 @@ pub fn find(grid: Grid) -> List<Dangling> {
   }
 
   grid.equipment.filter_map(item => {
-    reasons = item.ends.filter_map(end => match end {
+    reasons = item.ends.filter_map(end => match end.link {
       :loose => Reason.loose
       :disconnected(_) => Reason.disconnected
       :at(point) => if equipment_at[places.of[point]] == 1 { Reason.dead_end(point) } else { none }

@@ -1,5 +1,5 @@
-import ./grid { Kilovolts, Role }
-import ./samples { grid_of }
+import ./grid { Kilovolts, Link, Role }
+import ./samples { grid_of, line_with }
 
 fn reasons(grid: Grid) -> List<(Text, Reason)> {
   find(grid).map(found => (copy found.item.id, found.reason))
@@ -23,8 +23,8 @@ test "a line that only meets itself dangles" {
 }
 
 test "an end that's attached to no point dangles" {
-  (end, reason): (End, Reason) = each((:loose, :loose), (:disconnected(0), :disconnected))
+  (link, reason): (Link, Reason) = each((:loose, :loose), (:disconnected(0), :disconnected))
   grid = grid_of([110], [(:source, [0])])
-  line = Equipment { id: "l", class: "ACLineSegment", role: :line, ends: [:at(0), end] }
+  line = line_with([:at(0), link])
   expect reasons(Grid { ..grid, equipment: grid.equipment + [line] }) == [("l", reason)]
 }

@@ -2,7 +2,7 @@
 import ./catalog { Catalog, Fault, Object, Value }
 import ./cim { Kind, Property }
 import ./fraction { Fraction }
-import ./grid { Equipment, Grid, Terminal }
+import ./grid { End, Equipment, Grid }
 import ./meaning { is_given, refers_to }
 
 // It's positive if it's consumed.
@@ -181,8 +181,9 @@ fn find_windings(files: Catalog, grid: Grid, edit faults: List<Fault>) -> Windin
 
   var windings = WindingIds()
   for item in grid.equipment {
-    for terminal in item.terminals {
-      if not terminal.id.is_empty() { windings[terminal.id] = [] }
+    if item.role is not :transformer { continue }
+    for end in item.ends {
+      if end.terminal is some(id) { windings[id] = [] }
     }
   }
 
@@ -212,24 +213,25 @@ fn read_transformer(
     has_its_values(files.objects, item, form)
   }
 
-  attached = item.terminals.filter(terminal => terminal.end is :at(_))
+  attached = item.ends.filter(end => end.link is :at(_))
   var found = List<Winding>()
-  for done, terminal in attached {
+  for done, end in attached {
     invariant if attached.size >= 2 and found.size < done { faults.size > (old faults).size }
     invariant if found.size == done {
-      every at in 0..done { attached[at].end == :at(found[at].point) }
+      every at in 0..done { attached[at].link == :at(found[at].point) }
     }
 
     invariant if found.size == done {
       every at in 0..done { is_winding_of(files.objects, attached[at], found[at]) }
     }
 
-    :at(point) = terminal.end else panic("it's attached")
-    ids = windings[terminal.id]
+    :at(point) = end.link else panic("it's attached")
+    terminal = end.terminal else panic("only a terminal attaches an end")
+    ids = windings[terminal]
     if attached.size < 2 and ids.size <= 1 { continue }
     [id] = ids else {
       amount = if ids.is_empty() { "no" } else { "more than one" }
-      message = "has {amount} PowerTransformerEnd whose TransformerEnd.Terminal is {terminal.id}"
+      message = "has {amount} PowerTransformerEnd whose TransformerEnd.Terminal is {terminal}"
       faults.push(files.objects[item.id].fault(message))
       continue
     }
@@ -353,24 +355,22 @@ spec fn names_its_terminal(objects: Map<Text, Object>, windings: WindingIds) -> 
   }
 }
 
-spec fn is_winding_of(objects: Map<Text, Object>, terminal: Terminal, winding: Winding) -> Bool {
-  any _, object in objects {
-    is_winding_at(object, terminal.id)
+spec fn is_winding_of(objects: Map<Text, Object>, end: End, winding: Winding) -> Bool {
+  end.terminal is some(terminal) and any _, object in objects {
+    is_winding_at(object, terminal)
       and has_number(object, :rated_voltage, winding.rated_voltage)
       and has_number(object, :winding_r, winding.impedance.r)
       and has_number(object, :winding_x, winding.impedance.x)
   }
 }
 
-spec fn attached_terminals(item: Equipment) -> [Terminal] {
-  item.terminals.filter(terminal => terminal.end is :at(_))
-}
+spec fn attached_ends(item: Equipment) -> [End] { item.ends.filter(end => end.link is :at(_)) }
 
 spec fn has_its_values(objects: Map<Text, Object>, item: Equipment, form: Form) -> Bool {
   if form is :transformer(windings) {
-    terminals = attached_terminals(item)
-    windings.size == terminals.size
-      and every at, terminal in terminals { is_winding_of(objects, terminal, windings[at]) }
+    ends = attached_ends(item)
+    windings.size == ends.size
+      and every at, end in ends { is_winding_of(objects, end, windings[at]) }
   } else {
     objects.get(item.id) is some(object) and has_values(object, form)
   }
@@ -379,18 +379,18 @@ spec fn has_its_values(objects: Map<Text, Object>, item: Equipment, form: Form) 
 // It's the right form for its kind, at the points where it's attached.
 spec fn is_placed(kind: Kind, item: Equipment, form: Form) -> Bool {
   points = item.attached_points()
-  terminals = attached_terminals(item)
+  ends = attached_ends(item)
   match form {
     :load(point, _) => kind is :load | :source and item.role != :source and points == [point]
     :source(source) => kind is :load | :source and item.role == :source and points == [source.point]
     :shunt(shunt) => kind == :passive and points == [shunt.point]
     :line(line) => kind == :line and points == [line.from, line.to]
     :transformer(windings) => kind == :transformer
-      and windings.size == terminals.size
+      and windings.size == ends.size
       and windings.size >= 2
-      and every at, terminal in terminals { terminal.end == :at(windings[at].point) }
+      and every at, end in ends { end.link == :at(windings[at].point) }
     :left_out => match kind {
-      :transformer => terminals.size < 2
+      :transformer => ends.size < 2
       :line => points.size < 2
       else => points.is_empty()
     }

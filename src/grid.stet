@@ -15,15 +15,15 @@ pub type Role =
   | load
   | passive  // It neither supplies power nor carries it to another point.
 
-// What a terminal is attached to.
-pub type End =
+// What an end is attached to.
+pub type Link =
   | at(Size)
   // The model says so, or says that the equipment is out of service. It may still name a point.
   | disconnected(Size?)
   | loose  // The model doesn't give its point.
 
 // The point that its terminal names, whether or not it's attached there.
-pub fn End.named_point(self) -> Size? {
+pub fn Link.named_point(self) -> Size? {
   match self {
     :at(point) => point
     :disconnected(point) => point
@@ -31,8 +31,11 @@ pub fn End.named_point(self) -> Size? {
   }
 }
 
-// One that's missing has an empty id.
-pub data Terminal { id: Text, sequence_number: Int?, end: End }
+pub data End {
+  link: Link,
+  terminal: Text? = none,  // its id, unless the files give too few terminals
+  sequence_number: Int? = none,
+}
 
 pub data Equipment {
   id: Text,
@@ -40,8 +43,7 @@ pub data Equipment {
   class: Text,
   role: Role,
   ends: List<End>,
-  voltage: Kilovolts? = none,      // its own, which a transformer never has
-  terminals: List<Terminal> = [],  // just a transformer's, in the order of its ends
+  voltage: Kilovolts? = none,  // its own, which a transformer never has
 }
 
 // A declaration that some boundary points are the same place.
@@ -53,13 +55,17 @@ pub data Grid { points: List<Point>, equipment: List<Equipment>, joins: List<Joi
   },
     every item in equipment {
       every end in item.ends {
-        if end.named_point() is some(point) { point < points.size }
+        if end.link.named_point() is some(point) { point < points.size }
       }
     }
 
+pub spec fn Equipment.is_at(self, point: Size) -> Bool {
+  any end in @ends { end.link == :at(point) }
+}
+
 // The point of each end that's attached, in order.
 pub spec fn Equipment.attached_points(self) -> [Size] {
-  @ends.filter_map(end => match end {
+  @ends.filter_map(end => match end.link {
     :at(point) => point
     :disconnected(_) | :loose => none
   })
@@ -67,12 +73,12 @@ pub spec fn Equipment.attached_points(self) -> [Size] {
 
 pub fn Equipment.points(self) -> List<Size> {
   claim result == @attached_points()
-  claim every point: Size { result.has(point) == @ends.has(:at(point)) }
+  claim every point: Size { result.has(point) == @is_at(point) }
 
-  @ends.filter_map(end => if end is :at(point) { point } else { none })
+  @ends.filter_map(end => if end.link is :at(point) { point } else { none })
 }
 
 // Whether one of its terminals names the point, even if it isn't attached there.
 pub spec fn Equipment.names(self, point: Size) -> Bool {
-  @ends.has(:at(point)) or @ends.has(:disconnected(point))
+  any end in @ends { end.link == :at(point) or end.link == :disconnected(point) }
 }

@@ -2,7 +2,7 @@
 // terms, and share only `to_kilovolts` and where `cim.placement` reads a property with its code.
 import ./catalog { Object, Value }
 import ./cim { Kind, Property }
-import ./grid { Equipment, Join, Kilovolts, Point, Role, Terminal }
+import ./grid { End, Equipment, Join, Kilovolts, Point, Role }
 import ./switching { Trial }
 
 pub spec fn is_given(object: Object, property: Property) -> Bool {
@@ -187,34 +187,31 @@ pub spec fn is_wired(
   objects.get(item.id) is some(object) and every at, point in points {
     is_declared =
       is_live(object) and can_run(objects, object) and has_terminal(objects, item.id, point.id)
-    if item.ends.has(:at(at)) { is_declared } else { not (is_declared and is_complete) }
+    if item.is_at(at) { is_declared } else { not (is_declared and is_complete) }
   }
 }
 
-// This terminal in the files attaches the equipment there, if the grid says that it does.
-pub spec fn is_its_terminal(
+// If the end is attached, its terminal in the files attaches the equipment there.
+pub spec fn is_its_end(
   objects: Map<Text, Object>,
   points: [Point],
   equipment: Text,
-  terminal: Terminal,
+  end: End,
 ) -> Bool {
-  if terminal.end is :at(at) {
+  if end.link is :at(at) {
     at < points.size
-      and objects.get(terminal.id) is some(object)
-      and attaches(object, equipment, points[at].id)
+      and end.terminal is some(id)
+      and objects.get(id) is some(terminal)
+      and attaches(terminal, equipment, points[at].id)
   }
 }
 
-// A transformer has a terminal for each end.
 pub spec fn has_its_terminals(
   objects: Map<Text, Object>,
   points: [Point],
   item: Equipment,
 ) -> Bool {
-  if item.role == :transformer {
-    item.terminals.map(terminal => terminal.end) == item.ends
-      and every terminal in item.terminals { is_its_terminal(objects, points, item.id, terminal) }
-  }
+  every end in item.ends { is_its_end(objects, points, item.id, end) }
 }
 
 spec fn is_base_at(object: Object, voltage: Kilovolts) -> Bool {

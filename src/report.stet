@@ -91,7 +91,7 @@ fn bus_rows(study: Study) -> Rows {
 }
 
 fn end_label(study: Study, end: End) -> Text {
-  if end is :at(point) { bus_label(study.buses.of[point]) } else { "-" }
+  if end.link is :at(point) { bus_label(study.buses.of[point]) } else { "-" }
 }
 
 fn line_rows(study: Study) -> Rows {

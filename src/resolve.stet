@@ -1,10 +1,11 @@
 // Follows the references between a catalog's objects, to make a Grid.
 import ./catalog { Catalog, Fault, Object, Value }
 import ./cim { Kind, Property }
-import ./grid { End, Equipment, Grid, Join, Kilovolts, Point, Position, Role, Terminal }
+import ./ends
+import ./grid { End, Equipment, Grid, Join, Kilovolts, Link, Point, Position, Role }
 import ./meaning {
   all_say, are_distinct, attaches, can_run, fits_its_class, has_both_ends, has_each_item,
-  has_each_join, has_each_point, has_its_terminals, is_its_terminal, has_its_voltage, has_role,
+  has_each_join, has_each_point, has_its_terminals, is_its_end, has_its_voltage, has_role,
   has_sound_service, is_running, has_terminal, is_at, is_equipment, is_given, is_item_for,
   is_join_for, is_live, is_readable, gives_its_voltage, has_own_voltage, is_terminal_of, is_tied,
   is_wired, names, names_a_point, refers_to, resolves, ties,
@@ -23,15 +24,15 @@ type Resolver {
   faults: List<Fault>,
   voltages: Map<Text, Kilovolts> = Map(),  // of base voltages, voltage levels and bays
   points: List<Point> = [],
-  point_numbers: Map<Text, Size> = Map(),        // each point's index, by its id
-  terminals: Map<Text, List<Terminal>> = Map(),  // by their equipment
+  point_numbers: Map<Str, Size> = Map(),  // each point's index, by its id
+  ends: Map<Str, List<End>> = Map(),      // one for each terminal, by its equipment
 }
   claim every id, at in @point_numbers { at < @points.size and @points[at].id == id }
   claim every at, point in @points { @point_numbers.get(point.id) == at }
   claim every id, voltage in @voltages { is_at(@files.objects, id, voltage) }
   claim every point in @points { has_its_voltage(@files.objects, point) }
-  claim every owner, terminals in @terminals {
-    every terminal in terminals { is_its_terminal(@files.objects, @points, owner, terminal) }
+  claim every owner, given in @ends {
+    every end in given { is_its_end(@files.objects, @points, owner, end) }
   }
 
   claim every method { @faults.size >= old @faults.size }
@@ -111,7 +112,8 @@ fn ids_of(files: Catalog, kinds: [Kind]) -> List<Str> {
 fn Resolver.report(edit self, object: Object, message: Str) { @faults.push(object.fault(message)) }
 
 // Returns the id that a property refers to, if that's an object of one of these kinds.
-fn Resolver.follow(edit self, object: Object, property: Property, kinds: [Kind]) -> Text? {
+fn Resolver.follow(edit self, object: Object, property: Property, kinds: [Kind]) -> Str? {
+  from self
   claim if @faults.is_empty() { resolves(@files.objects, object, property) }
   claim if result is some(id) {
     refers_to(object, property, id)
@@ -124,7 +126,8 @@ fn Resolver.follow(edit self, object: Object, property: Property, kinds: [Kind])
   }
 
   id = try object.read(property, edit @faults, value => value.target())
-  if @check_target(object, property, id, kinds) { id } else { none }
+  target = try @check_target(object, property, id, kinds)
+  target.id
 }
 
 fn Resolver.check_target(
@@ -133,12 +136,14 @@ fn Resolver.check_target(
   property: Property,
   id: Str,
   kinds: [Kind],
-) -> Bool {
+) -> read Object? {
+  from self
+
   files = @files
-  target = files.find_target(object, property, id, edit @faults) else return false
-  if kinds.has(target.kind) { return true }
+  target = files.find_target(object, property, id, edit @faults) else return none
+  if kinds.has(target.kind) { return target }
   @faults.push(object.bad_target(property, id, "is of class {target.class}"))
-  false
+  none
 }
 
 fn Resolver.check_class(edit self, object: Object) {
@@ -242,6 +247,7 @@ fn Resolver.add_points(edit self) {
 }
 
 fn Resolver.add_point(edit self, object: Object) {
+  from object
   proved require @is_defined(object) and object.kind == :point and not @point_numbers.has(object.id)
   proved require @has_voltages_of(:voltage_level) and @has_voltages_of(:bay)
   claim @has_checked(object)
@@ -290,7 +296,9 @@ fn Resolver.join(edit self, join: Object) -> Join {
       continue
     }
 
-    if @check_target(join, :joined_point, id, [:point]) { points.add(@point_numbers[id]) }
+    if @check_target(join, :joined_point, id, [:point]) is not none {
+      points.add(@point_numbers[id])
+    }
   }
 
   if points.size < 2 { @report(join, "joins fewer than two points") }
@@ -301,7 +309,7 @@ fn Resolver.join(edit self, join: Object) -> Join {
 // ## Equipment
 
 fn Resolver.add_terminals(edit self) {
-  proved require @terminals.is_empty() and has_each_point(@files.objects, @points)
+  proved require @ends.is_empty() and has_each_point(@files.objects, @points)
   claim @has_checked_all([:terminal])
   claim every id, object in @files.objects {
     if owner_kinds.has(object.kind) { @has_ends_of(id) }
@@ -363,7 +371,7 @@ fn Resolver.add_terminal(edit self, terminal: Object) {
 
   point = @follow(terminal, :point, [:point])
   is_connected = @read_flag(terminal, :connected) and not is_in_doubt(terminal)
-  end: End = match point {
+  link: Link = match point {
     none => :loose
     some(id) if is_connected => :at(@point_numbers[id])
     some(id) => :disconnected(@point_numbers[id])
@@ -373,12 +381,12 @@ fn Resolver.add_terminal(edit self, terminal: Object) {
     terminal.read(:sequence_number, edit @faults, value => (try value.literal()).to_int())
   terminal.require_value(:equipment, edit @faults)
   owner = @follow(terminal, :equipment, owner_kinds) else return
-  @terminals.get_or_insert(owner, []).push(Terminal { id: terminal.id, sequence_number, end })
+  @ends.get_or_insert(owner, []).push(End { link, terminal: terminal.id, sequence_number })
 }
 
 // An object of an unknown class is only equipment if it has a terminal.
 fn Resolver.is_equipment(self, object: Object) -> Bool {
-  object.kind.is_equipment() or (object.kind is :unknown and @terminals.has(object.id))
+  object.kind.is_equipment() or (object.kind is :unknown and @ends.has(object.id))
 }
 
 fn Resolver.all_equipment(edit self) -> List<Equipment> {
@@ -435,7 +443,7 @@ fn Resolver.equipment(edit self, object: Object, is_in_service: Bool) -> Equipme
   claim every at: Size {
     is_declared =
       is_live(object) and can_run(@files.objects, object) and (old self).has_end(object.id, at)
-    if result.ends.has(:at(at)) { is_declared } else { not (is_declared and @faults.is_empty()) }
+    if result.is_at(at) { is_declared } else { not (is_declared and @faults.is_empty()) }
   }
 
   claim every at: Size { result.names(at) == (old self).names_point(object.id, at) }
@@ -448,44 +456,52 @@ fn Resolver.equipment(edit self, object: Object, is_in_service: Bool) -> Equipme
   }
 
   claim every other: Text {
-    other == object.id or @terminals.get(other) == (old @terminals).get(other)
+    other == object.id or @ends.get(other) == (old @ends).get(other)
   }
 
-  terminals = @terminals.swap_remove(object.id) else []
-  if object.kind == :unknown {
-    @report(object, "is of class {object.class}, which isn't supported")
-  }
-
+  var own_ends = @ends.swap_remove(object.id) else []
   role = @role(object)
-  expected = usual_terminal_count(role)
-  has_extra_ends = terminals.size > expected and object.kind is not :transformer | :unknown
-  if has_extra_ends {
-    @report(object, "has {terminals.size} terminals, and should have {expected}")
+  @check_ends(object, role, own_ends)
+  if not is_in_service or is_in_doubt(object) or has_extra_ends(object, role, own_ends) {
+    ends.disconnect(edit own_ends)
   }
 
-  // This comes before the ends are disconnected, since an outage doesn't excuse it.
-  has_missing_end = terminals.size < expected or terminals.any(terminal => terminal.end is :loose)
-  if role is :switch(:closed) and has_missing_end {
-    @report(object, "is a closed switch with an end that has no point")
-  }
-
-  is_attached = is_in_service and not has_extra_ends and not is_in_doubt(object)
-  var all = terminals.map(terminal => {
-    if is_attached { return terminal }
-    Terminal { ..terminal, end: :disconnected(terminal.end.named_point()) }
-  })
-
-  all.grow_to(expected, Terminal { id: "", sequence_number: none, end: :loose })
-  ordered = in_sequence(all)
+  ends.arrange(edit own_ends, ends.usual_count(role))
   Equipment {
     id: object.id,
     name: object.name(),
     class: object.class,
     role,
-    ends: ordered.map(terminal => terminal.end),
+    ends: own_ends,
     voltage: @own_voltage(object),
-    terminals: if role is :transformer { ordered } else { [] },
   }
+}
+
+// An outage excuses none of these.
+fn Resolver.check_ends(edit self, object: Object, role: Role, given: [End]) {
+  claim if @faults.is_empty() { not has_extra_ends(object, role, given) }
+  claim if @faults.is_empty() and role == :switch(:closed) {
+    given.size >= 2 and every end in given { end.link != :loose }
+  }
+
+  if object.kind is :unknown {
+    @report(object, "is of class {object.class}, which isn't supported")
+  }
+
+  expected = ends.usual_count(role)
+  if has_extra_ends(object, role, given) {
+    @report(object, "has {given.size} terminals, and should have {expected}")
+  }
+
+  has_missing_end = given.size < expected or given.any(end => end.link is :loose)
+  if role is :switch(:closed) and has_missing_end {
+    @report(object, "is a closed switch with an end that has no point")
+  }
+}
+
+// Such equipment connects nothing, since any of its terminals could be the stray one.
+fn has_extra_ends(object: Object, role: Role, given: [End]) -> Bool {
+  given.size > ends.usual_count(role) and object.kind is not :transformer | :unknown
 }
 
 // A transformer's ends differ, so its voltage is checked like any other, and then left out.
@@ -498,29 +514,6 @@ fn Resolver.own_voltage(edit self, object: Object) -> Kilovolts? {
 
   base = try @follow(object, :own_voltage, [:base_voltage])
   if object.kind == :transformer { none } else { @voltages.get(base) }
-}
-
-// A terminal with no sequence number takes the lowest that's free.
-fn in_sequence(terminals: [Terminal]) -> List<Terminal> {
-  claim every terminal: Terminal { result.has(terminal) == terminals.has(terminal) }
-
-  taken = Set.of(terminals.filter_map(terminal => terminal.sequence_number))
-  var numbered = List<(Int, Terminal)>(), free = 0
-  for terminal in terminals {
-    if terminal.sequence_number is none {
-      free += 1
-      while taken.has(free) { free += 1 }
-    }
-
-    numbered.push((terminal.sequence_number else free, terminal))
-  }
-
-  numbered.sorted_by(((number, _)) => number).map(((_, terminal)) => terminal)
-}
-
-table usual_terminal_count(role: Role) -> Size {
-  :switch(_) or :line or :transformer => 2
-  :source or :load or :passive        => 1
 }
 
 fn Resolver.role(edit self, object: Object) -> Role {

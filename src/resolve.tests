@@ -15,12 +15,16 @@ fn faults_of(files: [Str]) -> List<Text> { fault_texts(model_of(files).faults) }
 
 fn only_item(files: [Str]) -> Equipment { model_of(files).grid.equipment[0] }
 
+fn links_of(files: [Str]) -> List<Link> { only_item(files).ends.map(end => end.link) }
+
 test "references are followed across files" {
   model =
     model_of([position("s", "false"), equipment("Breaker", "s", ["b", "a"]), join("j", ["b", "a"])])
   expect model.faults == [] and model.grid.joins == [Join { points: [0, 1] }]
+  first = End { link: :at(1), terminal: "s.1", sequence_number: 1 }
+  second = End { link: :at(0), terminal: "s.2", sequence_number: 2 }
   expect model.grid.equipment
-    == [Equipment { id: "s", class: "Breaker", role: :switch(:closed), ends: [:at(1), :at(0)] }]
+    == [Equipment { id: "s", class: "Breaker", role: :switch(:closed), ends: [first, second] }]
 }
 
 test "a point has its level's voltage, to the nearest volt, even inside a bay" {
@@ -64,13 +68,13 @@ test "a switch's normal position doesn't stand in for its present one" {
 
 test "ends are in the order of their sequence numbers" {
   numbers = sequence_number("l.1", 2) + sequence_number("l.2", 1)
-  expect only_item([equipment("ACLineSegment", "l", ["a", "b"]), numbers]).ends == [:at(1), :at(0)]
+  expect links_of([equipment("ACLineSegment", "l", ["a", "b"]), numbers]) == [:at(1), :at(0)]
 }
 
 test "a line's second terminal is its second end, even if the first has no number or is missing" {
   second = sequence_number("l.1", 2)
-  expect only_item([equipment("ACLineSegment", "l", ["a", "b"]), second]).ends == [:at(1), :at(0)]
-  expect only_item([equipment("ACLineSegment", "l", ["a"]), second]).ends == [:loose, :at(0)]
+  expect links_of([equipment("ACLineSegment", "l", ["a", "b"]), second]) == [:at(1), :at(0)]
+  expect links_of([equipment("ACLineSegment", "l", ["a"]), second]) == [:loose, :at(0)]
 }
 
 test "each terminal is the end that its number says, whichever of the others have numbers" {
@@ -82,38 +86,38 @@ test "each terminal is the end that its number says, whichever of the others hav
     file.add(sequence_number("t.{at + 1}", number))
   }
 
-  ends = only_item([file]).ends
-  expect ends.size == 3
+  links = links_of([file])
+  expect links.size == 3
   for at, number in numbers {
-    if is_given[at] { expect ends[number - 1] == :at(at) }
+    if is_given[at] { expect links[number - 1] == :at(at) }
   }
 
   // The rest are in the order of their ids.
-  rest = ends.filter_map(end => if end is :at(at) and not is_given[at] { at } else { none })
+  rest = links.filter_map(link => if link is :at(at) and not is_given[at] { at } else { none })
   expect rest.is_sorted() and rest.size == is_given.count(given => not given)
 }
 
 test "an end can be missing, disconnected or out of service" {
   line = equipment("ACLineSegment", "l", ["a", "b"])
-  expect only_item([equipment("ACLineSegment", "l", ["a"])]).ends == [:at(0), :loose]
-  expect only_item([line, unplug("l.1")]).ends == [:disconnected(0), :at(1)]
-  expect only_item([line, out_of_service("l")]).ends == [:disconnected(0), :disconnected(1)]
+  expect links_of([equipment("ACLineSegment", "l", ["a"])]) == [:at(0), :loose]
+  expect links_of([line, unplug("l.1")]) == [:disconnected(0), :at(1)]
+  expect links_of([line, out_of_service("l")]) == [:disconnected(0), :disconnected(1)]
 }
 
 test "a closed switch is attached only while it's in service and connected" {
   switch = equipment("Breaker", "s", ["a", "b"]) + position("s", "false")
-  (id, flag, off_ends): (Str, Str, List<End>) = each(
+  (id, flag, off_links): (Str, Str, List<Link>) = each(
     ("s", "Equipment.inService", [:disconnected(0), :disconnected(1)]),
     ("s.2", "ACDCTerminal.connected", [:at(0), :disconnected(1)]),
   )
   (on, off) = (describe(id, value(flag, "true")), describe(id, value(flag, "false")))
-  expect only_item([switch, on]).ends == [:at(0), :at(1)] and faults_of([switch, on]) == []
-  expect only_item([switch, off]).ends == off_ends and faults_of([switch, off]) == []
+  expect links_of([switch, on]) == [:at(0), :at(1)] and faults_of([switch, on]) == []
+  expect links_of([switch, off]) == off_links and faults_of([switch, off]) == []
 }
 
 test "a flag that's invalid or disputed is a fault, and its connection is left out" {
   item = equipment(each("Breaker", "ACLineSegment"), "e", ["a", "b"])
-  (id, flag, ends): (Str, Str, List<End>) = each(
+  (id, flag, links): (Str, Str, List<Link>) = each(
     ("e", "Equipment.inService", [:disconnected(0), :disconnected(1)]),
     ("e.2", "ACDCTerminal.connected", [:at(0), :disconnected(1)]),
   )
@@ -123,7 +127,7 @@ test "a flag that's invalid or disputed is a fault, and its connection is left o
     (value(flag, "true") + value(flag, "false"), "has values of {flag} that disagree"),
     (value(flag, "false") + value(flag, "true"), "has values of {flag} that disagree"),
   )
-  expect only_item([item, describe(id, doubt)]).ends == ends
+  expect links_of([item, describe(id, doubt)]) == links
   expect faults_of([item, describe(id, doubt)]) == ["{id} {message}"]
 }
 
@@ -219,7 +223,7 @@ test "a misspelled flag is a fault, and puts the connection in doubt" {
   expect only_item([switch, describe("s", value("Switch.opne", "true"))]).role == :switch(:unknown)
 
   old_name = describe("s.1", value("Terminal.connected", "false"))
-  expect only_item([switch, old_name]).ends == [:disconnected(0), :at(1)]
+  expect links_of([switch, old_name]) == [:disconnected(0), :at(1)]
   expect faults_of([switch, old_name])
     == ["s.1 has Terminal.connected, which may be a misspelling of ACDCTerminal.connected"]
 
@@ -232,7 +236,7 @@ test "a switch that another file takes for a line is a fault, and connects nothi
   as_line = `<ACLineSegment rdf:about="#s"/>`
   files: [Str; 2] = each([switch[..], as_line], [as_line, switch[..]])
   expect faults_of(files) == ["s is of class Breaker, but is described as ACLineSegment"]
-  expect only_item(files).ends == [:disconnected(0), :disconnected(1)]
+  expect links_of(files) == [:disconnected(0), :disconnected(1)]
 }
 
 test "a description may use a more general class" {
@@ -249,7 +253,7 @@ test "a description of a supported class needs a definition, even if none of it 
 
 test "a flag on the wrong kind of object is a fault, and that object connects nothing" {
   line = equipment("ACLineSegment", "l", ["a", "b"])
-  (id, class, flag, ends): (Str, Str, Str, List<End>) = each(
+  (id, class, flag, links): (Str, Str, Str, List<Link>) = each(
     ("l", "ACLineSegment", "Switch.open", [:disconnected(0), :disconnected(1)]),
     ("l", "ACLineSegment", "ACDCTerminal.connected", [:disconnected(0), :disconnected(1)]),
     ("l.1", "Terminal", "Switch.open", [:disconnected(0), :at(1)]),
@@ -257,7 +261,7 @@ test "a flag on the wrong kind of object is a fault, and that object connects no
   )
   misplaced = describe(id, value(flag, each("true", "false")))
   expect faults_of([line, misplaced]) == ["{id} has {flag}, but is of class {class}"]
-  expect only_item([line, misplaced]).ends == ends
+  expect links_of([line, misplaced]) == links
 }
 
 test "a join with a flag is a fault, and joins nothing" {
@@ -346,10 +350,10 @@ test "only a transformer can have extra terminals" {
 test "equipment with an extra terminal connects nothing, since any of them could be the stray" {
   closed = equipment("Breaker", "s", ["a", "b", "b"]) + position("s", "false")
   item = each(closed, equipment("ACLineSegment", "l", ["a", "b", "b"]))
-  expect only_item([item]).ends == [:disconnected(0), :disconnected(1), :disconnected(1)]
+  expect links_of([item]) == [:disconnected(0), :disconnected(1), :disconnected(1)]
 
   source = equipment("EnergySource", "g", ["a", "b"])
-  expect only_item([source]).ends == [:disconnected(0), :disconnected(1)]
+  expect links_of([source]) == [:disconnected(0), :disconnected(1)]
   expect faults_of([source]) == ["g has 2 terminals, and should have 1"]
 }
 
@@ -357,7 +361,7 @@ test "a flag that's an attribute with no class is a fault, as it is in an elemen
   switch = equipment("Breaker", "s", ["a", "b"]) + position("s", "false")
   flag = each(`xmlns:cim="http://iec.ch/TC57/CIM100#" cim:connected="false"`, `connected="false"`)
   unplugged = "<Terminal rdf:about=\"#s.1\" {flag}/>"
-  expect only_item([switch, unplugged]).ends == [:disconnected(0), :at(1)]
+  expect links_of([switch, unplugged]) == [:disconnected(0), :at(1)]
   expect faults_of([switch, unplugged])
     == ["s.1 has connected, which may be a misspelling of ACDCTerminal.connected"]
 }
@@ -367,7 +371,7 @@ test "a switch that rdf:type takes for a line is a fault, and connects nothing" 
   as_line = describe("s", `<rdf:type rdf:resource="http://iec.ch/TC57/CIM100#ACLineSegment"/>`)
   expect faults_of([switch, as_line])
     == ["s is of class Breaker, but is described as ACLineSegment"]
-  expect only_item([switch, as_line]).ends == [:disconnected(0), :disconnected(1)]
+  expect links_of([switch, as_line]) == [:disconnected(0), :disconnected(1)]
 }
 
 test "a switch that only rdf:type calls one is a fault" {
@@ -483,7 +487,7 @@ test "a reference to a unit that's in doubt is a fault, and the machine is attac
     + define("GeneratingUnit", "u")
     + define("GeneratingUnit", "v")
   expect faults_of([item, describe("g", doubt)]) == ["g {message}"]
-  expect only_item([item, describe("g", doubt)]).ends == [:disconnected(0)]
+  expect links_of([item, describe("g", doubt)]) == [:disconnected(0)]
 }
 
 test "a unit whose service is in doubt is one fault, and none if no machine names it" {
@@ -500,7 +504,7 @@ test "a unit whose service is in doubt is one fault, and none if no machine name
 
   links = in_unit("g", "u") + in_unit("h", "u")
   expect faults_of([machines, unit, links]) == ["u {message}"]
-  expect model_of([machines, unit, links]).grid.equipment.map(item => item.ends[0])
+  expect model_of([machines, unit, links]).grid.equipment.map(item => item.ends[0].link)
     == [:disconnected(0), :disconnected(1)]
 
   wired = equipment("GeneratingUnit", "u", ["a"]) + describe("u", doubt)

@@ -11,7 +11,7 @@ fn Resolver.find_outages(edit self) -> Set<Str> {
   }
 
   files = @files
-  var outages = Set<Str>(), machines_by_unit = Map<Text, List<Str>>()
+  var outages = Set<Str>(), machines_by_unit = Map<Str, List<Str>>()
   for id, object in files.objects {
     if object.placement(:unit) is not :read or not object.has(:unit) { continue }
     match @follow(object, :unit, [:unknown]) {

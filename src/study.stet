@@ -88,7 +88,7 @@ pub proof fn an_isolated_point_is_alone(study: Study, point: Size, other: Size) 
   require point < study.grid.points.size, other < study.grid.points.size, point != other
   require every join in study.grid.joins { not join.points.has(point) }
   require every item in study.grid.equipment {
-    if item.ends.has(:at(point)) { item.role != :switch(:closed) }
+    if item.is_at(point) { item.role != :switch(:closed) }
   }
 
   claim study.buses.of[point] != study.buses.of[other]
@@ -110,7 +110,7 @@ pub proof fn what_any_file_opens_never_conducts(
   claim if resolve.resolve(files, trial) returns model {
     every item in model.grid.equipment {
       if item.id == id and topology.may_cross(:island, item.role) {
-        every at: Size { not item.ends.has(:at(at)) }
+        every at: Size { not item.is_at(at) }
       }
     }
   }
@@ -137,7 +137,7 @@ pub proof fn a_stopped_machine_is_attached_to_nothing(files: Catalog, trial: Tri
   claim if resolve.resolve(files, trial) returns model {
     every item in model.grid.equipment {
       if item.id == id {
-        every at: Size { not item.ends.has(:at(at)) }
+        every at: Size { not item.is_at(at) }
       }
     }
   }

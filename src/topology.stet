@@ -24,7 +24,7 @@ pub spec fn may_cross(reach: Reach, role: Role) -> Bool {
 pub spec fn are_adjacent(grid: Grid, reach: Reach, a: Size, b: Size) -> Bool {
   (any join in grid.joins { join.points.has(a) and join.points.has(b) })
     or any item in grid.equipment {
-      may_cross(reach, item.role) and item.ends.has(:at(a)) and item.ends.has(:at(b))
+      may_cross(reach, item.role) and item.is_at(a) and item.is_at(b)
     }
 }
 
@@ -81,7 +81,7 @@ fn find_bundles(grid: Grid, reach: Reach) -> List<List<Size>> {
 pub spec fn is_supplied(grid: Grid, point: Size) -> Bool {
   any item in grid.equipment {
     item.role == :source and any end in item.ends {
-      end is :at(feed) and are_connected(grid, :island, feed, point)
+      end.link is :at(feed) and are_connected(grid, :island, feed, point)
     }
   }
 }

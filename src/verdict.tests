@@ -1,5 +1,5 @@
-import ./grid { Equipment, Role }
-import ./samples { grid_of }
+import ./grid { Role }
+import ./samples { grid_of, line_with }
 import ./topology
 
 fn problems_of(grid: Grid) -> List<Problem> {
@@ -39,7 +39,7 @@ test "each set of buses that lines connect has at most one problem" {
 }
 
 test "a line may run between two voltages while an end isn't attached" {
-  line = Equipment { id: "l", class: "Thing", role: :line, ends: [:at(0), :disconnected(1)] }
+  line = line_with([:at(0), :disconnected(1)])
   expect problems_of(Grid { ..grid_of([110, 400]), equipment: [line] }) == []
 }
 

@@ -74,12 +74,12 @@ fn Voltages.add(edit self, item: Equipment) {
   for done, end in item.ends {
     invariant every point in 0..@at_point.size {
       every voltage: Kilovolts {
-        is_named = any past in item.ends[..done] { past.named_point() == point }
+        is_named = any past in item.ends[..done] { past.link.named_point() == point }
         @has(point, voltage) == ((old self).has(point, voltage) or (voltage == own and is_named))
       }
     }
 
-    point = end.named_point() else continue
+    point = end.link.named_point() else continue
     @at_point[point].push(GivenVoltage { id: item.id, voltage: own })
   }
 }

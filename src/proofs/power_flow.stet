@@ -26,7 +26,7 @@ proof fn a_bus_is_in_one_island(study: Study) {
 }
 
 spec fn feeds(grid: Grid, point: Size) -> Bool {
-  any item in grid.equipment { item.role == :source and item.ends.has(:at(point)) }
+  any item in grid.equipment { item.role == :source and item.is_at(point) }
 }
 
 spec fn has_source_at(elements: [Element], point: Size) -> Bool {
@@ -79,7 +79,7 @@ proof fn an_unattached_source_is_left_out(
   require files.objects.get(id)?.kind == :source
   require every item in grid.equipment {
     if item.id == id {
-      every at: Size { not item.ends.has(:at(at)) }
+      every at: Size { not item.is_at(at) }
     }
   }
 

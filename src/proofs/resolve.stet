@@ -34,19 +34,18 @@ spec fn Resolver.keeps_voltages(self, earlier: Map<Text, Kilovolts>) -> Bool {
 }
 
 spec fn Resolver.has_end(self, owner: Text, at: Size) -> Bool {
-  @terminals.get(owner) is some(terminals) and any terminal in terminals { terminal.end == :at(at) }
+  @ends.get(owner) is some(ends) and any end in ends { end.link == :at(at) }
 }
 
 spec fn Resolver.names_point(self, owner: Text, at: Size) -> Bool {
-  @terminals.get(owner) is some(terminals)
-    and any terminal in terminals { terminal.end.named_point() == at }
+  @ends.get(owner) is some(ends) and any end in ends { end.link.named_point() == at }
 }
 
 spec fn Resolver.has_loose_end(self, owner: Text) -> Bool {
-  @terminals.get(owner) is some(terminals) and any terminal in terminals { terminal.end == :loose }
+  @ends.get(owner) is some(ends) and any end in ends { end.link == :loose }
 }
 
-spec fn Resolver.terminal_count(self, owner: Text) -> Int { @terminals.get(owner)?.size else 0 }
+spec fn Resolver.terminal_count(self, owner: Text) -> Int { @ends.get(owner)?.size else 0 }
 
 // None of these terminals has been counted twice, and none that's loose has been missed.
 spec fn Resolver.has_counted(self, owner: Text, ids: [Str]) -> Bool {
