@@ -39,41 +39,47 @@ pub table kind_of(class: Str) -> Kind {
   else                                   => :unknown
 }
 
-pub table Property | tag: Str                                     | is_electrical: Bool {
-  label            | "IdentifiedObject.name"                      | false
-  nominal_voltage  | "BaseVoltage.nominalVoltage"                 | false
-  base_voltage     | "VoltageLevel.BaseVoltage"                   | false
-  voltage_level    | "Bay.VoltageLevel"                           | false
-  container        | "ConnectivityNode.ConnectivityNodeContainer" | false
-  equipment        | "Terminal.ConductingEquipment"               | false
-  point            | "Terminal.ConnectivityNode"                  | false
-  sequence_number  | "ACDCTerminal.sequenceNumber"                | false
-  connected        | "ACDCTerminal.connected"                     | false
-  in_service       | "Equipment.inService"                        | false
-  own_voltage      | "ConductingEquipment.BaseVoltage"            | false
-  open             | "Switch.open"                                | false
-  operating_mode   | "SynchronousMachine.operatingMode"           | false
-  unit             | "RotatingMachine.GeneratingUnit"             | false
-  joined_point     | "BoundaryJoin.ConnectivityNode"              | false
-  load_p           | "EnergyConsumer.p"                           | true
-  load_q           | "EnergyConsumer.q"                           | true
-  machine_p        | "RotatingMachine.p"                          | true
-  machine_q        | "RotatingMachine.q"                          | true
-  injection_p      | "ExternalNetworkInjection.p"                 | true
-  injection_q      | "ExternalNetworkInjection.q"                 | true
-  source_p         | "EnergySource.activePower"                   | true
-  source_q         | "EnergySource.reactivePower"                 | true
-  section_b        | "LinearShuntCompensator.bPerSection"         | true
-  sections         | "ShuntCompensator.sections"                  | true
-  line_r           | "ACLineSegment.r"                            | true
-  line_x           | "ACLineSegment.x"                            | true
-  line_b           | "ACLineSegment.bch"                          | true
-  series_r         | "SeriesCompensator.r"                        | true
-  series_x         | "SeriesCompensator.x"                        | true
-  winding_terminal | "TransformerEnd.Terminal"                    | true
-  rated_voltage    | "PowerTransformerEnd.ratedU"                 | true
-  winding_r        | "PowerTransformerEnd.r"                      | true
-  winding_x        | "PowerTransformerEnd.x"                      | true
+// What a property is read for.
+pub type Purpose =
+  | network         // the tables, and a power flow's case too
+  | case_number     // just a case, as a number
+  | case_reference  // just a case, as a reference to another object
+
+pub table Property | tag: Str                                     | purpose: Purpose {
+  label            | "IdentifiedObject.name"                      | :network
+  nominal_voltage  | "BaseVoltage.nominalVoltage"                 | :network
+  base_voltage     | "VoltageLevel.BaseVoltage"                   | :network
+  voltage_level    | "Bay.VoltageLevel"                           | :network
+  container        | "ConnectivityNode.ConnectivityNodeContainer" | :network
+  equipment        | "Terminal.ConductingEquipment"               | :network
+  point            | "Terminal.ConnectivityNode"                  | :network
+  sequence_number  | "ACDCTerminal.sequenceNumber"                | :network
+  connected        | "ACDCTerminal.connected"                     | :network
+  in_service       | "Equipment.inService"                        | :network
+  own_voltage      | "ConductingEquipment.BaseVoltage"            | :network
+  open             | "Switch.open"                                | :network
+  operating_mode   | "SynchronousMachine.operatingMode"           | :network
+  unit             | "RotatingMachine.GeneratingUnit"             | :network
+  joined_point     | "BoundaryJoin.ConnectivityNode"              | :network
+  load_p           | "EnergyConsumer.p"                           | :case_number
+  load_q           | "EnergyConsumer.q"                           | :case_number
+  machine_p        | "RotatingMachine.p"                          | :case_number
+  machine_q        | "RotatingMachine.q"                          | :case_number
+  injection_p      | "ExternalNetworkInjection.p"                 | :case_number
+  injection_q      | "ExternalNetworkInjection.q"                 | :case_number
+  source_p         | "EnergySource.activePower"                   | :case_number
+  source_q         | "EnergySource.reactivePower"                 | :case_number
+  section_b        | "LinearShuntCompensator.bPerSection"         | :case_number
+  sections         | "ShuntCompensator.sections"                  | :case_number
+  line_r           | "ACLineSegment.r"                            | :case_number
+  line_x           | "ACLineSegment.x"                            | :case_number
+  line_b           | "ACLineSegment.bch"                          | :case_number
+  series_r         | "SeriesCompensator.r"                        | :case_number
+  series_x         | "SeriesCompensator.x"                        | :case_number
+  winding_terminal | "TransformerEnd.Terminal"                    | :case_reference
+  rated_voltage    | "PowerTransformerEnd.ratedU"                 | :case_number
+  winding_r        | "PowerTransformerEnd.r"                      | :case_number
+  winding_x        | "PowerTransformerEnd.x"                      | :case_number
 }
 
 pub type Placement =
@@ -119,7 +125,7 @@ pub fn placement(property: Property, kind: Kind, class: Str) -> Placement {
 pub type Scope = tables | power_flow
 
 pub fn Scope.reads(self, property: Property) -> Bool {
-  self is :power_flow or not property.is_electrical
+  self is :power_flow or property.purpose is :network
 }
 
 pub fn Scope.kind_of(self, class: Str) -> Kind {

@@ -32,7 +32,21 @@ pub data Element { id: Text, form: Form }
 pub data Inventory { elements: List<Element>, faults: List<Fault> }
 
 // For each terminal of a transformer, the ids of the windings that name it.
-type WindingIds = Map<Text, List<Text>>
+type WindingIds = Map<Str, List<Str>>
+
+// It reads each number once, so that a bad one is one fault.
+type Reader {
+  files: read Catalog,
+  faults: List<Fault> = [],
+  numbers_read: Set<(Str, Property)> = Set(),  // by their objects' ids
+}
+  claim every id, object in @files.objects {
+    every value in object.values {
+      if @faults.is_empty() and @numbers_read.has((id, value.property)) { is_sound(object, value) }
+    }
+  }
+
+  claim every method { @faults.size >= old @faults.size }
 
 pub fn Inventory.of(files: Catalog, grid: Grid) -> Inventory {
   // Unless there's a fault, each piece that counts is one element, with the files' values.
@@ -49,72 +63,41 @@ pub fn Inventory.of(files: Catalog, grid: Grid) -> Inventory {
     every _, object in files.objects { has_sound_numbers(object) }
   }
 
-  var faults = List<Fault>(), elements = List<Element>()
-  for _, object in files.objects {
-    invariant every id, past in files.objects {
-      if faults.is_empty() and not _rest.has(id) { has_sound_numbers(past) }
-    }
+  var reader = Reader { files }
+  elements = reader.all_elements(grid)
+  reader.check_other_numbers()
+  var faults = reader.faults
+  catalog.sort_faults(edit faults)
+  Inventory { elements, faults }
+}
 
-    check_numbers(object, edit faults)
+fn Reader.all_elements(edit self, grid: Grid) -> List<Element> {
+  claim if @faults.is_empty() {
+    are_elements_of(@files.objects, grid.equipment, result)
+      and have_their_values(@files.objects, grid.equipment, result)
   }
 
-  windings = find_windings(files, grid, edit faults)
-  counted = grid.equipment.filter(item => is_counted(files.objects[item.id]))
-  spec checked = faults.size
-  for done, item in counted {
-    invariant faults.size >= checked
-    invariant if faults.is_empty() {
-      elements.size == done
-        and every at in 0..done { is_element_for(files.objects, counted[at], elements[at]) }
-    }
-
-    invariant if faults.is_empty() {
-      every at in 0..done {
-        has_its_values(files.objects, counted[at], elements[at].form)
-      }
+  files = @files
+  windings = find_windings(files, grid, edit @faults)
+  var elements = List<Element>()
+  for done, item in grid.equipment {
+    invariant if @faults.is_empty() {
+      are_elements_of(files.objects, grid.equipment[..done], elements)
+        and have_their_values(files.objects, grid.equipment[..done], elements)
     }
 
     object = files.objects[item.id]
+    if not is_counted(object) { continue }
     found = if object.kind is :transformer {
-      read_transformer(files, windings, item, edit faults)
+      @read_transformer(windings, item)
     } else {
-      read_form(object, item, edit faults)
+      @read_form(object, item)
     }
 
     if found is some(form) { elements.push(Element { id: item.id, form }) }
   }
 
-  // A number that's needed has been read twice.
-  catalog.sort_faults(edit faults)
-  faults.dedup()
-  Inventory { elements, faults }
-}
-
-// A bad number is a fault even where none is needed.
-fn check_numbers(object: Object, edit faults: List<Fault>) {
-  claim faults.size >= (old faults).size
-  claim if faults.is_empty() { has_sound_numbers(object) }
-
-  var given = List<Property>()
-  for done, value in object.values {
-    invariant every past in object.values[..done] {
-      if past.property.is_electrical and past.property != :winding_terminal {
-        given.has(past.property)
-      }
-    }
-
-    if value.property.is_electrical and value.property != :winding_terminal {
-      given.push_unique(value.property)
-    }
-  }
-
-  for done, property in given {
-    invariant every value in object.values {
-      if faults.is_empty() and given[..done].has(value.property) { is_sound(object, value) }
-    }
-
-    _ = object.read(property, edit faults, value => value.to_number())
-  }
+  elements
 }
 
 fn is_counted(object: Object) -> Bool {
@@ -124,8 +107,9 @@ fn is_counted(object: Object) -> Bool {
   object.kind is :load | :source | :line | :transformer
 }
 
-fn read_form(object: Object, item: Equipment, edit faults: List<Fault>) -> Form? {
-  claim faults.size >= (old faults).size + if result is none { 1 } else { 0 }
+fn Reader.read_form(edit self, object: Object, item: Equipment) -> Form? {
+  proved require @files.objects.get(object.id) == object
+  claim @faults.size >= old @faults.size + if result is none { 1 } else { 0 }
   claim if result is some(form) and counts(object) and object.kind != :transformer {
     is_placed(object.kind, item, form)
   }
@@ -136,17 +120,17 @@ fn read_form(object: Object, item: Equipment, edit faults: List<Fault>) -> Form?
   if object.kind is :line {
     if points.size < 2 { return :left_out }
     [from, to] = points else panic("a line with an extra terminal is attached to nothing")
-    return :line(try read_line(object, from, to, edit faults))
+    return :line(try @read_line(object, from, to))
   }
 
   if points.is_empty() { return :left_out }
   [point] = points else panic("equipment with an extra terminal is attached to nothing")
   if object.kind is :passive {
-    (susceptance_per_section, sections) = try need_both(object, :section_b, :sections, edit faults)
+    (susceptance_per_section, sections) = try @need_both(object.id, :section_b, :sections)
     return :shunt(Shunt { point, susceptance_per_section, sections })
   }
 
-  power = try read_power(object, edit faults)
+  power = try @read_power(object)
   if item.role is not :source { return :load(point, power) }
   :source(Source { point, power, is_external: object.class == "ExternalNetworkInjection" })
 }
@@ -158,20 +142,20 @@ table power_properties(class: Str) -> (Property, Property) {
   else                       => (:load_p, :load_q)
 }
 
-fn read_power(object: Object, edit faults: List<Fault>) -> Power? {
+fn Reader.read_power(edit self, object: Object) -> Power? {
   (active, reactive) = power_properties(object.class)
-  (p, q) = try need_both(object, active, reactive, edit faults)
+  (p, q) = try @need_both(object.id, active, reactive)
   Power { p, q }
 }
 
-fn read_line(object: Object, from: Size, to: Size, edit faults: List<Fault>) -> Line? {
+fn Reader.read_line(edit self, object: Object, from: Size, to: Size) -> Line? {
   if object.class == "SeriesCompensator" {
-    (r, x) = try need_both(object, :series_r, :series_x, edit faults)
+    (r, x) = try @need_both(object.id, :series_r, :series_x)
     return Line { from, to, impedance: Impedance { r, x }, charging: Fraction.of(0) }
   }
 
-  charging = need(object, :line_b, edit faults)
-  (r, x) = try need_both(object, :line_r, :line_x, edit faults)
+  charging = @need(object.id, :line_b)
+  (r, x) = try @need_both(object.id, :line_r, :line_x)
   Line { from, to, impedance: Impedance { r, x }, charging: try charging }
 }
 
@@ -200,29 +184,25 @@ fn find_windings(files: Catalog, grid: Grid, edit faults: List<Fault>) -> Windin
   windings
 }
 
-fn read_transformer(
-  files: Catalog,
-  windings: WindingIds,
-  item: Equipment,
-  edit faults: List<Fault>,
-) -> Form? {
-  proved require names_its_terminal(files.objects, windings)
-  claim faults.size >= (old faults).size + if result is none { 1 } else { 0 }
+fn Reader.read_transformer(edit self, windings: WindingIds, item: Equipment) -> Form? {
+  proved require names_its_terminal(@files.objects, windings)
+  claim @faults.size >= old @faults.size + if result is none { 1 } else { 0 }
   claim if result is some(form) { is_placed(:transformer, item, form) }
-  claim if result is some(form) and files.objects.has(item.id) {
-    has_its_values(files.objects, item, form)
+  claim if result is some(form) and @files.objects.has(item.id) {
+    has_its_values(@files.objects, item, form)
   }
 
+  files = @files
   attached = item.ends.filter(end => end.link is :at(_))
   var found = List<Winding>()
   for done, end in attached {
-    invariant if attached.size >= 2 and found.size < done { faults.size > (old faults).size }
+    invariant if attached.size >= 2 and found.size < done { @faults.size > old @faults.size }
     invariant if found.size == done {
       every at in 0..done { attached[at].link == :at(found[at].point) }
     }
 
     invariant if found.size == done {
-      every at in 0..done { is_winding_of(files.objects, attached[at], found[at]) }
+      every at in 0..done { is_winding_of(@files.objects, attached[at], found[at]) }
     }
 
     :at(point) = end.link else panic("it's attached")
@@ -232,40 +212,69 @@ fn read_transformer(
     [id] = ids else {
       amount = if ids.is_empty() { "no" } else { "more than one" }
       message = "has {amount} PowerTransformerEnd whose TransformerEnd.Terminal is {terminal}"
-      faults.push(files.objects[item.id].fault(message))
+      @faults.push(files.objects[item.id].fault(message))
       continue
     }
 
-    if read_winding(files.objects[id], point, edit faults) is some(winding) { found.push(winding) }
+    if @read_winding(id, point) is some(winding) { found.push(winding) }
   }
 
   if attached.size < 2 { return :left_out }
   if found.size == attached.size { :transformer(found) } else { none }
 }
 
-fn read_winding(object: Object, point: Size, edit faults: List<Fault>) -> Winding? {
-  rated_voltage = need(object, :rated_voltage, edit faults)
-  (r, x) = try need_both(object, :winding_r, :winding_x, edit faults)
+fn Reader.read_winding(edit self, id: Str, point: Size) -> Winding? {
+  rated_voltage = @need(id, :rated_voltage)
+  (r, x) = try @need_both(id, :winding_r, :winding_x)
   Winding { point, rated_voltage: try rated_voltage, impedance: Impedance { r, x } }
 }
 
-fn need(object: Object, property: Property, edit faults: List<Fault>) -> Fraction? {
-  claim faults.size == (old faults).size + if result is none { 1 } else { 0 }
-  claim if result is some(number) { has_number(object, property, number) }
+// ## Numbers
 
-  object.require_value(property, edit faults)
-  object.read(property, edit faults, value => value.to_number())
+fn Reader.need(edit self, id: Str, property: Property) -> Fraction? {
+  claim @faults.size == old @faults.size + if result is none { 1 } else { 0 }
+  claim if result is some(number) { has_number(@files.objects[id], property, number) }
+
+  files = @files
+  object = files.objects[id]
+  object.require_value(property, edit @faults)
+  @read_number(object, property)
 }
 
 // If both are missing, both are reported.
-fn need_both(
-  object: Object,
+fn Reader.need_both(
+  edit self,
+  id: Str,
   first: Property,
   second: Property,
-  edit faults: List<Fault>,
 ) -> (Fraction, Fraction)? {
-  (a, b) = (need(object, first, edit faults), need(object, second, edit faults))
+  (a, b) = (@need(id, first), @need(id, second))
   (try a, try b)
+}
+
+// A bad number is a fault even where none is needed.
+fn Reader.check_other_numbers(edit self) {
+  claim every _, object in @files.objects {
+    if @faults.is_empty() { has_sound_numbers(object) }
+  }
+
+  files = @files
+  for id, object in files.objects {
+    for value in object.values {
+      if value.property.purpose is :case_number and not @numbers_read.has((id, value.property)) {
+        _ = @read_number(object, value.property)
+      }
+    }
+  }
+}
+
+fn Reader.read_number(edit self, object: Object, property: Property) -> Fraction? {
+  from object
+  proved require @files.objects.get(object.id) == object
+
+  number = object.read(property, edit @faults, value => value.to_number())
+  @numbers_read.put((object.id[..], property))
+  number
 }
 
 // ## What the files say, for the claims
@@ -289,11 +298,14 @@ spec fn is_sound(object: Object, value: Value) -> Bool {
   value.to_number() is some(number) and has_number(object, value.property, number)
 }
 
+// The proof compares this with the table's `:case_number` rows.
+spec fn is_number(property: Property) -> Bool {
+  property.purpose != :network and property != :winding_terminal
+}
+
 spec fn has_sound_numbers(object: Object) -> Bool {
   every value in object.values {
-    if value.property.is_electrical and value.property != :winding_terminal {
-      is_sound(object, value)
-    }
+    if is_number(value.property) { is_sound(object, value) }
   }
 }
 

@@ -5,7 +5,7 @@ import ./rdf { Name }
 // A misspelled IdentifiedObject.name does no harm. An electrical one is missed where it's needed,
 // and real names such as ACLineSegment.r0 are just a letter away.
 const checked_properties: List<Property> =
-  Property.all.filter(property => property != :label and not property.is_electrical)
+  Property.all.filter(property => property != :label and property.purpose is :network)
 
 const max_letter_bytes = 4  // in UTF-8
 

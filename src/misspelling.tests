@@ -25,7 +25,7 @@ fn slips_in(word: Str, strays: [Str] = odd_letters) -> List<Text> {
 }
 
 fn each_checked_property() -> Property {
-  each(Property.all.filter(other => other != :label and not other.is_electrical))
+  each(Property.all.filter(other => other != :label and other.purpose is :network))
 }
 
 test "every slip in every property is noticed" {
