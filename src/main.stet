@@ -47,15 +47,26 @@ fn read_files(files: [cli.File], scope: Scope) -> Catalog {
 // The verdict is for standard error, if the output doesn't have it.
 data Answer { output: Text, verdict: Text?, is_clean: Bool }
 
-fn to_model(objects: Catalog, options: Options) -> Model {
+fn resolve_with_trial(objects: Catalog, options: Options) -> Model {
   trial = Trial.of(objects, options.open.map(id => id.text()), options.close.map(id => id.text()))
   resolve.resolve(objects, trial)
 }
 
-fn read_model(options: Options) -> Model { to_model(read_files(options.files, :tables), options) }
+// The catalog takes more memory than anything else. These two functions are separate from their
+// callers so that it's freed as they return, before the study is made.
+fn read_for_tables(options: Options) -> Model {
+  resolve_with_trial(read_files(options.files, :tables), options)
+}
+
+fn read_for_case(options: Options) -> (Model, Inventory) {
+  objects = read_files(options.files, :power_flow)
+  model = resolve_with_trial(objects, options)
+  inventory = Inventory.of(objects, model.grid)
+  (model, inventory)
+}
 
 fn make_tables(options: Options) -> Answer {
-  findings = Study.of(read_model(options))
+  findings = Study.of(read_for_tables(options))
   is_clean = findings.is_clean()
   wanted = options.csv else return Answer { output: report.text(findings), verdict: none, is_clean }
   Answer {
@@ -65,15 +76,8 @@ fn make_tables(options: Options) -> Answer {
   }
 }
 
-fn read_model_with_values(options: Options) -> (Model, Inventory) {
-  objects = read_files(options.files, :power_flow)
-  model = to_model(objects, options)
-  inventory = Inventory.of(objects, model.grid)
-  (model, inventory)
-}
-
 fn make_case(options: Options) -> Answer {
-  (model, inventory) = read_model_with_values(options)
+  (model, inventory) = read_for_case(options)
   findings = Study.of(model)
   case = Case.of(findings, inventory)
   output: Text = if case.is_clean() { matpower.text(case) } else { "" }

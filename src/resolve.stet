@@ -6,13 +6,15 @@ import ./grid { End, Equipment, Grid, Join, Kilovolts, Link, Point, Position, Ro
 import ./meaning {
   all_say, are_distinct, attaches, can_run, fits_its_class, has_both_ends, has_each_item,
   has_each_join, has_each_point, has_its_terminals, is_its_end, has_its_voltage, has_role,
-  has_sound_service, is_running, has_terminal, is_at, is_equipment, is_given, is_item_for,
-  is_join_for, is_live, is_readable, gives_its_voltage, has_own_voltage, is_terminal_of, is_tied,
-  is_wired, names, names_a_point, refers_to, resolves, ties,
+  has_sound_service, is_running, has_terminal, is_at, is_equipment, is_given, is_given_at,
+  is_machine, is_item_for, is_join_for, is_live, is_readable, gives_its_voltage, has_own_voltage,
+  is_terminal_of, is_tied, is_wired, names, names_a_point, refers_to, resolves, ties,
 }
 import ./switching { Trial, no_trial }
+import ./topology
+import ./voltages { counts_at }
 
-part service, proofs/resolve
+part service, harms/resolve, proofs/resolve
 
 // Where there's a fault, the grid leaves out the connection or the value that's in doubt.
 pub data Model { grid: Grid, faults: List<Fault>, trial: Trial = no_trial }
