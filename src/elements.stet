@@ -259,9 +259,18 @@ fn Reader.check_other_numbers(edit self) {
   }
 
   files = @files
-  for id, object in files.objects {
-    for value in object.values {
-      if value.property.purpose is :case_number and not @numbers_read.has((id, value.property)) {
+  for _, object in files.objects {
+    invariant every id, past in files.objects {
+      if @faults.is_empty() and not _rest.has(id) { has_sound_numbers(past) }
+    }
+
+    for done, value in object.values {
+      invariant every past in object.values[..done] {
+        if @faults.is_empty() and is_number(past.property) { is_sound(object, past) }
+      }
+
+      if value.property.purpose is not :case_number { continue }
+      if not @numbers_read.has((object.id[..], value.property)) {
         _ = @read_number(object, value.property)
       }
     }
@@ -271,6 +280,9 @@ fn Reader.check_other_numbers(edit self) {
 fn Reader.read_number(edit self, object: Object, property: Property) -> Fraction? {
   from object
   proved require @files.objects.get(object.id) == object
+  claim @faults.size
+    == old @faults.size + if result is none and object.has(property) { 1 } else { 0 }
+  claim if result is some(number) { has_number(object, property, number) }
 
   number = object.read(property, edit @faults, value => value.to_number())
   @numbers_read.put((object.id[..], property))

@@ -164,7 +164,7 @@ pub spec fn has_terminal(objects: Map<Text, Object>, equipment: Text, point: Tex
   any _, terminal in objects { attaches(terminal, equipment, point) }
 }
 
-spec fn needs_unit(object: Object) -> Bool { is_machine(object) and is_given(object, :unit) }
+pub spec fn needs_unit(object: Object) -> Bool { is_machine(object) and is_given(object, :unit) }
 
 // If it's a machine that names a unit, that's an object of an unsupported class, and is in service.
 pub spec fn can_run(objects: Map<Text, Object>, object: Object) -> Bool {
@@ -300,7 +300,7 @@ pub spec fn is_given_at(objects: Map<Text, Object>, point: Text, voltage: Kilovo
 
 // ## Input that isn't broken or contradictory
 
-spec fn is_settled(object: Object, flag: Property) -> Bool {
+pub spec fn is_settled(object: Object, flag: Property) -> Bool {
   all_say(object, flag, true) or all_say(object, flag, false)
 }
 

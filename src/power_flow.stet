@@ -6,8 +6,9 @@ import ./elements {
 }
 import ./fraction { Fraction }
 import ./grid { Grid }
+import ./harms/reading { a_stopped_machine_is_attached_to_nothing, is_stopped_machine }
 import ./meaning { has_each_item }
-import ./resolve { a_stopped_machine_is_attached_to_nothing, is_stopped_machine }
+import ./resolve
 import ./study { Study }
 import ./switching { Trial }
 import ./topology

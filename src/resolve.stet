@@ -4,17 +4,15 @@ import ./cim { Kind, Property }
 import ./ends
 import ./grid { End, Equipment, Grid, Join, Kilovolts, Link, Point, Position, Role }
 import ./meaning {
-  all_say, are_distinct, attaches, can_run, fits_its_class, has_both_ends, has_each_item,
-  has_each_join, has_each_point, has_its_terminals, is_its_end, has_its_voltage, has_role,
-  has_sound_service, is_running, has_terminal, is_at, is_equipment, is_given, is_given_at,
-  is_machine, is_item_for, is_join_for, is_live, is_readable, gives_its_voltage, has_own_voltage,
-  is_terminal_of, is_tied, is_wired, names, names_a_point, refers_to, resolves, ties,
+  all_say, are_distinct, attaches, can_run, fits_its_class, gives_its_voltage, has_both_ends,
+  has_each_item, has_each_join, has_each_point, has_its_terminals, has_its_voltage, has_own_voltage,
+  has_role, has_sound_service, has_terminal, is_at, is_equipment, is_item_for, is_its_end,
+  is_join_for, is_live, is_readable, is_running, is_settled, is_terminal_of, is_tied, is_wired,
+  names, names_a_point, needs_unit, refers_to, resolves, ties,
 }
 import ./switching { Trial, no_trial }
-import ./topology
-import ./voltages { counts_at }
 
-part service, harms/resolve, proofs/resolve
+part service, proofs/resolve
 
 // Where there's a fault, the grid leaves out the connection or the value that's in doubt.
 pub data Model { grid: Grid, faults: List<Fault>, trial: Trial = no_trial }
@@ -426,6 +424,7 @@ fn Resolver.all_equipment(edit self) -> List<Equipment> {
     invariant every item in items { has_its_terminals(files.objects, @points, item) }
     invariant every past in ids[..done] { @has_checked(files.objects[past]) }
     invariant every later in done..ids.size { @has_ends_of(ids[later]) }
+    invariant @has_outages(outages)
 
     object = files.objects[id]
     if @is_equipment(object) { items.push(@equipment(object, not outages.has(id))) }

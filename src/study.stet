@@ -4,6 +4,7 @@ import ./catalog { Catalog, Value }
 import ./dangling { Dangling }
 import ./grid { Equipment, Grid, Kilovolts }
 import ./groups { Groups }
+import ./harms/reading { given_voltages_count }
 import ./meaning { has_both_ends, is_given_at }
 import ./resolve { Model }
 import ./switching { Trial }

@@ -78,5 +78,5 @@ pub proof fn a_clean_study_has_one_voltage_per_circuit(
     }
   }
 
-  resolve.given_voltages_count(files, trial)
+  given_voltages_count(files, trial)
 }

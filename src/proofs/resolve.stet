@@ -75,3 +75,36 @@ spec fn Resolver.has_ends_of(self, owner: Text) -> Bool {
 spec fn Resolver.has_checked_ends(self, item: Equipment) -> Bool {
   item.role != :switch(:closed) or not @faults.is_empty() or has_both_ends(@files.objects, item.id)
 }
+
+// If it's a machine that names a unit, this says which, or there has been a fault.
+spec fn Resolver.has_unit_of(self, units: Map<Str, Str?>, object: Object) -> Bool {
+  match units.get(object.id) {
+    none => not needs_unit(object)
+    some(some(id)) => needs_unit(object)
+      and refers_to(object, :unit, id)
+      and @files.objects.get(id)?.kind == :unknown
+    some(none) => needs_unit(object)
+      and not @faults.is_empty()
+      and every id, unit in @files.objects {
+        not (refers_to(object, :unit, id) and unit.kind == :unknown)
+      }
+  }
+}
+
+// If it's equipment or one of these units, its own Equipment.inService has been read.
+spec fn Resolver.has_flag_of(self, units: Set<Str>, stopped: Set<Str>, object: Object) -> Bool {
+  if @is_equipment(object) or (object.kind == :unknown and units.has(object.id)) {
+    stopped.has(object.id) == not all_say(object, :in_service, true)
+      and (not @faults.is_empty() or is_settled(object, :in_service))
+  }
+}
+
+// Just the equipment that can't run is among them. If that's in doubt, there has been a fault.
+spec fn Resolver.has_outages(self, outages: Set<Str>) -> Bool {
+  every id, object in @files.objects {
+    if @is_equipment(object) {
+      outages.has(id) == not is_running(@files.objects, object)
+        and (not @faults.is_empty() or has_sound_service(@files.objects, object))
+    }
+  }
+}

@@ -1,5 +1,11 @@
 // Proves that reading the files can't mislead a planner in these ways.
-part of resolve
+import ../catalog { Catalog, Value }
+import ../grid { Kilovolts }
+import ../meaning { is_given, is_given_at, is_machine }
+import ../resolve { resolve }
+import ../switching { Trial }
+import ../topology
+import ../voltages { counts_at }
 
 // The harm: one file says that a switch is open, or that equipment is out of service, and the study
 // has it conducting anyway, because of what another file says or where the value was put. Only
