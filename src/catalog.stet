@@ -13,11 +13,18 @@ pub type Notation =
 
 pub data Value { property: Property, text: Text, notation: Notation }
 
+// Where an object is written. A file's objects share its name, since there may be millions of them.
+pub data Place { file: Frozen<Text>, line: Int }
+
+Place is Shown {
+  fn text(self) -> Text { "{@file}:{@line}" }
+}
+
 pub data Object {
   id: Text,
   class: Text,
   kind: Kind,
-  place: Text,  // the file and line
+  place: Place,
   values: List<Value>,
   rival_classes: List<Text> = [],  // classes of another kind that descriptions give it
 }
@@ -116,13 +123,14 @@ pub fn Catalog.add(edit self, file: Str, descriptions: [Description]) {
   claim if succeeds { has_gained(old self, self, descriptions) }
   claim if succeeds { has_defined(old self, self, descriptions) }
 
+  file_name = Frozen.of(Text(file))
   for description in descriptions {
-    object = to_object(@scope, file, description)
+    object = to_object(@scope, file_name, description)
     if description.is_definition { @define(object) } else { @describe(object) }
   }
 }
 
-fn to_object(scope: Scope, file: Str, description: Description) -> Object {
+fn to_object(scope: Scope, file: Frozen<Text>, description: Description) -> Object {
   claim if succeeds { result.kind == scope.kind_of(description.class.local) }
   claim if succeeds {
     result.id == description.subject and every value: Value {
@@ -132,7 +140,7 @@ fn to_object(scope: Scope, file: Str, description: Description) -> Object {
 
   class = description.class
   kind = scope.kind_of(class.local)
-  place = "{file}:{description.line}"
+  place = Place { file, line: description.line }
   if kind != :unknown { check_namespace(class, place) }
 
   var values = List<Value>()
@@ -144,7 +152,7 @@ fn to_object(scope: Scope, file: Str, description: Description) -> Object {
 }
 
 // It's none for a property that's skipped.
-fn to_value(scope: Scope, statement: Statement, place: Str) -> Value? {
+fn to_value(scope: Scope, statement: Statement, place: Place) -> Value? {
   claim if succeeds {
     every value: Value {
       value.notation == :misspelled or (result == value) == is_copy_of(scope, value, statement)
@@ -166,7 +174,7 @@ fn to_value(scope: Scope, statement: Statement, place: Str) -> Value? {
 }
 
 // Skipping a supported name would let a mistyped namespace hide a whole file, or every join.
-fn check_namespace(name: Name, place: Str) {
+fn check_namespace(name: Name, place: Place) {
   if not cim.is_known_namespace(name.space) {
     fail Refusal { message: "{place}: {name.local} is in an unknown namespace, \"{name.space}\"" }
   }
@@ -274,7 +282,9 @@ pub fn Catalog.find_target(
   none
 }
 
-pub fn Object.fault(self, message: Str) -> Fault { Fault { place: @place, id: @id, message } }
+pub fn Object.fault(self, message: Str) -> Fault {
+  Fault { place: @place.text(), id: @id, message }
+}
 
 pub fn Object.invalid(self, value: Value) -> Fault {
   if value.notation is :misspelled {
