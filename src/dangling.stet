@@ -1,5 +1,5 @@
 // Finds equipment with an end that leads nowhere.
-import ./grid { Equipment, Grid }
+import ./grid { Grid }
 import ./topology
 
 pub type Reason =
@@ -7,8 +7,8 @@ pub type Reason =
   | disconnected
   | dead_end(point: Size)  // No other equipment is there, even across a boundary join.
 
-// The reason is that of its first such end.
-pub data Dangling { item: Equipment, reason: Reason }
+// The item is an index in the grid's equipment, and the reason is that of its first such end.
+pub data Dangling { item: Size, reason: Reason }
 
 pub fn find(grid: Grid) -> List<Dangling> {
   places = topology.group_points(grid, :place)
@@ -17,13 +17,16 @@ pub fn find(grid: Grid) -> List<Dangling> {
     for place in Set.of(item.points().map(point => places.of[point])) { equipment_at[place] += 1 }
   }
 
-  grid.equipment.filter_map(item => {
+  var found = List<Dangling>()
+  for at, item in grid.equipment {
     reasons = item.ends.filter_map(end => match end.link {
       :loose => Reason.loose
       :disconnected(_) => Reason.disconnected
       :at(point) => if equipment_at[places.of[point]] == 1 { Reason.dead_end(point) } else { none }
     })
 
-    Dangling { item, reason: try reasons.first() }
-  })
+    if reasons.first() is some(reason) { found.push(Dangling { item: at, reason }) }
+  }
+
+  found
 }

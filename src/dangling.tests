@@ -2,7 +2,7 @@ import ./grid { Kilovolts, Link, Role }
 import ./samples { grid_of, line_with }
 
 fn reasons(grid: Grid) -> List<(Text, Reason)> {
-  find(grid).map(found => (copy found.item.id, found.reason))
+  find(grid).map(found => (copy grid.equipment[found.item].id, found.reason))
 }
 
 test "a tie line dangles until the neighbor's equipment is joined to it" {

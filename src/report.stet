@@ -113,7 +113,8 @@ fn dangling_rows(study: Study) -> Rows {
       :dead_end(point) => "nothing else is at {study.grid.points[point].id}"
     }
 
-    rows.push([found.item.id, found.item.class, reason, found.item.name])
+    item = study.grid.equipment[found.item]
+    rows.push([item.id, item.class, reason, item.name])
   }
 
   rows

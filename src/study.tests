@@ -114,7 +114,8 @@ test "a study agrees with a plain model" (parts: List<Part>) {
   expect study.is_clean() == is_clean
   expect study.branches.size == parts.count(piece => piece is :link(:line | :transformer, _, _))
   for at in 0..parts.size {
-    expect study.dangling.any(found => found.item.id == "e{at}") == dangles(parts, at)
+    expect study.dangling.any(found => study.grid.equipment[found.item].id == "e{at}")
+      == dangles(parts, at)
   }
 }
 
